@@ -1,0 +1,43 @@
+// Commissions, transfer taxes and fees, which depend on the price and not on the date.
+import ./money { Amount, Percent, Usd }
+
+// Many transfer taxes are charged "for each $500 of the price, or any part of $500".
+pub table Bracket | cents: Int {
+  hundred         | 100_00
+  five_hundred    | 500_00
+  thousand        | 1000_00
+}
+
+pub type Basis = percent(Percent) | flat(Amount) | per_bracket(amount: Amount, bracket: Bracket)
+
+pub data Cost { key id: Int, name: Text, basis: Basis } where is_possible(basis)
+
+// A tax on each $500 can't be more than $500, just as a percentage can't be more than 100.
+pub fn is_possible(basis: Basis) -> Bool {
+  match basis {
+    :percent(_) | :flat(_) => true
+    :per_bracket(amount, bracket) => amount.units <= bracket.cents
+  }
+}
+
+pub fn Cost.at(self, price: Amount) -> Usd {
+  claim result >= 0
+
+  match @basis {
+    :percent(percent) => money.percent_of(price, percent)
+    :flat(amount) => amount
+    :per_bracket(amount, bracket) => amount * price.units.ceil_div(bracket.cents)
+  }
+}
+
+test "part of a bracket is charged as a whole one" {
+  stamps = Cost { id: 1, name: "Stamps", basis: :per_bracket(3.75, :five_hundred) }
+  expect stamps.at(0) == 0
+  expect stamps.at(300_000) == 2250
+  expect stamps.at(300_000.01) == 2253.75
+  expect Cost { ..stamps, basis: :per_bracket(0.70, :hundred) }.at(300_001) == 2100.70
+  expect Cost { ..stamps, basis: :per_bracket(1.10, :thousand) }.at(300_001) == 331.10
+}
+
+expect Cost { id: 1, name: "Agent", basis: :percent(2.75) }.at(400_000) == 11_000
+expect Cost { id: 1, name: "Title", basis: :flat(950) }.at(400_000) == 950
