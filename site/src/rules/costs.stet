@@ -10,7 +10,9 @@ pub table Bracket | cents: Int {
 
 pub type Basis = percent(Percent) | flat(Amount) | per_bracket(amount: Amount, bracket: Bracket)
 
-pub data Cost { key id: Int, name: Text, basis: Basis } where is_possible(basis)
+pub type Kind = commission | fee
+
+pub data Cost { key id: Int, name: Text, kind: Kind, basis: Basis } where is_possible(basis)
 
 // A tax on each $500 can't be more than $500, just as a percentage can't be more than 100.
 pub fn is_possible(basis: Basis) -> Bool {
@@ -31,7 +33,7 @@ pub fn Cost.at(self, price: Amount) -> Usd {
 }
 
 test "part of a bracket is charged as a whole one" {
-  stamps = Cost { id: 1, name: "Stamps", basis: :per_bracket(3.75, :five_hundred) }
+  stamps = Cost { id: 1, name: "Stamps", kind: :fee, basis: :per_bracket(3.75, :five_hundred) }
   expect stamps.at(0) == 0
   expect stamps.at(300_000) == 2250
   expect stamps.at(300_000.01) == 2253.75
@@ -39,5 +41,5 @@ test "part of a bracket is charged as a whole one" {
   expect Cost { ..stamps, basis: :per_bracket(1.10, :thousand) }.at(300_001) == 331.10
 }
 
-expect Cost { id: 1, name: "Agent", basis: :percent(2.75) }.at(400_000) == 11_000
-expect Cost { id: 1, name: "Title", basis: :flat(950) }.at(400_000) == 950
+expect Cost { id: 1, name: "Agent", kind: :commission, basis: :percent(2.75) }.at(400_000) == 11_000
+expect Cost { id: 1, name: "Title", kind: :fee, basis: :flat(950) }.at(400_000) == 950

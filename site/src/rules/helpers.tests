@@ -1,8 +1,61 @@
 import time
+import ./bills { Bill }
+import ./costs { Cost }
 import ./days { Closing, Day, Party }
+import ./loans { Loan }
+import ./proceeds { Home, Offer }
 
 pub fn day(text: Str) -> Day { time.Date.parse(text) else panic("that isn't a date") }
 
 pub fn closing_on(text: Str, belongs_to: Party = :buyer) -> Closing {
   Closing { day: day(text), belongs_to }
+}
+
+// The tax is $10 a day, and so are March's dues.
+pub fn small_home() -> Home {
+  Home {
+    costs: [
+      Cost { id: 1, name: "Stamps", kind: :fee, basis: :per_bracket(5, :five_hundred) },
+      Cost { id: 2, name: "Agent", kind: :commission, basis: :percent(3) },
+      Cost { id: 3, name: "Title", kind: :fee, basis: :flat(900) },
+    ],
+    loans: [
+      Loan {
+        id: 4,
+        name: "Mortgage",
+        payoff: 100_000,
+        good_through: day("2027-03-01"),
+        daily_interest: 20,
+      },
+    ],
+    bills: [
+      Bill {
+        id: 5,
+        name: "Tax",
+        amount: 3650,
+        first_day: day("2027-01-01"),
+        term: :repeats(:yearly),
+        payment: :unpaid,
+      },
+      Bill {
+        id: 6,
+        name: "Dues",
+        amount: 310,
+        first_day: day("2027-03-01"),
+        term: :repeats(:monthly),
+        payment: :prepaid,
+      },
+    ],
+  }
+}
+
+pub fn small_offer() -> Offer {
+  Offer {
+    id: 7,
+    price: 300_000,
+    closing_day: day("2027-03-22"),
+    buyer_agent: 2,
+    repair_credit: 1500,
+    closing_help: 700,
+  }
 }
