@@ -22,7 +22,23 @@ pub fn is_possible(basis: Basis) -> Bool {
   }
 }
 
+// What a cost should come to, in cents.
+pub spec fn Cost.cents_at(self, price: Amount) -> Int {
+  match @basis {
+    :percent(percent) => (price.units * percent.units + 500_000) / 1_000_000
+    :flat(amount) => amount.units
+    :per_bracket(amount, bracket) =>
+      amount.units * ((price.units + bracket.cents - 1) / bracket.cents)
+  }
+}
+
+pub proof fn never_falls(cost: Cost, low: Amount, high: Amount) {
+  require low <= high
+  claim cost.cents_at(low) <= cost.cents_at(high)
+}
+
 pub fn Cost.at(self, price: Amount) -> Usd {
+  claim result.units == @cents_at(price)
   claim result >= 0
 
   match @basis {

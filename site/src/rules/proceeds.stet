@@ -35,6 +35,8 @@ pub fn Home.proceeds(self, offer: Offer) -> Usd {
 
 // Adds up all that can change with the price.
 pub fn Home.selling_costs(self, price: Amount, buyer_agent: Percent) -> Usd {
+  claim result.units == @selling_cents(price, buyer_agent)
+
   @costs.sum(cost => cost.at(price)) + money.percent_of(price, buyer_agent)
 }
 
@@ -43,4 +45,23 @@ pub fn Home.settlements(self, offer: Offer) -> Usd {
   payoffs = @loans.sum(loan => loan.due_on(offer.closing_day))
   bill_credits = @bills.sum(bill => bill.credit(@closing(offer)))
   payoffs + offer.repair_credit + offer.closing_help - bill_credits
+}
+
+// What the selling costs should come to, in cents.
+pub spec fn Home.selling_cents(self, price: Amount, buyer_agent: Percent) -> Int {
+  @costs.sum(cost => cost.cents_at(price)) + (price.units * buyer_agent.units + 500_000) / 1_000_000
+}
+
+pub proof fn selling_costs_never_fall(home: Home, buyer_agent: Percent, low: Amount) {
+  claim every high: Amount {
+    if low <= high {
+      home.selling_cents(low, buyer_agent) <= home.selling_cents(high, buyer_agent)
+    }
+  } by {
+    prove every cost in home.costs { cost.cents_at(low) <= cost.cents_at(high) } by {
+      costs.never_falls(cost, low, high)
+    }
+
+    sum_le(home.costs, cost => cost.cents_at(low), cost => cost.cents_at(high))
+  }
 }

@@ -1,0 +1,36 @@
+import ./costs { Basis, Cost }
+import ./helpers { day, small_home, small_offer }
+
+fn home_with(bases: [Basis]) -> Home {
+  Home { costs: bases.map(basis => Cost { id: 1, name: "Fee", kind: :fee, basis }) }
+}
+
+fn bare_offer() -> Offer { Offer { id: 1, price: 0, closing_day: day("2027-03-22") } }
+
+test "a goal leads back to the price that yields it" {
+  expect price_for(small_home(), small_offer(), 177_780, :dollar) == :price(300_000)
+  expect price_for(small_home(), small_offer(), 177_780.01, :dollar) == :price(300_006)
+  expect price_for(small_home(), small_offer(), 177_780.01, :hundred) == :price(300_100)
+  expect price_for(small_home(), small_offer(), 177_780.01, :thousand) == :price(301_000)
+}
+
+test "a goal can be out of reach" {
+  expect price_for(Home {}, bare_offer(), max_amount, :dollar) == :price(max_amount)
+  expect price_for(home_with([:flat(0.01)]), bare_offer(), max_amount, :dollar) == :out_of_reach
+}
+
+test "costs can take up to 90% of the price" {
+  expect price_for(home_with([:percent(90)]), bare_offer(), 1000, :dollar) == :price(10_000)
+  expect price_for(home_with([:percent(50), :percent(50)]), bare_offer(), 1, :dollar)
+    == :costs_too_high
+}
+
+test "the answer matches trying every price in turn" (goal: u8, percent: u8, stamp: u8) {
+  home = home_with([
+    :percent(money.Rate.units(Int(percent) * 1111)),
+    :per_bracket(Usd.units(Int(stamp) * 13), :hundred),
+  ])
+  var price: Amount = 0
+  while home.proceeds(Offer { ..bare_offer(), price }) < Usd(goal) { price += 1 }
+  expect price_for(home, bare_offer(), Usd(goal), :dollar) == :price(price)
+}
