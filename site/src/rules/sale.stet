@@ -1,0 +1,91 @@
+// All that a person enters, and the changes that they can make to it.
+import json { Json }
+import ./bills { Bill }
+import ./costs { Cost }
+import ./days { Day }
+import ./goal { Step }
+import ./loans { Loan }
+import ./money { Amount }
+import ./proceeds { Home, Offer }
+
+pub const max_offers = 3
+
+pub data Sale {
+  address: Text = "",
+  home: Home = Home {},
+  offers: List<Offer>,
+  goal: Amount = 0,
+  step: Step = :hundred,
+} where 1 <= offers.size <= max_offers
+
+pub Sale is Json
+
+pub fn Sale.blank(closing_day: Day) -> Sale {
+  Sale { offers: [Offer { id: 1, price: 0, closing_day }] }
+}
+
+// Adds an offer on the same terms as `model`. Returns its id, or none if there's no room.
+pub fn Sale.add_offer(edit self, model: Offer) -> Int? {
+  if @offers.size == max_offers { return none }
+  id = free_id(@offers.map(offer => offer.id))
+  @offers.push(Offer { ..model, id, buyer: "" })
+  id
+}
+
+// The last offer can't be removed.
+pub fn Sale.remove_offer(edit self, id: Int) {
+  position = @offers.find_where(offer => offer.id == id) else return
+  if @offers.size > 1 { _ = @offers.remove(position) }
+}
+
+// A line that a person can add, edit or remove.
+pub type Entry = cost(Cost) | loan(Loan) | bill(Bill)
+
+// The id of an entry that hasn't been saved yet.
+pub const unsaved = 0
+
+// Replaces the entry that has this one's id, or adds it if there's none.
+pub fn Sale.save(edit self, entry: Entry) {
+  match entry {
+    :cost(cost) => put(edit @home.costs, cost.id, it => it.id, id => Cost { ..cost, id })
+    :loan(loan) => put(edit @home.loans, loan.id, it => it.id, id => Loan { ..loan, id })
+    :bill(bill) => put(edit @home.bills, bill.id, it => it.id, id => Bill { ..bill, id })
+  }
+}
+
+pub fn Sale.remove(edit self, entry: Entry) {
+  match entry {
+    :cost(cost) => @home.costs.retain(other => other.id != cost.id)
+    :loan(loan) => @home.loans.retain(other => other.id != loan.id)
+    :bill(bill) => @home.bills.retain(other => other.id != bill.id)
+  }
+}
+
+fn put<T: Owned>(edit items: List<T>, id: Int, id_of: fn(T) -> Int, with_id: fn(Int) -> T) {
+  ids = items.map(id_of)
+  match ids.find(id) {
+    some(position) => items[position] = with_id(id)
+    none => items.push(with_id(free_id(ids)))
+  }
+}
+
+fn free_id(taken: [Int]) -> Int {
+  claim result != unsaved and not taken.has(result)
+
+  var id = 1
+  while taken.has(id) { id += 1 }
+  id
+}
+
+// Reads a sale that was saved or sent, which may have been changed by hand on the way.
+pub fn Sale.read(text: Str) -> Sale? {
+  sale = try json.try_decode<Sale>(text)
+  id_lists = [
+    sale.offers.map(offer => offer.id),
+    sale.home.costs.map(cost => cost.id),
+    sale.home.loans.map(loan => loan.id),
+    sale.home.bills.map(bill => bill.id),
+  ]
+  if id_lists.any(ids => ids.has(unsaved) or Set.of(ids).size != ids.size) { return none }
+  sale
+}
