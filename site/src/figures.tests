@@ -1,0 +1,23 @@
+expect dollars(1234.5) == "$1,234.50"
+expect dollars(-0.05) == "−$0.05"
+expect short_dollars(525_000) == "$525,000"
+expect short_dollars(-1000.1) == "−$1,000.10"
+expect signed_dollars(3) == "+$3.00"
+expect signed_dollars(0) == "$0.00"
+expect percentage(2.5) == "2.5%"
+expect percentage(100) == "100%"
+expect percentage(0) == "0%"
+
+expect TypedAmount.read(each("1250.5", " $1,250.50 ", "$ 1250.50"))?.amount == 1250.50
+
+expect TypedAmount.read(
+  each("", ".", "12,50", "1.2,5", "-5", "1e3", "0.001", "450k", "1000000000.01")
+) is none
+
+expect TypedPercent.read(each("2.5", "2.50 %"))?.percent == 2.5
+expect TypedPercent.read(each("", "2,5", "-1", "100.1")) is none
+
+test "what a field shows reads back the same" (amount: TypedAmount, percent: TypedPercent) {
+  expect TypedAmount.read("{amount}") == amount
+  expect TypedPercent.read("{percent}") == percent
+}
