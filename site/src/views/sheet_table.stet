@@ -1,0 +1,100 @@
+// The proceeds sheet, with a column for each offer.
+import fields
+import locale
+import extra/data_table
+import ../desk
+import ../figures { dollars, signed_dollars }
+import ../rules/money { Usd }
+import ../rules/proceeds { Home, Offer }
+import ../rules/sheet { Item, Line, Section }
+import ../words
+
+type Style = heading | line | price | total | detail
+
+data Cell { text: Text, note: Text = "" }
+
+// The first cell is the row's label, and then each offer has one.
+data Row { id: Text, style: Style, cells: List<Cell> }
+Row is fields.Fields
+
+pub view SheetTable() {
+  live rows = sheet_rows(desk.home, desk.offers)
+  live titles = ["Item"] + desk.offers.map(words.offer_name)
+  live columns = List.filled_by(@titles.size, i => {
+    data_table.column("{i}", @titles[i], numeric: i > 0, has_data: false)
+  })
+
+  live one_page = data_table.Query { page_size: @rows.size }
+  live table = data_table.table(@rows, row => row.id, @columns, @one_page)
+
+  <section class="panel sheet">
+    <header><h2>"The proceeds sheet"</h2></header>
+    <data_table.Table table={@table} label="Proceeds sheet" cards={false}>
+      view row(index, row) {
+        <data_table.TableRow
+          table={@table}
+          index={index}
+          row={row}
+          cell={SheetCell}
+          class="is-{row.record.style.name}"
+        />
+      }
+    </data_table.Table>
+  </section>
+}
+
+view SheetCell(row: Row, field: Text) {
+  column = field.to_int() else return
+  cell = row.cells.get(column) else return
+
+  <span>{cell.text}</span>
+  if not cell.note.is_empty() { " " <small>{cell.note}</small> }
+}
+
+fn sheet_rows(home: Home, offers: [Offer]) -> List<Row> {
+  columns = offers.map(offer => sheet.itemize(home, offer))
+  var rows: List<Row> = [
+    plain_row(:detail, "Closing day", offers.map(offer => locale.date(offer.closing_day))),
+  ]
+  for section in Section.all {
+    if section != :price { rows.push(plain_row(:heading, section.title, [])) }
+    for position, line in columns[0] {
+      if line.item.section() != section { continue }
+      cells = List.filled_by(offers.size, i => figure(columns[i][position], offers[i]))
+      rows.push(item_row(line.item, cells))
+    }
+  }
+
+  rows + total_rows(offers.map(offer => home.proceeds(offer)))
+}
+
+fn item_row(item: Item, cells: List<Cell>) -> Row {
+  id = match item {
+    :loan(loan) => "loan {loan.id}"
+    :cost(cost) => "cost {cost.id}"
+    :bill(bill) => "bill {bill.id}"
+    else => words.item_name(item)
+  }
+
+  label = Cell { text: words.item_name(item), note: words.item_note(item) }
+  Row { id, style: if item is :price { :price } else { :line }, cells: [label] + cells }
+}
+
+fn figure(line: Line, offer: Offer) -> Cell {
+  if line.item is :price { return Cell { text: dollars(line.amount) } }
+  if line.amount == 0 { return Cell { text: "—" } }
+  Cell { text: signed_dollars(line.amount), note: words.line_note(line, offer) }
+}
+
+fn total_rows(totals: [Usd]) -> List<Row> {
+  total = plain_row(:total, "The seller keeps", totals.map(dollars))
+  if totals.size == 1 { return [total] }
+  best = totals.max() else panic("a sale has an offer")
+  gaps =
+    totals.map(kept => if kept == best { "Keeps the most" } else { "{dollars(best - kept)} less" })
+  [total, plain_row(:detail, "Compared", gaps)]
+}
+
+fn plain_row(style: Style, label: Str, texts: [Text]) -> Row {
+  Row { id: label, style, cells: [Cell { text: label }] + texts.map(text => Cell { text }) }
+}

@@ -1,0 +1,57 @@
+// The words that go with the figures.
+import locale
+import ./figures { dollars, percentage, short_dollars }
+import ./rules/costs { Basis }
+import ./rules/money { Usd }
+import ./rules/proceeds { Home, Offer }
+import ./rules/sheet { Item, Line }
+
+pub fn offer_name(offer: Offer) -> Text {
+  if offer.buyer.is_blank() { "Offer {offer.id}" } else { offer.buyer.trim() }
+}
+
+pub fn item_name(item: Item) -> Text {
+  match item {
+    :price => "Sale price"
+    :loan(loan) => loan.name
+    :cost(cost) => cost.name
+    :buyer_agent => "Buyer's agent"
+    :repair_credit => "Repair credit"
+    :closing_help => "Closing cost help"
+    :bill(bill) => bill.name
+  }
+}
+
+// Says how a line is worked out, as far as that's the same for every offer.
+pub fn item_note(item: Item) -> Text {
+  match item {
+    :loan(loan) => "{short_dollars(loan.payoff)} through {locale.date(loan.good_through)}"
+    :cost(cost) => basis_note(cost.basis)
+    :bill(bill) =>
+      "{short_dollars(bill.amount)}, {if bill.payment == :unpaid { "unpaid" } else { "prepaid" }}"
+    :price | :buyer_agent | :repair_credit | :closing_help => ""
+  }
+}
+
+fn basis_note(basis: Basis) -> Text {
+  match basis {
+    :percent(percent) => "{percentage(percent)} of the price"
+    :flat(_) => ""
+    :per_bracket(amount, bracket) =>
+      "{dollars(amount)} for each {short_dollars(Usd.units(bracket.cents))} or part"
+  }
+}
+
+// Says what's particular to one offer's figure.
+pub fn line_note(line: Line, offer: Offer) -> Text {
+  match line.item {
+    :loan(loan) if loan.due_on(offer.closing_day) > loan.payoff =>
+      "{day_count(loan.extra_days(offer.closing_day))} of interest"
+    :buyer_agent if offer.buyer_agent > 0 => percentage(offer.buyer_agent)
+    :bill(_) if line.amount > 0 => "buyer owes"
+    :bill(_) if line.amount < 0 => "seller owes"
+    else => ""
+  }
+}
+
+pub fn day_count(days: Int) -> Text { days.with_noun("day", "days") }
