@@ -12,7 +12,10 @@ body {
   font-variant-numeric: tabular-nums;
 }
 
-h2 { font-size: 1.4rem; }
+h2 {
+  font-family: var(--font-heading);
+  font-size: 1.45rem;
+}
 
 /* Each part of the page is a sheet of paper on the desk. */
 .panel {
@@ -31,5 +34,6 @@ h2 { font-size: 1.4rem; }
   flex-wrap: wrap;
   align-items: center;
   justify-content: space-between;
+  margin: 0;
   gap: 0.5rem 1rem;
 }

@@ -1,9 +1,13 @@
 // A home seller's proceeds sheet.
+import ./views/offer_panel { OfferPanel }
 import ./views/sheet_table { SheetTable }
 
 view Page() {
-  <main class="flow">
+  <div class="page">
     <h1>"What the Seller Keeps"</h1>
-    <SheetTable/>
-  </main>
+    <main>
+      <div class="controls"><OfferPanel/></div>
+      <div class="details"><SheetTable/></div>
+    </main>
+  </div>
 }

@@ -1,8 +1,19 @@
+.sheet :global(tr) { --row-background: var(--card); }
+
+.sheet :global(th) {
+  background: var(--card);
+  color: var(--foreground);
+  font-size: 1em;
+  font-weight: 700;
+  white-space: normal;
+  overflow-wrap: anywhere;
+}
+
 .sheet :global(td) {
   height: auto;
   padding-block: 0.3rem;
   border: 0;
-  vertical-align: top;
+  vertical-align: baseline;
 }
 
 .sheet :global(td:first-child) {

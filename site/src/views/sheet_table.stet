@@ -47,7 +47,7 @@ view SheetCell(row: Row, field: Text) {
   column = field.to_int() else return
   cell = row.cells.get(column) else return
 
-  <span>{cell.text}</span>
+  <span class.label={column == 0}>{cell.text}</span>
   if not cell.note.is_empty() { " " <small>{cell.note}</small> }
 }
 

@@ -1,0 +1,14 @@
+// Reads figures back from the page, for its tests.
+import test_tabs { BrowserTab, css }
+
+// Returns the texts of the sheet's row that has this label, with one for each offer.
+pub fn sheet_row(tab: BrowserTab, label: Str) -> List<Text> {
+  labels = tab.texts(css(".sheet tr:not(.is-heading) .label"))
+  position = labels.find(label) else panic("the sheet has no such row")
+  cells = tab.texts(css(".sheet tr:not(.is-heading) td:not(:first-child)"))
+  width = cells.size / labels.size
+  cells[position * width..(position + 1) * width]
+}
+
+// Returns what the seller keeps from the first offer.
+pub fn kept(tab: BrowserTab) -> Text { sheet_row(tab, "The seller keeps")[0] }

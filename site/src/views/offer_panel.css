@@ -1,0 +1,55 @@
+.offers {
+  gap: 0.75rem;
+  padding: 0.5rem 1.125rem 0.75rem;
+}
+
+.tab-row {
+  display: flex;
+  align-items: center;
+  gap: 0.25rem;
+}
+
+.tab-row :global([role="tablist"]) {
+  flex: 1;
+  gap: 0;
+  min-width: 0;
+}
+
+.tab-row :global([role="tab"]) {
+  flex: 1;
+  flex-direction: column;
+  gap: 0;
+  min-width: 0;
+  height: auto;
+  padding: 0.5rem 0.25rem;
+}
+
+.tab-row b,
+.tab-row small {
+  max-width: 100%;
+  overflow: hidden;
+  text-overflow: ellipsis;
+}
+
+.offers :global([role="tabpanel"]) { margin: 0; padding: 0; }
+
+.terms {
+  display: grid;
+  grid-template-columns: repeat(2, minmax(0, 1fr));
+  align-items: start;
+  gap: 0.6rem 0.75rem;
+}
+
+.price,
+.closing,
+.remove { grid-column: 1 / -1; }
+
+.price :global(.input),
+.price :global(.input input) {
+  font-size: 1.35rem;
+  font-weight: 700;
+}
+
+input[type="range"] { width: 100%; margin: 0.5rem 0 0; }
+
+.remove { color: var(--muted-foreground); }

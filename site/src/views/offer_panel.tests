@@ -1,0 +1,79 @@
+import test_tabs { css, open_tab, role }
+import ../reading { kept, sheet_row }
+
+with test_tabs
+
+test "a new price moves that offer's lines, and no other's" {
+  tab = open_tab("/")
+  tab.type("Sale price", "$550,000")
+  expect sheet_row(tab, "Listing agent") == ["−$15,125.00", "−$14,712.50", "−$14,272.50"]
+  expect tab.texts(role(:tab))
+    == ["Okafor $242,471.47", "Lindqvist $214,306.05", "Reyes $220,120.13"]
+  tab.reload()
+  expect kept(tab) == "$242,471.47"
+}
+
+test "the slider moves the price, and its range follows a typed one" {
+  tab = open_tab("/")
+  tab.type("Slide the price", "550000")
+  expect tab.value("Sale price") == "550,000" and kept(tab) == "$242,471.47"
+  expect tab.attribute("Slide the price", "min") == "475000"
+  tab.type("Sale price", "900000")
+  expect tab.attribute("Slide the price", "min") == "850000"
+  expect tab.value("Slide the price") == "900000"
+}
+
+test "a later closing turns the prepaid dues around" {
+  tab = open_tab("/")
+  tab.type("Closing day", "2027-05-10")
+  expect sheet_row(tab, "HOA dues")[0] == "−$52.83 seller owes"
+  expect kept(tab) == "$217,554.38"
+}
+
+test "each term goes to its own line, and a blank one is zero" {
+  tab = open_tab("/")
+  tab.click("Lindqvist $214,306.05")
+  tab.type("Buyer's agent", "1")
+  tab.type("Repair credit", "")
+  tab.type("Closing cost help", "250.5")
+  expect sheet_row(tab, "Buyer's agent")[1] == "−$5,350.00 1%"
+  expect sheet_row(tab, "Repair credit") == ["−$3,500.00", "—", "—"]
+  expect sheet_row(tab, "Closing cost help") == ["—", "−$250.50", "—"]
+}
+
+test "an entry that can't be read is put back, with a reason" {
+  tab = open_tab("/")
+  for (field, text) in [
+    ("Sale price", "450k"), ("Buyer's agent", "250"), ("Closing day", "1999-01-01"),
+  ] {
+    before = tab.value(field)
+    tab.type(field, text)
+    tab.focus("Buyer's name")
+    expect tab.value(field) == before and kept(tab) == "$218,897.97"
+  }
+
+  expect tab.count(role(:alert), showing: "so it was put back") == 3
+}
+
+test "there are from one to three offers, and a new one starts from the chosen one's terms" {
+  tab = open_tab("/")
+  expect not tab.is_visible("Add offer")
+  tab.click("Remove this offer")
+  tab.click("Remove this offer")
+  expect not tab.is_visible("Remove this offer")
+  tab.click("Add offer")
+  expect tab.is_focused("Buyer's name")
+  tab.type("Buyer's name", "Chen")
+  tab.click("Add offer")
+  expect tab.texts(css(".sheet th")) == ["Item", "Reyes", "Chen", "Offer 2"]
+  expect sheet_row(tab, "The seller keeps") == ["$220,120.13", "$220,120.13", "$220,120.13"]
+}
+
+test "two tabs keep each other's changes" {
+  (first, second) = (open_tab("/"), open_tab("/"))
+  first.type("Sale price", "550000")
+  second.type("Repair credit", "500")
+  expect kept(first) == "$245,471.47" and kept(second) == "$245,471.47"
+  second.click("Remove this offer")
+  expect first.value("Sale price") == "535,000"
+}
