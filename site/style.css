@@ -5,6 +5,8 @@
 :root {
   --font-heading: "Iowan Old Style", "Palatino Linotype", Palatino, Charter, "Liberation Serif", serif;
   --desk: light-dark(#f5f1e8, #151412);
+  --gain: light-dark(#17663f, #6fd3a0);
+  --loss: light-dark(#a63d22, #f29b80);
 }
 
 body {

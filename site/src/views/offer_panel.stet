@@ -7,6 +7,7 @@ import ../rules/money { Amount, Usd, max_amount }
 import ../rules/proceeds { Offer }
 import ../rules/sale { max_offers }
 import ../words { offer_name }
+import ./calendar { Calendar }
 import ./live_fields { AmountField, DayField, PercentField }
 
 pub view OfferPanel() {
@@ -60,6 +61,11 @@ view Terms(offer: Offer) {
         label="Closing day"
         day={offer.closing_day}
         on.enter={desk.change_offer(offer.id, it => it.closing_day = value)}
+      />
+      <Calendar
+        home={desk.home}
+        offer={offer}
+        on.pick={desk.change_offer(offer.id, it => it.closing_day = value)}
       />
     </div>
     <label>
