@@ -5,6 +5,7 @@
 :root {
   --font-heading: "Iowan Old Style", "Palatino Linotype", Palatino, Charter, "Liberation Serif", serif;
   --desk: light-dark(#f5f1e8, #151412);
+  --seller: #23805a;
   --gain: light-dark(#17663f, #6fd3a0);
   --loss: light-dark(#a63d22, #f29b80);
 }
@@ -17,6 +18,7 @@ body {
 h2 {
   font-family: var(--font-heading);
   font-size: 1.45rem;
+  margin: 0;
 }
 
 /* Each part of the page is a sheet of paper on the desk. */
