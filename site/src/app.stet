@@ -1,5 +1,6 @@
 // A home seller's proceeds sheet.
 import ./desk
+import ./views/goal_panel { GoalPanel }
 import ./views/offer_panel { OfferPanel }
 import ./views/sheet_table { SheetTable }
 import ./views/summary { Summary }
@@ -10,7 +11,10 @@ view Page() {
     <main>
       <Summary home={desk.home} offer={desk.offer}/>
       <div class="controls"><OfferPanel/></div>
-      <div class="details"><SheetTable/></div>
+      <div class="details">
+        <GoalPanel/>
+        <SheetTable/>
+      </div>
     </main>
   </div>
 }

@@ -1,0 +1,76 @@
+// The price that each offer would need for the seller to keep a given sum.
+import ../desk
+import ../figures { dollars, short_dollars }
+import ../rules/goal { Step }
+import ../rules/money { Amount, Usd, max_amount }
+import ../rules/proceeds { Offer }
+import ../words { offer_name }
+import ./live_fields { AmountField }
+
+pub view GoalPanel() {
+  <section class="panel goal">
+    <header>
+      <hgroup>
+        <h2>"Work backward"</h2>
+        <p>"The lowest price that {aim(desk.current.goal)}, on each offer's terms."</p>
+      </hgroup>
+      <div class="choices screen-only">
+        <AmountField
+          label="Seller's goal"
+          amount={desk.current.goal}
+          on.enter={desk.change(sale => sale.goal = value)}
+        />
+        <label>
+          "In steps of"
+          <select value={desk.current.step} on.change={desk.change(sale => sale.step = value)}>
+            for step in Step.all {
+              <option value={step.name}>{short_dollars(Usd.units(step.cents))}</option>
+            }
+          </select>
+        </label>
+      </div>
+    </header>
+    <ul>
+      for offer in desk.offers {
+        <li>
+          <b>{offer_name(offer)}</b>
+          match goal.price_for(desk.home, offer, desk.current.goal, desk.current.step) {
+            :price(price) => <Suggestion offer={offer} price={price}/>
+            :out_of_reach => <p class="danger">
+              "No price up to {short_dollars(max_amount)} gets there."
+            </p>
+            :costs_too_high => <p class="danger">
+              "Commissions and fees take over {goal.max_cost_percent}% of the price. Check their rates."
+            </p>
+          }
+        </li>
+      }
+    </ul>
+  </section>
+}
+
+view Suggestion(offer: Offer, price: Amount) {
+  <strong>{short_dollars(price)}</strong>
+  <p>"leaves {dollars(desk.home.proceeds(Offer { ..offer, price }))}"</p>
+  <p>{compare(price, offer.price)}</p>
+  <button
+    class="small screen-only"
+    aria-label="Use this price for {offer_name(offer)}"
+    disabled={price == offer.price}
+    on.click={
+      desk.change_offer(offer.id, it => it.price = price)
+      desk.choose_offer(offer.id)
+    }
+  >
+    "Use this price"
+  </button>
+}
+
+fn aim(wanted: Amount) -> Text {
+  if wanted == 0 { "breaks even" } else { "leaves {short_dollars(wanted)}" }
+}
+
+fn compare(needed: Amount, offered: Amount) -> Text {
+  if needed == offered { return "just what's offered" }
+  "{short_dollars((needed - offered).abs())} {if needed > offered { "above" } else { "below" }} the offer"
+}

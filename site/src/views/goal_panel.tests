@@ -1,0 +1,42 @@
+import test_tabs { css, open_tab }
+
+with test_tabs
+
+test "each offer gets its own price, and using one yields what it promised" {
+  tab = open_tab("/")
+  expect tab.texts(css(".goal li")) == [
+    "Okafor $531,500 leaves $225,027.08 $6,500 above the offer Use this price",
+    "Lindqvist $546,500 leaves $225,092.36 $11,500 above the offer Use this price",
+    "Reyes $524,200 leaves $225,048.05 $5,200 above the offer Use this price",
+  ]
+  tab.click("Use this price for Lindqvist")
+  expect tab.texts(css(".summary strong")) == ["$225,092.36"]
+  expect tab.value("Sale price") == "546,500" and tab.is_disabled("Use this price for Lindqvist")
+}
+
+test "the prices follow the goal and the step" {
+  tab = open_tab("/")
+  tab.type("In steps of", "$1")
+  expect tab.texts(css(".goal strong")) == ["$531,472", "$546,403", "$524,150"]
+  tab.type("In steps of", "$100")
+  tab.type("Seller's goal", "215,000")
+  expect tab.texts(css(".goal strong")) == ["$520,900", "$535,800", "$513,700"]
+  expect tab.is_visible("$4,100 below the offer")
+}
+
+test "with no goal, the prices break even" {
+  tab = open_tab("/")
+  tab.type("Seller's goal", "")
+  expect tab.is_visible("The lowest price that breaks even, on each offer's terms.")
+  expect tab.texts(css(".goal strong")) == ["$292,900", "$306,600", "$286,800"]
+}
+
+test "when there's no price, the page says why" {
+  tab = open_tab("/")
+  tab.type("Buyer's agent", "95")
+  tab.type("Seller's goal", "1000000000")
+  expect tab.texts(css(".goal li"))[..2] == [
+    "Okafor Commissions and fees take over 90% of the price. Check their rates.",
+    "Lindqvist No price up to $1,000,000,000 gets there.",
+  ]
+}
