@@ -1,5 +1,6 @@
 // A home seller's proceeds sheet.
 import ./desk
+import ./views/bills_panel { BillsPanel }
 import ./views/goal_panel { GoalPanel }
 import ./views/offer_panel { OfferPanel }
 import ./views/sheet_table { SheetTable }
@@ -14,6 +15,7 @@ view Page() {
       <div class="details">
         <GoalPanel/>
         <SheetTable/>
+        <BillsPanel/>
       </div>
     </main>
   </div>

@@ -1,0 +1,48 @@
+import test_tabs { css, open_tab }
+import ../reading { kept }
+
+with test_tabs
+
+test "each bill shows its days, its parts and who owes whom" {
+  tab = open_tab("/")
+  expect tab.texts(css(".bills h3, .strip small, .shares")) == [
+    "Property tax The seller owes the buyer $1,967.67",
+    "Jan 1, 2027 to Dec 31, 2027 · $6,840.00 · unpaid, so the buyer will pay it",
+    "Seller: 105 days, $1,967.67 Buyer: 260 days, $4,872.33",
+    "HOA dues The buyer owes the seller $91.01",
+    "Feb 1, 2027 to Apr 30, 2027 · $540.00 · prepaid by the seller",
+    "Seller: 74 days, $448.99 Buyer: 15 days, $91.01",
+  ]
+  seller = tab.bounding_boxes(css(".bar .seller"))[0].width
+  buyer = tab.bounding_boxes(css(".bar .buyer"))[0].width
+  expect (365.0 * seller / (seller + buyer)).round() == 105.0
+}
+
+test "an offer that closes after the prepaid dues end owes on the next bill" {
+  tab = open_tab("/")
+  tab.click("Lindqvist $214,306.05")
+  expect tab.is_visible("The seller owes the buyer $105.65")
+  expect tab.texts(css(".shares"))[1..] == [
+    "Seller: 89 days, $540.00 Buyer: 0 days, $0.00",
+    "Seller: 18 days, $105.65 Buyer: 74 days, $434.35",
+  ]
+}
+
+test "giving the seller the closing day moves one day of each bill" {
+  tab = open_tab("/")
+  tab.type("The closing day belongs to", "The seller")
+  expect tab.is_visible("Seller: 106 days, $1,986.41") and kept(tab) == "$218,873.16"
+}
+
+test "a closing that's far off, or before a bill starts, is explained" {
+  tab = open_tab("/")
+  tab.type("Closing day", "2028-03-01")
+  expect tab.texts(css("article p"))
+    == ["The next 3 bills are all the seller's. The seller owes the buyer $1,620.00 for those."]
+  tab.type("Closing day", "2027-01-01")
+  expect tab.texts(css(".bills h3, article p")) == [
+    "Property tax Nothing is owed",
+    "HOA dues The buyer owes the seller $540.00",
+    "The closing comes before this bill starts. Any earlier bill isn't counted.",
+  ]
+}
