@@ -12,6 +12,8 @@ main,
   gap: 1rem;
 }
 
+footer { font-size: 0.85em; text-align: center; }
+
 /* The price and the closing day stay in reach, whichever figures are in view. */
 @media screen and (min-width: 62rem) {
   main {

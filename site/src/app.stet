@@ -1,14 +1,21 @@
 // A home seller's proceeds sheet.
+import widgets/toasts
 import ./desk
 import ./views/bills_panel { BillsPanel }
 import ./views/goal_panel { GoalPanel }
+import ./views/masthead { Masthead }
 import ./views/offer_panel { OfferPanel }
 import ./views/sheet_table { SheetTable }
 import ./views/summary { Summary }
 
 view Page() {
   <div class="page">
-    <h1>"What the Seller Keeps"</h1>
+    <Masthead/>
+    if desk.is_unreadable {
+      <p class="alert warning" role="alert">
+        "The saved sheet couldn't be read, so this is the example."
+      </p>
+    }
     <main>
       <Summary home={desk.home} offer={desk.offer}/>
       <div class="controls"><OfferPanel/></div>
@@ -18,5 +25,9 @@ view Page() {
         <BillsPanel/>
       </div>
     </main>
+    <footer class="muted">
+      "This is an estimate, before any income tax. The settlement statement has the final figures."
+    </footer>
+    <toasts.ToastList/>
   </div>
 }

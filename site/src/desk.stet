@@ -2,18 +2,34 @@
 import locale
 import storage
 import time
+import extra/undo
+import widgets/toasts
 import ./example { example_sale }
 import ./rules/days { Day }
 import ./rules/proceeds { Offer }
 import ./rules/sale { Sale }
+import ./words
 
 var opened_on = today()
 var chosen_id = 1
-live slot = storage.slot("sale", example_sale(@opened_on), from_text: Sale.read)
+var history = undo.History<Sale>.new()
+
+// The control that made the latest change, if its next one should join the same step of Undo.
+var last_control: Text? = none
+
+live slot = storage.slot(
+  "sale",
+  example_sale(@opened_on),
+  from_text: Sale.read,
+  on.outside_change: forget_history(),
+)
 
 pub live current = @slot.value
 pub live home = @current.home
 pub live offers = @current.offers
+pub live can_undo = @history.can_undo()
+pub live can_redo = @history.can_redo()
+pub live is_unreadable = @slot.is_unreadable
 
 // The offer that's being edited. Another tab may have removed the one that was chosen.
 pub live offer = @offers.first_where(it => it.id == @chosen_id) else @offers[0]
@@ -23,21 +39,80 @@ pub fn today() -> Day {
   locale.local_date(now) else time.date(now)
 }
 
-pub fn choose_offer(id: Int) { @chosen_id = id }
+pub fn choose_offer(id: Int) { (@chosen_id, @last_control) = (id, none) }
 
-pub fn change(make_change: pure fn(edit Sale)) { @slot.change(make_change) }
+// A run of changes from one `control`, such as the keys of a price, is undone all at once.
+pub fn change(make_change: pure fn(edit Sale), control: Str? = none) {
+  before = @current
+  @slot.change(make_change)
+  if @current == before { return }
+  if control is none or control != @last_control { @history.record(before) }
+  @last_control = control
+  offer_undo.stop()
+}
 
-pub fn change_offer(id: Int, make_change: pure fn(edit Offer)) {
+pub fn change_offer(id: Int, make_change: pure fn(edit Offer), control: Str? = none) {
   change(sale => {
     position = sale.offers.find_where(it => it.id == id) else return
     make_change(edit sale.offers[position])
-  })
+  }, control: control)
 }
 
 pub fn add_offer() {
   model = @offer
   change(sale => _ = sale.add_offer(model))
-  @chosen_id = @offers[@offers.size - 1].id
+  choose_offer(@offers[@offers.size - 1].id)
 }
 
-pub fn remove_offer(id: Int) { change(sale => sale.remove_offer(id)) }
+pub fn remove_offer(removed: Offer) {
+  change(sale => sale.remove_offer(removed.id))
+  offer_undo("Removed {words.offer_name(removed)}.")
+}
+
+pub fn start_blank() {
+  in_a_month = today().plus_months(1) else panic("today is far from the year 9999")
+  open(Sale.blank(in_a_month), "Started a blank sheet.")
+}
+
+pub fn open_example() { open(example_sale(today()), "Opened the example.") }
+
+pub fn open(other: Sale, notice: Str) {
+  if other == @current { return }
+  change(sale => sale = copy other)
+  choose_offer(other.offers[0].id)
+  offer_undo(notice)
+}
+
+pub fn undo_step() {
+  var sale = copy @current
+
+  // An entry that was put back has left a step that changes nothing, so go past any of those.
+  while @history.undo(edit sale) and sale == @current {}
+  restore(sale)
+}
+
+pub fn redo_step() {
+  var sale = copy @current
+  while @history.redo(edit sale) and sale == @current {}
+  restore(sale)
+}
+
+fn restore(sale: Sale) {
+  @slot.set(sale)
+  @last_control = none
+  offer_undo.stop()
+}
+
+// Otherwise Undo would erase what another tab has done.
+fn forget_history() {
+  @history.clear()
+  @last_control = none
+  offer_undo.stop()
+}
+
+// Any later change stops this, since its button would then undo the wrong one.
+action offer_undo(notice: Text) {
+  restart if running
+
+  if await toasts.show_with_button(notice, "Undo that") { undo_step() }
+}

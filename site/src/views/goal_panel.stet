@@ -18,7 +18,7 @@ pub view GoalPanel() {
         <AmountField
           label="Seller's goal"
           amount={desk.current.goal}
-          on.enter={desk.change(sale => sale.goal = value)}
+          on.enter={desk.change(sale => sale.goal = value, control: "goal")}
         />
         <label>
           "In steps of"

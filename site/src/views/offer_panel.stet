@@ -49,18 +49,18 @@ view Terms(offer: Offer) {
       <AmountField
         label="Sale price"
         amount={offer.price}
-        on.enter={desk.change_offer(offer.id, it => it.price = value)}
+        on.enter={desk.change_offer(offer.id, it => it.price = value, control: "price")}
       />
       <PriceSlider
         price={offer.price}
-        on.slide={desk.change_offer(offer.id, it => it.price = value)}
+        on.slide={desk.change_offer(offer.id, it => it.price = value, control: "slider")}
       />
     </div>
     <div class="closing">
       <DayField
         label="Closing day"
         day={offer.closing_day}
-        on.enter={desk.change_offer(offer.id, it => it.closing_day = value)}
+        on.enter={desk.change_offer(offer.id, it => it.closing_day = value, control: "closing day")}
       />
       <Calendar
         home={desk.home}
@@ -76,26 +76,30 @@ view Terms(offer: Offer) {
         autocomplete="off"
         placeholder="Offer {offer.id}"
         value={offer.buyer}
-        on.input={desk.change_offer(offer.id, it => it.buyer = copy value)}
+        on.input={desk.change_offer(offer.id, it => it.buyer = copy value, control: "buyer")}
       />
     </label>
     <PercentField
       label="Buyer's agent"
       percent={offer.buyer_agent}
-      on.enter={desk.change_offer(offer.id, it => it.buyer_agent = value)}
+      on.enter={desk.change_offer(offer.id, it => it.buyer_agent = value, control: "buyer agent")}
     />
     <AmountField
       label="Repair credit"
       amount={offer.repair_credit}
-      on.enter={desk.change_offer(offer.id, it => it.repair_credit = value)}
+      on.enter={desk.change_offer(
+        offer.id,
+        it => it.repair_credit = value,
+        control: "repair credit",
+      )}
     />
     <AmountField
       label="Closing cost help"
       amount={offer.closing_help}
-      on.enter={desk.change_offer(offer.id, it => it.closing_help = value)}
+      on.enter={desk.change_offer(offer.id, it => it.closing_help = value, control: "closing help")}
     />
     if desk.offers.size > 1 {
-      <button class="ghost small remove" on.click={desk.remove_offer(offer.id)}>
+      <button class="ghost small remove" on.click={desk.remove_offer(offer)}>
         "Remove this offer"
       </button>
     }

@@ -1,0 +1,61 @@
+import test_tabs { open_blank_tab, open_tab, role }
+import ./reading { kept }
+
+with test_tabs
+
+test "a typed price is undone and redone as one step" {
+  tab = open_tab("/")
+  tab.type("Sale price", "550000")
+  tab.type("Repair credit", "500")
+  tab.click("Undo")
+  expect kept(tab) == "$242,471.47"
+  tab.click("Undo")
+  expect tab.value("Sale price") == "525,000" and tab.is_disabled("Undo")
+  tab.click("Redo")
+  expect kept(tab) == "$242,471.47"
+}
+
+test "an entry that was put back isn't a step" {
+  tab = open_tab("/")
+  tab.type("Repair credit", "500")
+  tab.type("Sale price", "450k")
+  tab.click("Undo")
+  expect kept(tab) == "$218,897.97"
+}
+
+test "a removal's toast undoes it, and goes once something else has changed" {
+  tab = open_tab("/")
+  tab.click("Remove this offer")
+  tab.click("Undo that")
+  expect tab.count(role(:tab)) == 3
+  tab.click("Remove this offer")
+  tab.type("Sale price", "1")
+  expect not tab.is_visible("Undo that")
+}
+
+test "a blank sheet has nothing on it, and the old one can be brought back" {
+  tab = open_tab("/")
+  tab.type("Address of the home", "9 Elm Street")
+  tab.click("New")
+  tab.click("Blank sheet")
+  expect tab.texts(role(:tab)) == ["Offer 1 $0.00"] and tab.value("Address of the home") == ""
+  tab.click("Undo")
+  expect tab.value("Address of the home") == "9 Elm Street"
+  tab.click("New")
+  tab.click("Example sale")
+  expect tab.value("Address of the home") == "Example: 48 Juniper Lane"
+}
+
+test "Undo can't erase another tab's work" {
+  (first, second) = (open_tab("/"), open_tab("/"))
+  first.click("Remove this offer")
+  second.type("Repair credit", "500")
+  expect first.is_disabled("Undo") and not first.is_visible("Undo that")
+}
+
+test "a saved sheet that can't be read is reported" {
+  tab = open_blank_tab()
+  tab.store(:local, "sale", `{"offers":[]}`)
+  tab.visit("/")
+  expect tab.is_visible("The saved sheet couldn't be read, so this is the example.")
+}

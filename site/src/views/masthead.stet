@@ -1,0 +1,46 @@
+// The title, the home's address, and the buttons that act on the whole sheet.
+import icons { Icon }
+import widgets/menus
+import widgets/tooltips
+import ../desk
+
+pub view Masthead() {
+  <header>
+    <h1>"What the Seller Keeps"</h1>
+    <input
+      class="screen-only"
+      aria-label="Address of the home"
+      placeholder="Address of the home"
+      maxlength="120"
+      autocomplete="off"
+      value={desk.current.address}
+      on.input={desk.change(sale => sale.address = copy value, control: "address")}
+    />
+    <div class="buttons screen-only">
+      <button
+        class="ghost icon"
+        aria-label="Undo"
+        data-tip="Undo"
+        disabled={not desk.can_undo}
+        on.click={desk.undo_step()}
+      >
+        <Icon name={icons.undo_2}/>
+      </button>
+      <button
+        class="ghost icon"
+        aria-label="Redo"
+        data-tip="Redo"
+        disabled={not desk.can_redo}
+        on.click={desk.redo_step()}
+      >
+        <Icon name={icons.redo_2}/>
+      </button>
+      <menus.Menu class="ghost">
+        view label() { <Icon name={icons.file_plus}/>"New" }
+        <menus.MenuItem on.click={desk.start_blank()}>"Blank sheet"</menus.MenuItem>
+        <menus.MenuItem on.click={desk.open_example()}>"Example sale"</menus.MenuItem>
+      </menus.Menu>
+    </div>
+    <tooltips.Tooltips/>
+  </header>
+}
