@@ -1,6 +1,7 @@
 // A home seller's proceeds sheet.
 import widgets/toasts
 import ./desk
+import ./editor/editor { Editor }
 import ./views/bills_panel { BillsPanel }
 import ./views/goal_panel { GoalPanel }
 import ./views/masthead { Masthead }
@@ -28,6 +29,7 @@ view Page() {
     <footer class="muted">
       "This is an estimate, before any income tax. The settlement statement has the final figures."
     </footer>
+    <Editor/>
     <toasts.ToastList/>
   </div>
 }

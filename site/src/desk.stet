@@ -7,7 +7,7 @@ import widgets/toasts
 import ./example { example_sale }
 import ./rules/days { Day }
 import ./rules/proceeds { Offer }
-import ./rules/sale { Sale }
+import ./rules/sale { Entry, Sale }
 import ./words
 
 var opened_on = today()
@@ -67,6 +67,11 @@ pub fn add_offer() {
 pub fn remove_offer(removed: Offer) {
   change(sale => sale.remove_offer(removed.id))
   offer_undo("Removed {words.offer_name(removed)}.")
+}
+
+pub fn remove_entry(entry: Entry) {
+  change(sale => sale.remove(entry))
+  offer_undo("Removed {entry.name()}.")
 }
 
 pub fn start_blank() {

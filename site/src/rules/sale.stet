@@ -41,15 +41,20 @@ pub fn Sale.remove_offer(edit self, id: Int) {
 // A line that a person can add, edit or remove.
 pub type Entry = cost(Cost) | loan(Loan) | bill(Bill)
 
-// The id of an entry that hasn't been saved yet.
-pub const unsaved = 0
+pub fn Entry.name(self) -> Text {
+  match self {
+    :cost(cost) => cost.name
+    :loan(loan) => loan.name
+    :bill(bill) => bill.name
+  }
+}
 
 // Replaces the entry that has this one's id, or adds it if there's none.
 pub fn Sale.save(edit self, entry: Entry) {
   match entry {
-    :cost(cost) => put(edit @home.costs, cost.id, it => it.id, id => Cost { ..cost, id })
-    :loan(loan) => put(edit @home.loans, loan.id, it => it.id, id => Loan { ..loan, id })
-    :bill(bill) => put(edit @home.bills, bill.id, it => it.id, id => Bill { ..bill, id })
+    :cost(cost) => put(edit @home.costs, cost, it => it.id)
+    :loan(loan) => put(edit @home.loans, loan, it => it.id)
+    :bill(bill) => put(edit @home.bills, bill, it => it.id)
   }
 }
 
@@ -61,16 +66,15 @@ pub fn Sale.remove(edit self, entry: Entry) {
   }
 }
 
-fn put<T: Owned>(edit items: List<T>, id: Int, id_of: fn(T) -> Int, with_id: fn(Int) -> T) {
-  ids = items.map(id_of)
-  match ids.find(id) {
-    some(position) => items[position] = with_id(id)
-    none => items.push(with_id(free_id(ids)))
+fn put<T: Owned>(edit items: List<T>, take item: T, id_of: fn(T) -> Int) {
+  match items.find_where(other => id_of(other) == id_of(item)) {
+    some(position) => items[position] = item
+    none => items.push(item)
   }
 }
 
 fn free_id(taken: [Int]) -> Int {
-  claim result != unsaved and not taken.has(result)
+  claim not taken.has(result)
 
   var id = 1
   while taken.has(id) { id += 1 }
@@ -86,6 +90,6 @@ pub fn Sale.read(text: Str) -> Sale? {
     sale.home.loans.map(loan => loan.id),
     sale.home.bills.map(bill => bill.id),
   ]
-  if id_lists.any(ids => ids.has(unsaved) or Set.of(ids).size != ids.size) { return none }
+  if id_lists.any(ids => Set.of(ids).size != ids.size) { return none }
   sale
 }

@@ -11,11 +11,11 @@ test "a sale has from one to three offers" {
   expect sale.offers.map(offer => offer.id) == [2]
 }
 
-test "saving replaces an entry in its place, or adds it with an id of its own" {
+test "saving replaces an entry in its place, or adds a new one at the end" {
   var sale = small_sale()
   agent = small_home().costs[1]
   sale.save(:cost(Cost { ..agent, name: "Broker" }))
-  sale.save(:cost(Cost { ..agent, id: unsaved, name: "Referral" }))
+  sale.save(:cost(Cost { ..agent, id: 4, name: "Referral" }))
   sale.remove(:cost(small_home().costs[0]))
   expect sale.home.costs.map(cost => "{cost.id} {cost.name}")
     == ["2 Broker", "3 Title", "4 Referral"]

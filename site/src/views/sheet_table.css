@@ -47,3 +47,21 @@ small {
   font-size: 1.15em;
   font-weight: 700;
 }
+
+button.label { display: inline; white-space: normal; text-align: start; }
+button.label:hover { color: var(--primary-text); }
+
+button.label :global(svg) {
+  display: inline;
+  width: 0.8em;
+  height: 0.8em;
+  margin-inline-start: 0.5em;
+  color: var(--primary-text);
+  vertical-align: baseline;
+}
+
+.add {
+  margin-inline-start: 0.75rem;
+  font-size: 0.8rem;
+  text-decoration: none;
+}

@@ -1,8 +1,10 @@
 // The proceeds sheet, with a column for each offer.
 import fields
+import icons { Icon }
 import locale
 import extra/data_table
 import ../desk
+import ../editor/editor { Subject }
 import ../figures { dollars, signed_dollars }
 import ../rules/money { Usd }
 import ../rules/proceeds { Home, Offer }
@@ -11,7 +13,7 @@ import ../words
 
 type Style = heading | line | price | total | detail
 
-data Cell { text: Text, note: Text = "" }
+data Cell { text: Text, note: Text = "", opens: Subject? = none }
 
 // The first cell is the row's label, and then each offer has one.
 data Row { id: Text, style: Style, cells: List<Cell> }
@@ -47,7 +49,25 @@ view SheetCell(row: Row, field: Text) {
   column = field.to_int() else return
   cell = row.cells.get(column) else return
 
-  <span class.label={column == 0}>{cell.text}</span>
+  match cell.opens {
+    none => <span class.label={column == 0}>{cell.text}</span>
+    some(subject) if row.style == :heading => {
+      {cell.text}
+      <button
+        class="link add screen-only"
+        aria-label={subject.title()}
+        on.click={editor.open(subject)}
+      >
+        "+ Add"
+      </button>
+    }
+    some(subject) => {
+      <button class="plain label" aria-label="Edit {cell.text}" on.click={editor.open(subject)}>
+        {cell.text}
+        <Icon class="screen-only" name={icons.pencil}/>
+      </button>
+    }
+  }
   if not cell.note.is_empty() { " " <small>{cell.note}</small> }
 }
 
@@ -57,7 +77,7 @@ fn sheet_rows(home: Home, offers: [Offer]) -> List<Row> {
     plain_row(:detail, "Closing day", offers.map(offer => locale.date(offer.closing_day))),
   ]
   for section in Section.all {
-    if section != :price { rows.push(plain_row(:heading, section.title, [])) }
+    if section != :price { rows.push(heading_row(section)) }
     for position, line in columns[0] {
       if line.item.section() != section { continue }
       cells = List.filled_by(offers.size, i => figure(columns[i][position], offers[i]))
@@ -68,6 +88,11 @@ fn sheet_rows(home: Home, offers: [Offer]) -> List<Row> {
   rows + total_rows(offers.map(offer => home.proceeds(offer)))
 }
 
+fn heading_row(section: Section) -> Row {
+  label = Cell { text: section.title, opens: editor.addition_to(section) }
+  Row { id: section.title, style: :heading, cells: [label] }
+}
+
 fn item_row(item: Item, cells: List<Cell>) -> Row {
   id = match item {
     :loan(loan) => "loan {loan.id}"
@@ -76,7 +101,12 @@ fn item_row(item: Item, cells: List<Cell>) -> Row {
     else => words.item_name(item)
   }
 
-  label = Cell { text: words.item_name(item), note: words.item_note(item) }
+  label = Cell {
+    text: words.item_name(item),
+    note: words.item_note(item),
+    opens: editor.subject_of(item),
+  }
+
   Row { id, style: if item is :price { :price } else { :line }, cells: [label] + cells }
 }
 

@@ -1,0 +1,79 @@
+// The dialog in which a line of the sheet is added, changed or removed.
+import widgets/dialog
+import ../desk
+import ../rules/costs { Cost, Kind }
+import ../rules/loans { Loan }
+import ../rules/sale { Entry }
+import ../rules/sheet { Item, Section }
+import ./cost_form { CostForm }
+import ./loan_form { LoanForm }
+
+// What the dialog is about. It holds none for a line that's being added.
+pub type Subject = cost(Kind, Cost?) | loan(Loan?)
+
+var subject: Subject? = none
+
+pub fn open(take chosen: Subject) { @subject = chosen }
+
+pub fn close() { @subject = none }
+
+// A removed line's id mustn't be used again, since another tab may still have that line open.
+pub fn new_id() -> Int { Random.below(1 << 50) }
+
+pub fn save(entry: Entry) {
+  desk.change(sale => sale.save(entry))
+  close()
+}
+
+pub fn remove(entry: Entry) {
+  desk.remove_entry(entry)
+  close()
+}
+
+// The other lines are an offer's terms, which have their own fields.
+pub fn subject_of(item: Item) -> Subject? {
+  match item {
+    :cost(cost) => :cost(cost.kind, cost)
+    :loan(loan) => :loan(loan)
+    :bill(_) => none
+    :price | :buyer_agent | :repair_credit | :closing_help => none
+  }
+}
+
+pub fn addition_to(section: Section) -> Subject? {
+  match section {
+    :commissions => :cost(:commission, none)
+    :fees => :cost(:fee, none)
+    :loans => :loan(none)
+    :bills => none
+    :price | :credits => none
+  }
+}
+
+pub fn Subject.title(self) -> Text {
+  match self {
+    :cost(:commission, none) => "Add a commission"
+    :cost(:fee, none) => "Add a tax or fee"
+    :cost(_, some(cost)) => cost.name
+    :loan(none) => "Add a loan"
+    :loan(some(loan)) => loan.name
+  }
+}
+
+// A stray click outside an AlertDialog doesn't lose a half-filled form.
+pub view Editor() {
+  if @subject is some(subject) {
+    <dialog.AlertDialog
+      role="dialog"
+      class="editor"
+      aria-label={subject.title()}
+      on.close={close()}
+    >
+      <h2>{subject.title()}</h2>
+      match subject {
+        :cost(kind, cost) => <CostForm key={cost?.id} kind={kind} cost={cost}/>
+        :loan(loan) => <LoanForm key={loan?.id} loan={loan}/>
+      }
+    </dialog.AlertDialog>
+  }
+}

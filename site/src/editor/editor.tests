@@ -1,0 +1,78 @@
+import test_tabs { css, open_tab, role }
+import ../reading { kept, sheet_row }
+
+with test_tabs
+
+test "saving a line as it is changes nothing" {
+  tab = open_tab("/")
+  for name in ["Mortgage", "Listing agent", "Transfer tax", "Title and escrow"] {
+    tab.click("Edit {name}")
+    tab.click("Save")
+    expect not tab.is_visible(role(:dialog)) and tab.is_disabled("Undo")
+  }
+}
+
+test "a second loan is paid off too" {
+  tab = open_tab("/")
+  tab.click("Add a loan")
+  tab.type("Name", "Equity line")
+  tab.type("Payoff figure", "$20,000")
+  tab.type("Good through", "2027-04-06")
+  tab.type("Interest for each day after that", "4.5")
+  tab.click("Save")
+  expect sheet_row(tab, "Equity line")
+    == ["−$20,045.00 10 days of interest", "−$20,193.50 43 days of interest", "−$20,000.00"]
+}
+
+test "a cost is added to its own section, and can change how it's charged" {
+  tab = open_tab("/")
+  tab.click("Add a commission")
+  tab.type("Name", "Referral")
+  tab.type("Percentage", "1")
+  tab.click("Save")
+  expect tab.texts(css("[data-part=commissions] dd")) == ["−$32,812.50"]
+  tab.click("Edit Referral")
+  tab.type("Charged as", "So much for each $100, $500 or $1,000")
+  tab.type("For each", "$100 of the price, or part of it")
+  tab.type("Amount", "101")
+  tab.click("Save")
+  expect tab.is_visible("That would come to more than the price.")
+  tab.type("Amount", ".70")
+  tab.click("Save")
+  expect sheet_row(tab, "Referral") == ["−$3,675.00", "−$3,745.00", "−$3,633.00"]
+}
+
+test "a form with mistakes isn't saved, and one that's abandoned leaves nothing behind" {
+  tab = open_tab("/")
+  tab.click("Add a tax or fee")
+  tab.type("Amount", "12,50")
+  tab.click("Save")
+  expect tab.is_visible(role(:dialog)) and tab.count(css(".field-error")) == 2
+  tab.press("escape")
+  tab.click("Add a tax or fee")
+  expect tab.value("Amount") == ""
+  tab.click("Cancel")
+  expect kept(tab) == "$218,897.97"
+}
+
+test "a line can be removed, and brought back" {
+  tab = open_tab("/")
+  tab.click("Edit Mortgage")
+  tab.click("Remove")
+  expect kept(tab) == "$487,816.84"
+  tab.click("Undo that")
+  expect kept(tab) == "$218,897.97"
+}
+
+test "a line that's saved after another tab has replaced it doesn't overwrite the new one" {
+  (first, second) = (open_tab("/"), open_tab("/"))
+  first.click("Edit Mortgage")
+  second.click("Edit Mortgage")
+  second.click("Remove")
+  second.click("Add a loan")
+  second.type("Name", "Solar loan")
+  second.type("Payoff figure", "9000")
+  second.click("Save")
+  first.click("Save")
+  expect first.is_visible("Edit Solar loan") and first.is_visible("Edit Mortgage")
+}

@@ -1,0 +1,64 @@
+// What the editor's forms have in common.
+import ../figures { TypedAmount }
+import ../rules/days { Day, first_year, last_year }
+import ../rules/money { Amount }
+import ../rules/sale { Entry }
+import ./editor
+
+pub type Name = Text where not it.is_blank(), "Give it a name."
+
+pub view NameInput(name: Str?, example: Str) {
+  <label>
+    "Name"
+    <input
+      name="name"
+      value={name else ""}
+      placeholder="Such as {example}"
+      maxlength="60"
+      autocomplete="off"
+      autofocus
+    />
+  </label>
+}
+
+pub view AmountInput(label: Str, amount: Amount?, hint: Str = "", ...input) {
+  <label>
+    {label}
+    <span class="input">
+      <span>"$"</span>
+      <input
+        aria-label={label}
+        inputmode="decimal"
+        autocomplete="off"
+        value={amount.map(it => "{TypedAmount { amount: it }}") else ""}
+        ...
+      />
+    </span>
+    if not hint.is_empty() { <small>{hint}</small> }
+  </label>
+}
+
+pub view DayInput(label: Str, day: Day?, ...input) {
+  <label>
+    {label}
+    <input
+      type="date"
+      required
+      min="{first_year}-01-01"
+      max="{last_year}-12-31"
+      value={day.map(it => "{it}") else ""}
+      ...
+    />
+  </label>
+}
+
+// `saved` is none for a line that's being added, which can't be removed.
+pub view Buttons(saved: Entry?) {
+  <footer>
+    if saved is some(entry) {
+      <button type="button" class="ghost danger" on.click={editor.remove(entry)}>"Remove"</button>
+    }
+    <button type="button" class="end" on.click={editor.close()}>"Cancel"</button>
+    <button class="primary">"Save"</button>
+  </footer>
+}
