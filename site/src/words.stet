@@ -1,6 +1,7 @@
 // The words that go with the figures.
 import locale
 import ./figures { dollars, percentage, short_dollars }
+import ./rules/bills { Bill, Cycle }
 import ./rules/costs { Basis }
 import ./rules/money { Usd }
 import ./rules/proceeds { Home, Offer }
@@ -27,8 +28,7 @@ pub fn item_note(item: Item) -> Text {
   match item {
     :loan(loan) => "{short_dollars(loan.payoff)} through {locale.date(loan.good_through)}"
     :cost(cost) => basis_note(cost.basis)
-    :bill(bill) =>
-      "{short_dollars(bill.amount)}, {if bill.payment == :unpaid { "unpaid" } else { "prepaid" }}"
+    :bill(bill) => bill_note(bill)
     :price | :buyer_agent | :repair_credit | :closing_help => ""
   }
 }
@@ -40,6 +40,23 @@ fn basis_note(basis: Basis) -> Text {
     :per_bracket(amount, bracket) =>
       "{dollars(amount)} for each {short_dollars(Usd.units(bracket.cents))} or part"
   }
+}
+
+fn bill_note(bill: Bill) -> Text {
+  term = match bill.term {
+    :once(last_day) => "through {locale.date(last_day)}"
+    :repeats(cycle) => "every {cycle_name(cycle)}"
+  }
+
+  status = if bill.payment == :unpaid { "unpaid" } else { "prepaid" }
+  "{short_dollars(bill.amount)} {term}, {status}"
+}
+
+pub table cycle_name(cycle: Cycle) -> Str {
+  :monthly     => "month"
+  :quarterly   => "quarter"
+  :half_yearly => "six months"
+  :yearly      => "year"
 }
 
 // Says what's particular to one offer's figure.

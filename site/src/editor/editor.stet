@@ -1,15 +1,17 @@
 // The dialog in which a line of the sheet is added, changed or removed.
 import widgets/dialog
 import ../desk
+import ../rules/bills { Bill }
 import ../rules/costs { Cost, Kind }
 import ../rules/loans { Loan }
 import ../rules/sale { Entry }
 import ../rules/sheet { Item, Section }
+import ./bill_form { BillForm }
 import ./cost_form { CostForm }
 import ./loan_form { LoanForm }
 
 // What the dialog is about. It holds none for a line that's being added.
-pub type Subject = cost(Kind, Cost?) | loan(Loan?)
+pub type Subject = cost(Kind, Cost?) | loan(Loan?) | bill(Bill?)
 
 var subject: Subject? = none
 
@@ -35,7 +37,7 @@ pub fn subject_of(item: Item) -> Subject? {
   match item {
     :cost(cost) => :cost(cost.kind, cost)
     :loan(loan) => :loan(loan)
-    :bill(_) => none
+    :bill(bill) => :bill(bill)
     :price | :buyer_agent | :repair_credit | :closing_help => none
   }
 }
@@ -45,7 +47,7 @@ pub fn addition_to(section: Section) -> Subject? {
     :commissions => :cost(:commission, none)
     :fees => :cost(:fee, none)
     :loans => :loan(none)
-    :bills => none
+    :bills => :bill(none)
     :price | :credits => none
   }
 }
@@ -57,6 +59,8 @@ pub fn Subject.title(self) -> Text {
     :cost(_, some(cost)) => cost.name
     :loan(none) => "Add a loan"
     :loan(some(loan)) => loan.name
+    :bill(none) => "Add a bill"
+    :bill(some(bill)) => bill.name
   }
 }
 
@@ -73,6 +77,7 @@ pub view Editor() {
       match subject {
         :cost(kind, cost) => <CostForm key={cost?.id} kind={kind} cost={cost}/>
         :loan(loan) => <LoanForm key={loan?.id} loan={loan}/>
+        :bill(bill) => <BillForm key={bill?.id} bill={bill}/>
       }
     </dialog.AlertDialog>
   }

@@ -5,7 +5,9 @@ with test_tabs
 
 test "saving a line as it is changes nothing" {
   tab = open_tab("/")
-  for name in ["Mortgage", "Listing agent", "Transfer tax", "Title and escrow"] {
+  for name in [
+    "Mortgage", "Listing agent", "Transfer tax", "Title and escrow", "Property tax", "HOA dues",
+  ] {
     tab.click("Edit {name}")
     tab.click("Save")
     expect not tab.is_visible(role(:dialog)) and tab.is_disabled("Undo")

@@ -1,0 +1,46 @@
+import test_tabs { open_tab, role }
+import ../reading { sheet_row }
+
+with test_tabs
+
+test "a bill that comes once credits the buyer until it's marked as paid" {
+  tab = open_tab("/")
+  tab.click("Add a bill")
+  tab.type("Name", "Water")
+  tab.type("Amount of one bill", "200")
+  tab.type("First day it covers", "2027-04-01")
+  tab.type("Last day it covers", "2027-03-31")
+  tab.click("Save")
+  expect tab.is_visible("The last day can't come before the first.")
+  tab.type("Last day it covers", "2027-04-20")
+  tab.click("Save")
+  expect sheet_row(tab, "Water")
+    == ["−$150.00 seller owes", "−$200.00 seller owes", "−$10.00 seller owes"]
+  tab.click("Edit Water")
+  tab.click("The seller has paid this bill")
+  tab.click("Save")
+  expect sheet_row(tab, "Water") == ["+$50.00 buyer owes", "—", "+$190.00 buyer owes"]
+}
+
+test "a seller who keeps paying the dues is still owed at a late closing" {
+  tab = open_tab("/")
+  tab.click("Edit HOA dues")
+  tab.click("They'll also pay each new one until closing")
+  tab.click("Save")
+  expect sheet_row(tab, "HOA dues")[1] == "+$434.35 buyer owes"
+  tab.click("Edit HOA dues")
+  expect tab.is_checked("They'll also pay each new one until closing")
+  tab.click("The seller has paid this bill")
+  tab.click("Save")
+  expect sheet_row(tab, "HOA dues")[1] == "−$645.65 seller owes"
+}
+
+test "a bill from the wrong century isn't saved" {
+  tab = open_tab("/")
+  tab.click("Edit Property tax")
+  tab.type("First day it covers", "0027-01-01")
+  tab.click("Save")
+  expect tab.is_visible(role(:dialog))
+  tab.click("Cancel")
+  expect tab.is_disabled("Undo")
+}
