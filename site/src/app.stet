@@ -2,6 +2,7 @@
 import widgets/toasts
 import ./desk
 import ./editor/editor { Editor }
+import ./sharing { SharedSheetQuestion }
 import ./views/bills_panel { BillsPanel }
 import ./views/goal_panel { GoalPanel }
 import ./views/masthead { Masthead }
@@ -30,6 +31,7 @@ view Page() {
       "This is an estimate, before any income tax. The settlement statement has the final figures."
     </footer>
     <Editor/>
+    <SharedSheetQuestion/>
     <toasts.ToastList/>
   </div>
 }

@@ -29,6 +29,7 @@ pub live home = @current.home
 pub live offers = @current.offers
 pub live can_undo = @history.can_undo()
 pub live can_redo = @history.can_redo()
+pub live is_saved = @slot.found is not none
 pub live is_unreadable = @slot.is_unreadable
 
 // The offer that's being edited. Another tab may have removed the one that was chosen.

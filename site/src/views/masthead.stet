@@ -3,6 +3,7 @@ import icons { Icon }
 import widgets/menus
 import widgets/tooltips
 import ../desk
+import ../sharing
 
 pub view Masthead() {
   <header>
@@ -40,6 +41,9 @@ pub view Masthead() {
         <menus.MenuItem on.click={desk.start_blank()}>"Blank sheet"</menus.MenuItem>
         <menus.MenuItem on.click={desk.open_example()}>"Example sale"</menus.MenuItem>
       </menus.Menu>
+      <button class="ghost" on.click={sharing.copy_link()}>
+        <Icon name={icons.link}/>"Copy link"
+      </button>
     </div>
     <tooltips.Tooltips/>
   </header>

@@ -1,0 +1,41 @@
+import test_tabs { open_tab }
+import ./reading { kept }
+
+with test_tabs
+
+// Returns the part of a link that follows its host.
+fn link_from_agent() -> Text {
+  agent = open_tab("/", browser: "agent")
+  agent.type("Sale price", "550000")
+  agent.type("Address of the home", "7 Peña Way #2")
+  agent.click("Copy link")
+  link = agent.copied() else panic("nothing was copied")
+  (_, some(fragment)) = link.cut_text("/#") else panic("the link has no fragment")
+  "/#{fragment}"
+}
+
+test "a link opens the same sheet elsewhere, and a reload keeps later changes" {
+  seller = open_tab(link_from_agent())
+  expect kept(seller) == "$242,471.47" and seller.value("Address of the home") == "7 Peña Way #2"
+  seller.type("Repair credit", "500")
+  seller.reload()
+  expect kept(seller) == "$245,471.47" and not seller.is_visible("Keep mine")
+}
+
+test "a link asks before it replaces someone's work" {
+  link = link_from_agent()
+  seller = open_tab("/")
+  seller.type("Repair credit", "500")
+  seller.visit(link)
+  seller.click("Keep mine")
+  expect kept(seller) == "$221,897.97"
+  seller.visit(link)
+  seller.click("Open it")
+  expect kept(seller) == "$242,471.47"
+}
+
+test "a link that's cut short is refused" {
+  seller = open_tab(link_from_agent().first_bytes(200))
+  expect seller.is_visible("That link is damaged or cut short, so it wasn't opened.")
+  expect kept(seller) == "$218,897.97"
+}
