@@ -41,3 +41,14 @@ h2 {
   margin: 0;
   gap: 0.5rem 1rem;
 }
+
+@media screen {
+  .print-only { display: none !important; }
+}
+
+@media print {
+  :root { --font-size: 12px; font-size: 13px; background: white; }
+  body { background: none; print-color-adjust: exact; }
+  .screen-only { display: none !important; }
+  .panel { gap: 0.5rem; padding: 0; border: 0; background: none; }
+}

@@ -20,7 +20,7 @@ view Page() {
     }
     <main>
       <Summary home={desk.home} offer={desk.offer}/>
-      <div class="controls"><OfferPanel/></div>
+      <div class="controls screen-only"><OfferPanel/></div>
       <div class="details">
         <GoalPanel/>
         <SheetTable/>
@@ -28,6 +28,7 @@ view Page() {
       </div>
     </main>
     <footer class="muted">
+      "The closing day is the {desk.home.closing_day_owner.name}'s. "
       "This is an estimate, before any income tax. The settlement statement has the final figures."
     </footer>
     <Editor/>

@@ -16,9 +16,18 @@ test "the example's three offers are itemized side by side" {
     "Title and escrow −$1,850.00 −$1,850.00 −$1,850.00",
     "Repair credit −$3,500.00 −$5,000.00 —",
     "Closing cost help — −$8,000.00 —",
-    "Property tax $6,840 every year, unpaid −$1,967.67 seller owes −$2,586.08 seller owes −$1,705.32 seller owes",
-    "HOA dues $540 every quarter, prepaid +$91.01 buyer owes −$105.65 seller owes +$175.96 buyer owes",
+    "Property tax $6,840 every year, unpaid −$1,967.67 seller owes 105 days −$2,586.08 seller owes 138 days −$1,705.32 seller owes 91 days",
+    "HOA dues $540 every quarter, prepaid +$91.01 buyer owes 15 days −$105.65 seller owes 18 days +$175.96 buyer owes 29 days",
     "The seller keeps $218,897.97 $214,306.05 $220,120.13",
     "Compared $1,222.16 less $5,814.08 less Keeps the most",
   ]
+}
+
+test "a printout has the address, the offers and their prices for the goal, and no controls" {
+  tab = open_tab("/")
+  tab.set_printing(true)
+  expect tab.is_visible("Example: 48 Juniper Lane")
+  expect tab.texts(css(".is-total")) == ["The seller keeps $218,897.97 $214,306.05 $220,120.13"]
+  expect tab.texts(css(".goal strong")) == ["$531,500", "$546,500", "$524,200"]
+  expect not tab.is_visible(css("input, select, .add, .primary"))
 }

@@ -3,6 +3,7 @@ import locale
 import ./figures { dollars, percentage, short_dollars }
 import ./rules/bills { Bill, Cycle }
 import ./rules/costs { Basis }
+import ./rules/days { Closing }
 import ./rules/money { Usd }
 import ./rules/proceeds { Home, Offer }
 import ./rules/sheet { Item, Line }
@@ -60,15 +61,19 @@ pub table cycle_name(cycle: Cycle) -> Str {
 }
 
 // Says what's particular to one offer's figure.
-pub fn line_note(line: Line, offer: Offer) -> Text {
+pub fn line_note(line: Line, home: Home, offer: Offer) -> Text {
   match line.item {
     :loan(loan) if loan.due_on(offer.closing_day) > loan.payoff =>
       "{day_count(loan.extra_days(offer.closing_day))} of interest"
     :buyer_agent if offer.buyer_agent > 0 => percentage(offer.buyer_agent)
-    :bill(_) if line.amount > 0 => "buyer owes"
-    :bill(_) if line.amount < 0 => "seller owes"
+    :bill(bill) if line.amount > 0 => "buyer owes {days_owed(bill, home.closing(offer))}"
+    :bill(bill) if line.amount < 0 => "seller owes {days_owed(bill, home.closing(offer))}"
     else => ""
   }
+}
+
+fn days_owed(bill: Bill, closing: Closing) -> Text {
+  day_count(bill.splits(closing).sum(part => part.owed().days))
 }
 
 pub fn day_count(days: Int) -> Text { days.with_noun("day", "days") }

@@ -15,11 +15,12 @@ test "a bill that comes once credits the buyer until it's marked as paid" {
   tab.type("Last day it covers", "2027-04-20")
   tab.click("Save")
   expect sheet_row(tab, "Water")
-    == ["−$150.00 seller owes", "−$200.00 seller owes", "−$10.00 seller owes"]
+    == ["−$150.00 seller owes 15 days", "−$200.00 seller owes 20 days", "−$10.00 seller owes 1 day"]
   tab.click("Edit Water")
   tab.click("The seller has paid this bill")
   tab.click("Save")
-  expect sheet_row(tab, "Water") == ["+$50.00 buyer owes", "—", "+$190.00 buyer owes"]
+  expect sheet_row(tab, "Water")
+    == ["+$50.00 buyer owes 5 days", "—", "+$190.00 buyer owes 19 days"]
 }
 
 test "a seller who keeps paying the dues is still owed at a late closing" {
@@ -27,12 +28,12 @@ test "a seller who keeps paying the dues is still owed at a late closing" {
   tab.click("Edit HOA dues")
   tab.click("They'll also pay each new one until closing")
   tab.click("Save")
-  expect sheet_row(tab, "HOA dues")[1] == "+$434.35 buyer owes"
+  expect sheet_row(tab, "HOA dues")[1] == "+$434.35 buyer owes 74 days"
   tab.click("Edit HOA dues")
   expect tab.is_checked("They'll also pay each new one until closing")
   tab.click("The seller has paid this bill")
   tab.click("Save")
-  expect sheet_row(tab, "HOA dues")[1] == "−$645.65 seller owes"
+  expect sheet_row(tab, "HOA dues")[1] == "−$645.65 seller owes 107 days"
 }
 
 test "a bill from the wrong century isn't saved" {

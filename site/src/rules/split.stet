@@ -46,6 +46,11 @@ pub fn divide(amount: Amount, period: Period, is_prepaid: Bool, closing: Closing
   }
 }
 
+// Returns the share of the side that doesn't pay the bill itself.
+pub fn Split.owed(self) -> Share {
+  if @is_prepaid { @buyer } else { @seller }
+}
+
 // Returns what the buyer owes the seller at closing. It's negative if the seller owes the buyer.
 pub fn Split.credit(self) -> Usd {
   claim if @is_prepaid { result >= 0 } else { result <= 0 }

@@ -12,7 +12,7 @@ import ../words { day_count, offer_name }
 pub view BillsPanel() {
   live closing = desk.home.closing(desk.offer)
 
-  <section class="panel bills" class.screen-only={desk.home.bills.is_empty()}>
+  <section class="panel bills screen-only">
     <header>
       <hgroup>
         <h2>"Who owes whom"</h2>

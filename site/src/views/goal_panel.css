@@ -33,3 +33,8 @@ strong {
 li p { margin: 0; }
 li p:not(.danger) { color: var(--muted-foreground); }
 li button { margin-top: 0.5rem; }
+
+/* On paper, the sheet comes first. */
+@media print {
+  .goal { order: 1; break-inside: avoid; }
+}

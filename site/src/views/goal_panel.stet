@@ -12,7 +12,9 @@ pub view GoalPanel() {
     <header>
       <hgroup>
         <h2>"Work backward"</h2>
-        <p>"The lowest price that {aim(desk.current.goal)}, on each offer's terms."</p>
+        <p>
+          "The lowest price, in steps of {step_name(desk.current.step)}, that {aim(desk.current.goal)}."
+        </p>
       </hgroup>
       <div class="choices screen-only">
         <AmountField
@@ -24,7 +26,7 @@ pub view GoalPanel() {
           "In steps of"
           <select value={desk.current.step} on.change={desk.change(sale => sale.step = value)}>
             for step in Step.all {
-              <option value={step.name}>{short_dollars(Usd.units(step.cents))}</option>
+              <option value={step.name}>{step_name(step)}</option>
             }
           </select>
         </label>
@@ -65,6 +67,8 @@ view Suggestion(offer: Offer, price: Amount) {
     "Use this price"
   </button>
 }
+
+fn step_name(step: Step) -> Text { short_dollars(Usd.units(step.cents)) }
 
 fn aim(wanted: Amount) -> Text {
   if wanted == 0 { "breaks even" } else { "leaves {short_dollars(wanted)}" }

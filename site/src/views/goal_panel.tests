@@ -27,7 +27,7 @@ test "the prices follow the goal and the step" {
 test "with no goal, the prices break even" {
   tab = open_tab("/")
   tab.type("Seller's goal", "")
-  expect tab.is_visible("The lowest price that breaks even, on each offer's terms.")
+  expect tab.is_visible("The lowest price, in steps of $100, that breaks even.")
   expect tab.texts(css(".goal strong")) == ["$292,900", "$306,600", "$286,800"]
 }
 

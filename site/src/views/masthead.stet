@@ -44,7 +44,9 @@ pub view Masthead() {
       <button class="ghost" on.click={sharing.copy_link()}>
         <Icon name={icons.link}/>"Copy link"
       </button>
+      <button class="primary" on.click={Window.print()}><Icon name={icons.printer}/>"Print"</button>
     </div>
+    <p class="print-only">{desk.current.address}</p>
     <tooltips.Tooltips/>
   </header>
 }

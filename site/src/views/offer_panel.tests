@@ -26,7 +26,7 @@ test "the slider moves the price, and its range follows a typed one" {
 test "a later closing turns the prepaid dues around" {
   tab = open_tab("/")
   tab.type("Closing day", "2027-05-10")
-  expect sheet_row(tab, "HOA dues")[0] == "−$52.83 seller owes"
+  expect sheet_row(tab, "HOA dues")[0] == "−$52.83 seller owes 9 days"
   expect kept(tab) == "$217,554.38"
 }
 

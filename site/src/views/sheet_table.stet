@@ -30,7 +30,14 @@ pub view SheetTable() {
   live table = data_table.table(@rows, row => row.id, @columns, @one_page)
 
   <section class="panel sheet">
-    <header><h2>"The proceeds sheet"</h2></header>
+    <header>
+      <hgroup>
+        <h2>"The proceeds sheet"</h2>
+        <p class="screen-only">
+          "Lines with a pencil apply to every offer. Choose one to change it."
+        </p>
+      </hgroup>
+    </header>
     <data_table.Table table={@table} label="Proceeds sheet" cards={false}>
       view row(index, row) {
         <data_table.TableRow
@@ -80,7 +87,7 @@ fn sheet_rows(home: Home, offers: [Offer]) -> List<Row> {
     if section != :price { rows.push(heading_row(section)) }
     for position, line in columns[0] {
       if line.item.section() != section { continue }
-      cells = List.filled_by(offers.size, i => figure(columns[i][position], offers[i]))
+      cells = List.filled_by(offers.size, i => figure(columns[i][position], home, offers[i]))
       rows.push(item_row(line.item, cells))
     }
   }
@@ -110,10 +117,10 @@ fn item_row(item: Item, cells: List<Cell>) -> Row {
   Row { id, style: if item is :price { :price } else { :line }, cells: [label] + cells }
 }
 
-fn figure(line: Line, offer: Offer) -> Cell {
+fn figure(line: Line, home: Home, offer: Offer) -> Cell {
   if line.item is :price { return Cell { text: dollars(line.amount) } }
   if line.amount == 0 { return Cell { text: "—" } }
-  Cell { text: signed_dollars(line.amount), note: words.line_note(line, offer) }
+  Cell { text: signed_dollars(line.amount), note: words.line_note(line, home, offer) }
 }
 
 fn total_rows(totals: [Usd]) -> List<Row> {

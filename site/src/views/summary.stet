@@ -14,7 +14,11 @@ pub view Summary(home: Home, offer: Offer) {
   live kept = home.proceeds(offer)
   live subtotals = subtotals_for(home, offer)
 
-  <section class="panel summary" class.short={@kept < 0} aria-label="Where the price goes">
+  <section
+    class="panel summary screen-only"
+    class.short={@kept < 0}
+    aria-label="Where the price goes"
+  >
     <House subtotals={@subtotals} kept={@kept}/>
     <div class="figures">
       <h2>
