@@ -31,3 +31,14 @@ test "a printout has the address, the offers and their prices for the goal, and 
   expect tab.texts(css(".goal strong")) == ["$531,500", "$546,500", "$524,200"]
   expect not tab.is_visible(css("input, select, .add, .primary"))
 }
+
+test "three offers fit side by side at any width" {
+  tab = open_tab("/")
+  for width in [360, 680, 1000, 1110] {
+    tab.resize(width, 800)
+    expect not tab.overflows_horizontally(css("html"))
+    totals = tab.bounding_boxes(css(".is-total td + td"))
+    panel = tab.bounding_box(css(".sheet"))
+    expect totals[0].y == totals[2].y and totals[2].x + totals[2].width < panel.x + panel.width
+  }
+}

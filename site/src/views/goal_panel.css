@@ -7,7 +7,7 @@
 
 ul {
   display: grid;
-  grid-template-columns: repeat(auto-fit, minmax(11rem, 1fr));
+  grid-template-columns: repeat(auto-fit, minmax(10rem, 1fr));
   gap: 0.75rem;
   margin: 0;
   padding: 0;
@@ -32,7 +32,14 @@ strong {
 
 li p { margin: 0; }
 li p:not(.danger) { color: var(--muted-foreground); }
-li button { margin-top: 0.5rem; }
+
+li button {
+  margin-top: 0.5rem;
+  border: 1px solid var(--border);
+  background: var(--card);
+}
+
+li button:enabled:hover { border-color: var(--foreground); }
 
 /* On paper, the sheet comes first. */
 @media print {

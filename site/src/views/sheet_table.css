@@ -17,6 +17,7 @@
 }
 
 .sheet :global(td:first-child) {
+  min-width: 10rem;
   white-space: normal;
   overflow-wrap: anywhere;
 }
@@ -26,6 +27,7 @@ small {
   color: var(--muted-foreground);
   font-size: 0.75rem;
   font-weight: 400;
+  text-wrap: balance;
 }
 
 .sheet :global(.is-heading td) {
@@ -64,4 +66,35 @@ button.label :global(svg) {
   margin-inline-start: 0.75rem;
   font-size: 0.8rem;
   text-decoration: none;
+}
+
+@media screen {
+  .sheet { container: sheet / inline-size; }
+}
+
+/* The column of the offer that's being edited is tinted. */
+@container sheet (width >= 38rem) {
+  [data-chosen="0"] :global(tr > :nth-child(2)),
+  [data-chosen="1"] :global(tr > :nth-child(3)),
+  [data-chosen="2"] :global(tr > :nth-child(4)) { background: var(--desk); }
+}
+
+/* With less room, each label goes above its figures, so that three offers still fit side by side. */
+@container sheet (width < 38rem) {
+  .sheet :global(:is(table, thead, tbody)) { display: block; min-width: 0; }
+  .sheet :global(tr) { display: flex; flex-wrap: wrap; height: auto; }
+
+  .sheet :global(tr > *) {
+    flex: 1;
+    min-width: 0;
+    height: auto;
+    padding-inline: 0.2rem;
+    white-space: normal;
+  }
+
+  .sheet :global(tr > td:first-child) { flex-basis: 100%; padding-bottom: 0; }
+  .sheet :global(td + td) { padding-block: 0 0.5rem; }
+  .sheet :global(:is(th:first-child, .is-heading td + td)) { display: none; }
+  .sheet :global(.is-total td + td) { padding-top: 0; border: 0; font-size: 1em; }
+  .sheet :global(td:first-child small) { display: inline; margin-inline-start: 0.4rem; }
 }

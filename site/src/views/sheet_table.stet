@@ -26,10 +26,11 @@ pub view SheetTable() {
     data_table.column("{i}", @titles[i], numeric: i > 0, has_data: false)
   })
 
+  live chosen_position = if desk.offers.size > 1 { desk.offers.find(desk.offer) } else { none }
   live one_page = data_table.Query { page_size: @rows.size }
   live table = data_table.table(@rows, row => row.id, @columns, @one_page)
 
-  <section class="panel sheet">
+  <section class="panel sheet" data-chosen={@chosen_position}>
     <header>
       <hgroup>
         <h2>"The proceeds sheet"</h2>
