@@ -1,5 +1,9 @@
 // A page test's clock starts on March 1, 2027.
-import test_tabs { css, open_tab }
+import json
+import test_tabs { css, open_blank_tab, open_tab }
+import ./rules/money { Usd }
+import ./rules/proceeds { Offer }
+import ./rules/sale { Entry, Sale }
 
 with test_tabs
 
@@ -41,4 +45,29 @@ test "three offers fit side by side at any width" {
     panel = tab.bounding_box(css(".sheet"))
     expect totals[0].y == totals[2].y and totals[2].x + totals[2].width < panel.x + panel.width
   }
+}
+
+fn read_figure(text: Str) -> Usd {
+  plain = text.replace("—", "0").replace("−", "-").replace("$", "").replace(",", "")
+  Usd.read(plain) else panic("that isn't a figure")
+}
+
+test "the figures that are drawn add up to the total, for any sale" (
+  offer: Offer,
+  entries: List<Entry>,
+) {
+  set_time_limit(5m)
+  var sale = Sale { offers: [offer] }
+  for entry in entries { sale.save(entry) }
+  tab = open_blank_tab()
+  tab.store(:local, "sale", json.encode(sale))
+  tab.visit("/")
+  lines = tab.texts(css(".is-price td + td > span, .is-line td + td > span")).map(read_figure)
+  expect lines[0] == offer.price
+  expect tab.texts(css(".is-total td + td")).map(read_figure) == [lines.sum()]
+}
+
+test "the page survives random use" {
+  set_time_limit(2m)
+  open_tab("/").run_random_steps(150)
 }

@@ -1,4 +1,4 @@
-import test_tabs { open_tab, role }
+import test_tabs { open_tab }
 import ../reading { sheet_row }
 
 with test_tabs
@@ -41,7 +41,10 @@ test "a bill from the wrong century isn't saved" {
   tab.click("Edit Property tax")
   tab.type("First day it covers", "0027-01-01")
   tab.click("Save")
-  expect tab.is_visible(role(:dialog))
+  expect tab.is_visible("Enter the year in full.")
+  tab.type("First day it covers", "1927-01-01")
+  tab.click("Save")
+  expect tab.is_visible("Use a date from 2000 to 2099.")
   tab.click("Cancel")
   expect tab.is_disabled("Undo")
 }

@@ -32,22 +32,32 @@ pub view CostForm(kind: Kind, cost: Cost?) {
   var start = start_for(kind, cost?.basis)
   var method = @start.method
   var bracket = @start.bracket
-  var is_too_high = false
+  var problem: Text? = none
 
   // The form has a field for just one of `percent` and `amount`.
-  fn save(name: Name, percent: TypedPercent?, amount: TypedAmount?) {
-    basis: Basis = match @method {
-      :percent => :percent(percent?.percent else return)
-      :flat => :flat(amount?.amount else return)
-      :per_bracket => :per_bracket(amount?.amount else return, @bracket)
+  fn basis_from(percent: TypedPercent?, amount: TypedAmount?) -> Basis? {
+    match @method {
+      :percent => :percent(try percent?.percent)
+      :flat => :flat(try amount?.amount)
+      :per_bracket => :per_bracket(try amount?.amount, @bracket)
     }
-
-    @is_too_high = not costs.is_possible(basis)
-    if @is_too_high { return }
-    editor.save(:cost(Cost { id: cost?.id else editor.new_id(), name: name.trim(), kind, basis }))
   }
 
-  <form on.submit={save(form)} on.input={@is_too_high = false}>
+  fn save(name: Name, percent: TypedPercent?, amount: TypedAmount?) {
+    match basis_from(percent, amount) {
+      none => @problem = "Say how much it is."
+      some(basis) if not costs.is_possible(basis) =>
+        @problem = "That would come to more than the price."
+      some(basis) => editor.save(:cost(Cost {
+        id: cost?.id else editor.new_id(),
+        name: name.trim(),
+        kind,
+        basis,
+      }))
+    }
+  }
+
+  <form on.submit={save(form)} on.input={@problem = none}>
     <NameInput
       name={cost?.name}
       example={if kind == :commission { "Listing agent" } else { "Transfer tax" }}
@@ -87,8 +97,8 @@ pub view CostForm(kind: Kind, cost: Cost?) {
         </select>
       </label>
     }
-    if @is_too_high {
-      <p class="alert danger" role="alert">"That would come to more than the price."</p>
+    if @problem is some(problem) {
+      <p class="alert danger" role="alert">{problem}</p>
     }
     <Buttons saved={cost.map(it => Entry.cost(it))}/>
   </form>

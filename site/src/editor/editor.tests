@@ -50,6 +50,10 @@ test "a form with mistakes isn't saved, and one that's abandoned leaves nothing 
   tab.type("Amount", "12,50")
   tab.click("Save")
   expect tab.is_visible(role(:dialog)) and tab.count(css(".field-error")) == 2
+  tab.type("Name", "Survey")
+  tab.type("Amount", " ")
+  tab.click("Save")
+  expect tab.is_visible("Say how much it is.")
   tab.press("escape")
   tab.click("Add a tax or fee")
   expect tab.value("Amount") == ""
@@ -77,4 +81,13 @@ test "a line that's saved after another tab has replaced it doesn't overwrite th
   second.click("Save")
   first.click("Save")
   expect first.is_visible("Edit Solar loan") and first.is_visible("Edit Mortgage")
+}
+
+test "a double click on Save adds a line once" {
+  tab = open_tab("/")
+  tab.click("Add a tax or fee")
+  tab.type("Name", "Survey")
+  tab.type("Amount", "400")
+  tab.double_click("Save")
+  expect kept(tab) == "$218,497.97"
 }

@@ -5,7 +5,7 @@ pub const first_year = 2000
 pub const last_year = 2099
 
 // A date field passes through the years 2, 20 and 202 on its way to 2027, and this keeps those out.
-pub type Day = time.Date where first_year <= it.year <= last_year
+pub type Day = time.Date where first_year <= it.year <= last_year, "Use a date from 2000 to 2099."
 
 pub type Party = seller | buyer
 

@@ -1,5 +1,6 @@
 // Fields that move the sheet at each key.
 import time
+import widgets/toasts
 import ../figures { TypedAmount, TypedPercent }
 import ../rules/days { Day, first_year, last_year }
 import ../rules/money { Amount, Percent }
@@ -12,6 +13,7 @@ pub view AmountField(label: Str, amount: Amount, on.enter: Amount) {
     prefix="$"
     wanted="an amount such as 1,250.50, up to a billion"
     inputmode="decimal"
+    placeholder="0"
     on.enter={on.enter(value.amount)}
   />
 }
@@ -24,6 +26,7 @@ pub view PercentField(label: Str, percent: Percent, on.enter: Percent) {
     suffix="%"
     wanted="a percentage from 0 to 100"
     inputmode="decimal"
+    placeholder="0"
     on.enter={on.enter(value.percent)}
   />
 }
@@ -49,6 +52,11 @@ fn read_percent(text: Str) -> TypedPercent? {
 
 fn read_day(text: Str) -> time.Date? { Day.of(try time.Date.parse(text)) }
 
+// If a field held a real "0", then typing 500 in front of it would enter 5000.
+fn blank_if_zero(text: Str) -> Text {
+  if text == "0" { "" } else { text }
+}
+
 // An entry that's under way. `before` is the value when it began, and `latest` the last one sent.
 data Typing<T> { text: Text, before: T, latest: T }
 
@@ -63,16 +71,15 @@ view LiveField<T: Shown + Equal + Owned + Copy>(
   ...input,
 ) {
   var last_typing: Typing<T>? = none
-  var was_refused = false
 
   // If something else changes the value, such as the slider, then what was typed is out of date.
   live typing = if @last_typing?.latest == saved { @last_typing } else { none }
-  live text = @typing?.text else "{saved}"
+  live text = @typing?.text else blank_if_zero("{saved}")
 
   fn enter(typed: Str) {
     before = @typing?.before else saved
     latest = read(typed) else saved
-    (@last_typing, @was_refused) = (Typing { text: typed, before, latest }, false)
+    @last_typing = Typing { text: typed, before, latest }
     on.enter(latest)
   }
 
@@ -81,8 +88,10 @@ view LiveField<T: Shown + Equal + Owned + Copy>(
     entry = @typing
     @last_typing = none
     if entry is some(left) and read(left.text) is none {
-      @was_refused = true
       on.enter(left.before)
+
+      // A message under the field would push away whatever the person is about to click.
+      toasts.show("{label} has to be {wanted}, so it was put back.", kind: :warning, duration: 8s)
     }
   }
 
@@ -102,8 +111,5 @@ view LiveField<T: Shown + Equal + Owned + Copy>(
       />
       if not suffix.is_empty() { <span>{suffix}</span> }
     </span>
-    if @was_refused {
-      <small class="danger" role="alert">"That wasn't {wanted}, so it was put back."</small>
-    }
   </label>
 }

@@ -52,7 +52,7 @@ test "an entry that can't be read is put back, with a reason" {
     expect tab.value(field) == before and kept(tab) == "$218,897.97"
   }
 
-  expect tab.count(role(:alert), showing: "so it was put back") == 3
+  expect tab.count(css(".toast"), showing: "so it was put back") == 3
 }
 
 test "there are from one to three offers, and a new one starts from the chosen one's terms" {
@@ -76,4 +76,34 @@ test "two tabs keep each other's changes" {
   expect kept(first) == "$245,471.47" and kept(second) == "$245,471.47"
   second.click("Remove this offer")
   expect first.value("Sale price") == "535,000"
+}
+
+test "a double click removes just one offer" {
+  tab = open_tab("/")
+
+  // In the same month as the next offer, so that its button comes up in the same place.
+  tab.type("Closing day", "2027-05-10")
+  tab.double_click("Remove this offer")
+  expect tab.count(role(:tab)) == 2
+}
+
+test "a date can be typed a digit at a time" {
+  tab = open_tab("/")
+  _ = tab.bounding_box("Closing day")  // This moves the test to a real browser.
+  tab.focus("Closing day")
+  for digit in "05102028".chars { tab.press("{digit}") }
+  expect sheet_row(tab, "Closing day")[0] == "May 10, 2028"
+}
+
+test "a zero is only a placeholder, so that it can't end up in what's typed" {
+  tab = open_tab("/")
+  expect tab.value("Closing cost help") == ""
+}
+
+test "putting an entry back doesn't move the calendar from under a click" {
+  tab = open_tab("/")
+  before = tab.bounding_box(css(".calendar"))
+  tab.type("Sale price", "450k")
+  tab.press("enter")
+  expect tab.bounding_box(css(".calendar")) == before
 }
