@@ -52,16 +52,19 @@ pub spec fn Home.selling_cents(self, price: Amount, buyer_agent: Percent) -> Int
   @costs.sum(cost => cost.cents_at(price)) + (price.units * buyer_agent.units + 500_000) / 1_000_000
 }
 
+// The search for a price relies on this.
 pub proof fn selling_costs_never_fall(home: Home, buyer_agent: Percent, low: Amount) {
   claim every high: Amount {
     if low <= high {
       home.selling_cents(low, buyer_agent) <= home.selling_cents(high, buyer_agent)
     }
   } by {
+    // No single cost falls.
     prove every cost in home.costs { cost.cents_at(low) <= cost.cents_at(high) } by {
       costs.never_falls(cost, low, high)
     }
 
+    // So nor does their sum.
     sum_le(home.costs, cost => cost.cents_at(low), cost => cost.cents_at(high))
   }
 }
