@@ -13,7 +13,7 @@ test "the example's three offers are itemized side by side" {
     "Item Okafor Lindqvist Reyes",
     "Closing day Apr 16, 2027 May 19, 2027 Apr 2, 2027",
     "Sale price $525,000.00 $535,000.00 $519,000.00",
-    "Mortgage $268,450.12 through Apr 1, 2027 −$268,918.87 15 days of interest −$269,950.12 48 days of interest −$268,481.37 1 day of interest",
+    "Mortgage $268,450.12 through Apr 1, 2027, then $31.25 a day −$268,918.87 15 days of interest −$269,950.12 48 days of interest −$268,481.37 1 day of interest",
     "Listing agent 2.75% of the price −$14,437.50 −$14,712.50 −$14,272.50",
     "Buyer's agent −$13,125.00 2.5% −$16,050.00 3% −$10,380.00 2%",
     "Transfer tax $2.28 for each $500 or part −$2,394.00 −$2,439.60 −$2,366.64",

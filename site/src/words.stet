@@ -4,6 +4,7 @@ import ./figures { dollars, percentage, short_dollars }
 import ./rules/bills { Bill, Cycle }
 import ./rules/costs { Basis }
 import ./rules/days { Closing }
+import ./rules/loans { Loan }
 import ./rules/money { Usd }
 import ./rules/proceeds { Home, Offer }
 import ./rules/sheet { Item, Line }
@@ -27,11 +28,17 @@ pub fn item_name(item: Item) -> Text {
 // Says how a line is worked out, as far as that's the same for every offer.
 pub fn item_note(item: Item) -> Text {
   match item {
-    :loan(loan) => "{short_dollars(loan.payoff)} through {locale.date(loan.good_through)}"
+    :loan(loan) => loan_note(loan)
     :cost(cost) => basis_note(cost.basis)
     :bill(bill) => bill_note(bill)
     :price | :buyer_agent | :repair_credit | :closing_help => ""
   }
+}
+
+fn loan_note(loan: Loan) -> Text {
+  quote = "{short_dollars(loan.payoff)} through {locale.date(loan.good_through)}"
+  if loan.daily_interest == 0 { return quote }
+  "{quote}, then {short_dollars(loan.daily_interest)} a day"
 }
 
 fn basis_note(basis: Basis) -> Text {
