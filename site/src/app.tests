@@ -1,6 +1,8 @@
 // A page test's clock starts on March 1, 2027.
 import json
-import test_tabs { css, open_blank_tab, open_tab }
+import test_tabs { BrowserTab, css, open_blank_tab, open_tab }
+import ./rules/costs { Cost }
+import ./rules/helpers { day }
 import ./rules/money { Usd }
 import ./rules/proceeds { Offer }
 import ./rules/sale { Entry, Sale }
@@ -47,6 +49,24 @@ test "three offers fit side by side at any width" {
   }
 }
 
+fn open_with(sale: Sale) -> BrowserTab {
+  tab = open_blank_tab()
+  tab.store(:local, "sale", json.encode(sale))
+  tab.visit("/")
+  tab
+}
+
+test "a long sheet is drawn whole, and not a page at a time" {
+  var sale = Sale.blank(day("2027-04-01"))
+  for id in 0..120 {
+    sale.save(:cost(Cost { id, name: "Fee", kind: :fee, basis: :flat(1) }))
+  }
+
+  tab = open_with(sale)
+  expect tab.count("Edit Fee") == 120
+  expect tab.texts(css(".is-total")) == ["The seller keeps −$120.00"]
+}
+
 fn read_figure(text: Str) -> Usd {
   plain = text.replace("—", "0").replace("−", "-").replace("$", "").replace(",", "")
   Usd.read(plain) else panic("that isn't a figure")
@@ -59,9 +79,7 @@ test "the figures that are drawn add up to the total, for any sale" (
   set_time_limit(5m)
   var sale = Sale { offers: [offer] }
   for entry in entries { sale.save(entry) }
-  tab = open_blank_tab()
-  tab.store(:local, "sale", json.encode(sale))
-  tab.visit("/")
+  tab = open_with(sale)
   lines = tab.texts(css(".is-price td + td > span, .is-line td + td > span")).map(read_figure)
   expect lines[0] == offer.price
   expect tab.texts(css(".is-total td + td")).map(read_figure) == [lines.sum()]
