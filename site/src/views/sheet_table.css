@@ -74,6 +74,8 @@ button.label :global(svg) {
 
 /* The column of the offer that's being edited is tinted. */
 @container sheet (width >= 38rem) {
+  .sheet :global(tr > :last-child) { padding-inline-end: 0.75rem; }
+
   [data-chosen="0"] :global(tr > :nth-child(2)),
   [data-chosen="1"] :global(tr > :nth-child(3)),
   [data-chosen="2"] :global(tr > :nth-child(4)) { background: var(--desk); }
