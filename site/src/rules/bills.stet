@@ -1,6 +1,5 @@
 // Bills that cover a run of days, such as property tax. One that repeats is carried forward to the
 // closing day, so a seller who has prepaid can end up owing if the closing slips far enough.
-import time
 import ./days { Closing, Day, Period }
 import ./money { Amount, Usd }
 import ./split { Split }

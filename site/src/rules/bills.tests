@@ -1,3 +1,4 @@
+import time
 import ./days { Party }
 import ./helpers { closing_on, day }
 
