@@ -9,13 +9,31 @@ pub data Loan { key id: Int, name: Text, payoff: Amount, good_through: Day, dail
 // Closing early earns nothing back here, since a lender collects the quoted figure and refunds any
 // excess afterward.
 pub fn Loan.extra_days(self, closing_day: Day) -> Int {
+  claim result == max(0, closing_day.day_number() - @good_through.day_number())
+
   max(0, time.days_between(@good_through, closing_day))
 }
 
 pub fn Loan.due_on(self, closing_day: Day) -> Usd {
+  claim never panics
   claim result >= @payoff
 
+  // The quote holds through its last day, and each day after that adds one day's interest.
+  spec days_late = closing_day.day_number() - @good_through.day_number()
+  claim if days_late <= 0 { result == @payoff }
+  claim if days_late > 0 {
+    result.units == @payoff.units + days_late * @daily_interest.units
+  }
+
   @payoff + @daily_interest * @extra_days(closing_day)
+}
+
+// A delay never lowers a payoff, and never adds more than the interest on the days that it lasts.
+pub proof fn delay_costs_only_its_days(loan: Loan, early: Day, late: Day) {
+  require early.day_number() <= late.day_number()
+
+  spec added = loan.due_on(late).units - loan.due_on(early).units
+  claim 0 <= added <= (late.day_number() - early.day_number()) * loan.daily_interest.units
 }
 
 test "interest is added for each day after the quote runs out" {
@@ -24,4 +42,5 @@ test "interest is added for each day after the quote runs out" {
   expect loan.due_on(time.Date { year: 2027, month: 2, day: 1 }) == 200_000
   expect loan.due_on(good_through) == 200_000
   expect loan.due_on(time.Date { year: 2027, month: 3, day: 1 }) == 200_121
+  expect loan.due_on(time.Date { year: 2028, month: 3, day: 1 }) == 211_192.50
 }
