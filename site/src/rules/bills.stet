@@ -1,5 +1,6 @@
 // Bills that cover a run of days, such as property tax. One that repeats is carried forward to the
 // closing day, so a seller who has prepaid can end up owing if the closing slips far enough.
+import time
 import ./days { Closing, Day, Period }
 import ./money { Amount, Usd }
 import ./split { Split }
@@ -33,9 +34,35 @@ pub fn is_in_order(first_day: Day, term: Term) -> Bool {
   }
 }
 
+// A monthly bill comes this many times in the years that can be entered.
+pub const max_periods = 12 * (days.last_year - days.first_year + 1)
+
+// Says whether the day with this number comes `count` cycles after `first_day`. It's the same day
+// of the month, or the last day of a month that's too short.
+pub spec fn is_cycles_after(
+  number: time.DayNumber,
+  first_day: Day,
+  cycle: Cycle,
+  count: Int,
+) -> Bool {
+  // These aren't read from Cycle's table, so that a slip there is caught.
+  months = match cycle {
+    :monthly => count
+    :quarterly => 3 * count
+    :half_yearly => 6 * count
+    :yearly => 12 * count
+  }
+
+  date = time.Date.from_day_number(number)
+  12 * (date.year - first_day.year) + date.month - first_day.month == months
+    and date.day == min(first_day.day, time.days_in_month(date.year, date.month))
+}
+
 // Divides the first bill, and each later one in which the seller has a day.
 pub fn Bill.splits(self, closing: Closing) -> List<Split> {
-  claim result.size >= 1 and result[0].period.start == @first_day.day_number()
+  claim never panics
+  claim terminates
+  claim 1 <= result.size <= max_periods and result[0].period.start == @first_day.day_number()
 
   // Each starts on the day after the one before it ends, so no day is skipped or billed twice.
   claim every i in 1..result.size { result[i].period.start == result[i - 1].period.end }
@@ -47,13 +74,32 @@ pub fn Bill.splits(self, closing: Closing) -> List<Split> {
     result.size == 1 and result[0].period.end == last_day.day_number() + 1
   }
 
-  claim every i in 0..result.size {
-    result[i] == split.divide(@amount, result[i].period, @is_paid(i), closing)
+  // Each lasts for one cycle of the calendar.
+  claim if @term is :repeats(cycle) {
+    every i, part in result { is_cycles_after(part.period.end, @first_day, cycle, i + 1) }
+  }
+
+  // The seller has paid none of them, all of them, or just the first.
+  claim if @payment == :unpaid {
+    every part in result { not part.is_prepaid }
+  }
+
+  claim if @payment == :kept_up {
+    every part in result { part.is_prepaid }
+  }
+
+  claim if @payment == :prepaid {
+    every i, part in result { part.is_prepaid == (i == 0) }
+  }
+
+  // Each is for the whole amount, and is divided at this closing.
+  claim every part in result {
+    part == split.divide(@amount, part.period, part.is_prepaid, closing)
   }
 
   periods = match @term {
     :once(last_day) => [Period { start: @first_day.day_number(), end: last_day.day_number() + 1 }]
-    :repeats(cycle) => periods_until(@first_day, cycle, closing.handover())
+    :repeats(cycle) => periods_until(@first_day, cycle, closing)
   }
 
   List.filled_by(periods.size, i => split.divide(@amount, periods[i], @is_paid(i), closing))
@@ -68,23 +114,27 @@ fn Bill.is_paid(self, position: Int) -> Bool {
   }
 }
 
-fn periods_until(first_day: Day, cycle: Cycle, handover: Int) -> List<Period> {
-  claim result.size >= 1 and result[0].start == first_day.day_number()
+fn periods_until(first_day: Day, cycle: Cycle, closing: Closing) -> List<Period> {
+  claim 1 <= result.size <= max_periods and result[0].start == first_day.day_number()
+  claim every i, period in result { is_cycles_after(period.end, first_day, cycle, i + 1) }
   claim every i in 1..result.size {
-    result[i].start == result[i - 1].end and result[i].start < handover
+    result[i].start == result[i - 1].end and result[i].start < closing.handover()
   }
 
-  claim result[result.size - 1].end >= handover
+  claim result[result.size - 1].end >= closing.handover()
 
   var periods = List<Period>(), start = first_day.day_number()
   loop {
+    invariant periods.size < max_periods and is_cycles_after(start, first_day, cycle, periods.size)
+    decreases max_periods - periods.size
+
     // Months are counted from the first day, so that a bill on the 31st returns there after
     // February.
     next = first_day.plus_months((periods.size + 1) * cycle.months)
       else panic("a closing comes long before the year 9999")
     end = next.day_number()
     periods.push(Period { start, end })
-    if end >= handover { return periods }
+    if end >= closing.handover() { return periods }
     start = end
   }
 }

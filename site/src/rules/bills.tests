@@ -66,6 +66,8 @@ test "the seller's days match a walk through the calendar" (
 }
 
 test "each cycle has its length" {
-  lengths = Cycle.all.map(cycle => periods_until(day("2027-01-01"), cycle, 0)[0].days())
+  lengths = Cycle.all.map(
+    cycle => periods_until(day("2027-01-01"), cycle, closing_on("2027-01-01"))[0].days()
+  )
   expect lengths == [31, 90, 181, 365]
 }
