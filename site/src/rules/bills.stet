@@ -141,12 +141,83 @@ fn periods_until(first_day: Day, cycle: Cycle, closing: Closing) -> List<Period>
 
 // Returns what the buyer owes the seller at closing. It's negative if the seller owes the buyer.
 pub fn Bill.credit(self, closing: Closing) -> Usd {
+  claim never panics
+  claim terminates
+
+  // Unpaid bills credit the buyer with the seller's parts, and paid ones credit the seller with the
+  // buyer's.
+  spec parts = @splits(closing)
+  claim if @payment == :unpaid { result.units == -parts.sum(part => part.seller.amount.units) }
+  claim if @payment == :kept_up { result.units == parts.sum(part => part.buyer.amount.units) }
+
+  // Once the closing is past the one period that was prepaid, the seller owes for the later ones.
+  claim if @payment == :prepaid {
+    if closing.handover() <= parts[0].period.end {
+      result == parts[0].buyer.amount
+    } else {
+      result.units == -parts[1..].sum(part => part.seller.amount.units)
+    }
+  }
+
+  // However it's paid, the seller ends up out of pocket by just the periods that were all theirs,
+  // and their part of the last.
+  spec bills_paid = match @payment {
+    :unpaid => 0
+    :prepaid => 1
+    :kept_up => parts.size
+  }
+
+  claim bills_paid * @amount.units - result.units
+    == (parts.size - 1) * @amount.units + parts[parts.size - 1].seller.amount.units
+
+  // A buyer never owes for more than one bill, nor a seller for more than have come.
+  claim -parts.size * @amount.units <= result.units <= @amount.units
+
   // A seller never gains by not paying a bill, and never pays again for days that they've paid for.
   claim if @payment == :unpaid { result <= 0 }
   claim if @payment == :kept_up { result >= 0 }
-  claim if @payment == :prepaid and closing.handover() <= @splits(closing)[0].period.end {
-    result >= 0
+  claim if @payment == :prepaid and closing.handover() <= parts[0].period.end { result >= 0 }
+
+  splits = @splits(closing)
+
+  // The buyer has no day in any period but the last.
+  prove every i in 0..splits.size - 1 { splits[i].buyer.days == 0 } by {
+    prove splits[i + 1].period.start < closing.handover()
   }
 
-  @splits(closing).sum(part => part.credit())
+  proof only_the_last_is_shared(splits, @amount)
+  proof credits_by_payment(splits)
+  splits.sum(part => part.credit())
+}
+
+proof fn credits_by_payment(parts: [Split]) {
+  require parts.size >= 1
+
+  spec credits = parts.sum(part => part.credit().units)
+  spec sellers = parts.sum(part => part.seller.amount.units)
+  claim if every part in parts { not part.is_prepaid } { credits == -sellers }
+  claim if every part in parts { part.is_prepaid } {
+    credits == parts.sum(part => part.buyer.amount.units)
+  }
+
+  claim if every i, part in parts { part.is_prepaid == (i == 0) } {
+    credits == parts[0].amount.units - sellers
+  } by {
+    prove parts[1..].sum(part => part.credit().units)
+      == -parts[1..].sum(part => part.seller.amount.units)
+  }
+
+  claim sellers == parts[0].seller.amount.units + parts[1..].sum(part => part.seller.amount.units)
+}
+
+proof fn only_the_last_is_shared(parts: [Split], amount: Amount) {
+  require parts.size >= 1 and every part in parts { part.amount == amount }
+  require every i in 0..parts.size - 1 { parts[i].buyer.days == 0 }
+
+  spec last = parts[parts.size - 1]
+  claim parts.sum(part => part.buyer.amount.units) == last.buyer.amount.units
+  claim parts.sum(part => part.seller.amount.units)
+    == (parts.size - 1) * amount.units + last.seller.amount.units
+
+  if parts.size > 1 { only_the_last_is_shared(parts[1..], amount) }
 }

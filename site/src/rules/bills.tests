@@ -71,3 +71,21 @@ test "each cycle has its length" {
   )
   expect lengths == [31, 90, 181, 365]
 }
+
+test "a yearly bill from a leap day ends with February, and returns to the 29th" {
+  tax = Bill {
+    ..march_dues(:prepaid),
+    amount: 3660,
+    first_day: day("2028-02-29"),
+    term: :repeats(:yearly),
+  }
+
+  closing = closing_on("2032-02-28")
+  expect tax.splits(closing).map(part => part.period.days()) == [365, 365, 365, 366]
+  expect tax.credit(closing) == -10_970
+}
+
+test "a closing before a bill starts gives back all that was prepaid, and charges nothing" {
+  credits = Payment.all.map(payment => march_dues(payment).credit(closing_on("2000-01-01")))
+  expect credits == [0, 310, 310]
+}
