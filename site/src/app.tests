@@ -2,9 +2,9 @@
 import json
 import test_tabs { BrowserTab, css, open_blank_tab, open_tab }
 import ./rules/costs { Cost }
-import ./rules/helpers { day }
+import ./rules/helpers { day, largest_loans }
 import ./rules/money { Usd }
-import ./rules/proceeds { Offer }
+import ./rules/proceeds { Home, Offer }
 import ./rules/sale { Entry, Sale }
 
 with test_tabs
@@ -59,12 +59,30 @@ fn open_with(sale: Sale) -> BrowserTab {
 test "a long sheet is drawn whole, and not a page at a time" {
   var sale = Sale.blank(day("2027-04-01"))
   for id in 0..120 {
-    sale.save(:cost(Cost { id, name: "Fee", kind: :fee, basis: :flat(1) }))
+    expect sale.save(:cost(Cost { id, name: "Fee", kind: :fee, basis: :flat(1) }))
   }
 
   tab = open_with(sale)
   expect tab.count("Edit Fee") == 120
   expect tab.texts(css(".is-total")) == ["The seller keeps −$120.00"]
+}
+
+test "the largest sheet is drawn to the cent, and the editor says why it can't grow" {
+  set_time_limit(3m)
+  tab = open_with(Sale {
+    ..Sale.blank(day("2099-12-31")),
+    home: Home { loans: largest_loans(2464) },
+  })
+
+  tab.click(css("[aria-label='Add a loan']"))
+  tab.type(css("[name=name]"), "X")
+  tab.type(css("[name=payoff]"), ".01")
+  tab.type(css("[name=daily_interest]"), "1000000000")
+  tab.click(css(".editor .primary"))
+  expect tab.texts(css(".editor .alert")) == ["That would make the sheet too large to add up."]
+  tab.type(css("[name=daily_interest]"), "")
+  tab.click(css(".editor .primary"))
+  expect tab.texts(css(".is-total")) == ["The seller keeps −$89,997,600,000,000,000.01"]
 }
 
 fn read_figure(text: Str) -> Usd {
@@ -78,7 +96,7 @@ test "the figures that are drawn add up to the total, for any sale" (
 ) {
   set_time_limit(5m)
   var sale = Sale { offers: [offer] }
-  for entry in entries { sale.save(entry) }
+  for entry in entries { expect sale.save(entry) }
   tab = open_with(sale)
   lines = tab.texts(css(".is-price td + td > span, .is-line td + td > span")).map(read_figure)
   expect lines[0] == offer.price

@@ -43,13 +43,14 @@ pub fn today() -> Day {
 pub fn choose_offer(id: Int) { (@chosen_id, @last_control) = (id, none) }
 
 // A run of changes from one `control`, such as the keys of a price, is undone all at once.
-pub fn change(make_change: pure fn(edit Sale), control: Str? = none) {
+pub fn change<R: Owned>(make_change: pure fn(edit Sale) -> R, control: Str? = none) -> R {
   before = @current
-  @slot.change(make_change)
-  if @current == before { return }
+  answer = @slot.change(make_change)
+  if @current == before { return answer }
   if control is none or control != @last_control { @history.record(before) }
   @last_control = control
   offer_undo.stop()
+  answer
 }
 
 pub fn change_offer(id: Int, make_change: pure fn(edit Offer), control: Str? = none) {

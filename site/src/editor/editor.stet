@@ -14,8 +14,9 @@ import ./loan_form { LoanForm }
 pub type Subject = cost(Kind, Cost?) | loan(Loan?) | bill(Bill?)
 
 var subject: Subject? = none
+var is_too_large = false
 
-pub fn open(take chosen: Subject) { @subject = chosen }
+pub fn open(take chosen: Subject) { (@subject, @is_too_large) = (chosen, false) }
 
 pub fn close() { @subject = none }
 
@@ -23,8 +24,8 @@ pub fn close() { @subject = none }
 pub fn new_id() -> Int { Random.below(1 << 50) }
 
 pub fn save(entry: Entry) {
-  desk.change(sale => sale.save(entry))
-  close()
+  @is_too_large = not desk.change(sale => sale.save(entry))
+  if not @is_too_large { close() }
 }
 
 pub fn remove(entry: Entry) {
@@ -74,6 +75,9 @@ pub view Editor() {
       on.close={close()}
     >
       <h2>{subject.title()}</h2>
+      if @is_too_large {
+        <p class="alert danger" role="alert">"That would make the sheet too large to add up."</p>
+      }
       match subject {
         :cost(kind, cost) => <CostForm key={cost?.id} kind={kind} cost={cost}/>
         :loan(loan) => <LoanForm key={loan?.id} loan={loan}/>

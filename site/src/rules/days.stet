@@ -7,6 +7,8 @@ pub const last_year = 2099
 // A date field passes through the years 2, 20 and 202 on its way to 2027, and this keeps those out.
 pub type Day = time.Date where first_year <= it.year <= last_year, "Use a date from 2000 to 2099."
 
+pub const latest_day: Day = time.Date { year: last_year, month: 12, day: 31 }
+
 pub type Party = seller | buyer
 
 // Whether the closing day itself is the buyer's or the seller's is a matter of local custom.

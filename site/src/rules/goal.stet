@@ -16,19 +16,18 @@ pub const max_cost_percent = 90
 
 // Finds the lowest price at which the seller keeps `goal`, on the offer's other terms.
 pub fn price_for(home: Home, offer: Offer, goal: Amount, step: Step) -> Answer {
-  // The price really yields the goal.
-  claim if result is :price(price) {
-    if home.proceeds(Offer { ..offer, price }) returns kept { kept >= goal }
-  }
+  require home.is_in_range()
+  claim never panics
+  claim terminates
 
+  // The price really yields the goal.
+  claim if result is :price(price) { home.proceeds(Offer { ..offer, price }) >= goal }
   claim if result is :price(price) { price.units % step.cents == 0 }
 
   // If any round price yields it, then that one or a lower one is found.
   claim every price: Amount {
-    if home.proceeds(Offer { ..offer, price }) returns kept {
-      if kept >= goal and price.units % step.cents == 0 {
-        result is :costs_too_high or (result is :price(found) and found <= price)
-      }
+    if home.proceeds(Offer { ..offer, price }) >= goal and price.units % step.cents == 0 {
+      result is :costs_too_high or (result is :price(found) and found <= price)
     }
   }
 
@@ -51,6 +50,8 @@ pub fn price_for(home: Home, offer: Offer, goal: Amount, step: Step) -> Answer {
 // search could miss it. But costs never fall as the price rises. So a price that's $800 short has
 // to go up by at least $800, and raising it by just its shortfall never jumps over the answer.
 fn lowest_price(home: Home, buyer_agent: Percent, needed: Usd, step: Step) -> Amount? {
+  require home.is_in_range()
+  require needed.units.abs() <= proceeds.max_total.units + 3 * max_amount.units
   claim if result is some(found) { is_enough(home, buyer_agent, needed, step, found) }
   claim every other: Amount {
     if is_enough(home, buyer_agent, needed, step, other) {

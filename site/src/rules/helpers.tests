@@ -3,6 +3,7 @@ import ./bills { Bill }
 import ./costs { Cost }
 import ./days { Closing, Day, Party }
 import ./loans { Loan }
+import ./money { max_amount }
 import ./proceeds { Home, Offer }
 
 pub fn day(text: Str) -> Day { time.Date.parse(text) else panic("that isn't a date") }
@@ -58,4 +59,15 @@ pub fn small_offer() -> Offer {
     repair_credit: 1500,
     closing_help: 700,
   }
+}
+
+// By the end of 2099, each comes to $36,525 billion. 2,464 of them are just in range.
+pub fn largest_loans(count: Size) -> List<Loan> {
+  List.filled_by(count, id => Loan {
+    id,
+    name: "Loan {id}",
+    payoff: max_amount,
+    good_through: day("2000-01-01"),
+    daily_interest: max_amount,
+  })
 }

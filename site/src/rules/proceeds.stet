@@ -1,9 +1,11 @@
 // What a seller keeps from an offer.
-import ./bills { Bill }
+import ./bills { Bill, max_periods }
 import ./costs { Cost }
 import ./days { Closing, Day, Party }
 import ./loans { Loan }
 import ./money { Amount, Percent, Usd }
+
+part proofs/proceeds
 
 // What's the same whoever buys.
 pub data Home {
@@ -28,22 +30,90 @@ pub fn Home.closing(self, offer: Offer) -> Closing {
   Closing { day: offer.closing_day, belongs_to: @closing_day_owner }
 }
 
+// A Usd overflows a little past this.
+pub const max_total: Usd = 90_000_000_000_000_000
+
+// No line is larger than a century of the highest daily interest.
+const max_line_cents = 4_000_000_000_000_000
+type LineCents = Int where 0 <= it <= max_line_cents
+
+// These return the most that a line can come to.
+fn most_of_cost(cost: Cost) -> LineCents { cost.at(money.max_amount).units }
+
+fn most_of_loan(loan: Loan) -> LineCents { loan.due_on(days.latest_day).units }
+
+fn most_of_bill(bill: Bill) -> LineCents { bill.amount.units * max_periods }
+
+// Says whether the lines can be added up at any price and on any closing day.
+pub fn Home.is_in_range(self) -> Bool {
+  claim never panics
+  claim result
+    == (@costs.sum(most_of_cost) + @loans.sum(most_of_loan) + @bills.sum(most_of_bill)
+      <= max_total.units)
+
+  // No real sheet is turned away.
+  claim if @costs.size + @loans.size + @bills.size <= 2000 { result } by {
+    sum_bounds(@costs, cost => most_of_cost(cost), 0, max_line_cents)
+    sum_bounds(@loans, loan => most_of_loan(loan), 0, max_line_cents)
+    sum_bounds(@bills, bill => most_of_bill(bill), 0, max_line_cents)
+  }
+
+  @costs.sum(cost => i128(most_of_cost(cost)))
+      + @loans.sum(loan => i128(most_of_loan(loan)))
+      + @bills.sum(bill => i128(most_of_bill(bill)))
+    <= max_total.units
+}
+
 // Returns what the seller walks away with. It's negative if they have to bring money to closing.
 pub fn Home.proceeds(self, offer: Offer) -> Usd {
+  require @is_in_range()
+  claim never panics
+  claim terminates
+
+  // Each cost, loan, credit and bill is counted once, at this offer's price and closing.
+  spec closing = Closing { day: offer.closing_day, belongs_to: @closing_day_owner }
+  claim result.units
+    == offer.price.units
+      - @selling_cents(offer.price, offer.buyer_agent)
+      - @loans.sum(loan => loan.due_on(offer.closing_day).units)
+      - offer.repair_credit.units
+      - offer.closing_help.units
+      + @bills.sum(bill => bill.credit(closing).units)
+
   offer.price - @selling_costs(offer.price, offer.buyer_agent) - @settlements(offer)
 }
 
 // Adds up all that can change with the price.
 pub fn Home.selling_costs(self, price: Amount, buyer_agent: Percent) -> Usd {
+  require @is_in_range()
+  claim never panics
   claim result.units == @selling_cents(price, buyer_agent)
 
+  proof costs_fit(self, price)
   @costs.sum(cost => cost.at(price)) + money.percent_of(price, buyer_agent)
 }
 
 // Adds up the rest, which is what the seller owes to lenders and to the buyer.
 pub fn Home.settlements(self, offer: Offer) -> Usd {
+  require @is_in_range()
+  claim never panics
+  claim result.units.abs()
+    <= @loans.sum(most_of_loan) + @bills.sum(most_of_bill) + 2 * money.max_amount.units
+
+  closing = @closing(offer)
+  proof loans_fit(self, offer.closing_day)
+  proof bills_fit(self, closing)
   payoffs = @loans.sum(loan => loan.due_on(offer.closing_day))
-  bill_credits = @bills.sum(bill => bill.credit(@closing(offer)))
+
+  // The prover can't rule out an overflow inside a `sum` here, so this is a loop.
+  var bill_credits: Usd = 0
+  for i, bill in @bills {
+    invariant bill_credits.units == @bills[..i].sum(it => it.credit(closing).units)
+
+    prove @bills[..i + 1].sum(it => it.credit(closing).units).abs() <= max_total.units
+    bill_credits += bill.credit(closing)
+  }
+
   payoffs + offer.repair_credit + offer.closing_help - bill_credits
 }
 

@@ -49,16 +49,27 @@ pub fn Entry.name(self) -> Text {
   }
 }
 
-// Replaces the entry that has this one's id, or adds it if there's none.
-pub fn Sale.save(edit self, entry: Entry) {
+// Replaces the entry that has this one's id, or adds it if there's none. Returns false if the lines
+// would then be too large to add up.
+pub fn Sale.save(edit self, entry: Entry) -> Bool {
+  claim if result { @home.is_in_range() } else { identical(self, old self) }
+  claim if old (@home.costs.size + @home.loans.size + @home.bills.size) < 2000 { result }
+
+  var home = @home
   match entry {
-    :cost(cost) => put(edit @home.costs, cost, it => it.id)
-    :loan(loan) => put(edit @home.loans, loan, it => it.id)
-    :bill(bill) => put(edit @home.bills, bill, it => it.id)
+    :cost(cost) => put(edit home.costs, cost, it => it.id)
+    :loan(loan) => put(edit home.loans, loan, it => it.id)
+    :bill(bill) => put(edit home.bills, bill, it => it.id)
   }
+
+  if not home.is_in_range() { return false }
+  @home = home
+  true
 }
 
 pub fn Sale.remove(edit self, entry: Entry) {
+  claim if old @home.is_in_range() { @home.is_in_range() }
+
   match entry {
     :cost(cost) => @home.costs.retain(other => other.id != cost.id)
     :loan(loan) => @home.loans.retain(other => other.id != loan.id)
@@ -83,7 +94,10 @@ fn free_id(taken: [Int]) -> Int {
 
 // Reads a sale that was saved or sent, which may have been changed by hand on the way.
 pub fn Sale.read(text: Str) -> Sale? {
+  claim if result is some(sale) { sale.home.is_in_range() }
+
   sale = try json.try_decode<Sale>(text)
+  if not sale.home.is_in_range() { return none }
   id_lists = [
     sale.offers.map(offer => offer.id),
     sale.home.costs.map(cost => cost.id),

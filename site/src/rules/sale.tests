@@ -1,4 +1,4 @@
-import ./helpers { small_home, small_offer }
+import ./helpers { day, largest_loans, small_home, small_offer }
 
 fn small_sale() -> Sale { Sale { home: small_home(), offers: [small_offer()] } }
 
@@ -14,8 +14,8 @@ test "a sale has from one to three offers" {
 test "saving replaces an entry in its place, or adds a new one at the end" {
   var sale = small_sale()
   agent = small_home().costs[1]
-  sale.save(:cost(Cost { ..agent, name: "Broker" }))
-  sale.save(:cost(Cost { ..agent, id: 4, name: "Referral" }))
+  expect sale.save(:cost(Cost { ..agent, name: "Broker" }))
+  expect sale.save(:cost(Cost { ..agent, id: 4, name: "Referral" }))
   sale.remove(:cost(small_home().costs[0]))
   expect sale.home.costs.map(cost => "{cost.id} {cost.name}")
     == ["2 Broker", "3 Title", "4 Referral"]
@@ -24,7 +24,7 @@ test "saving replaces an entry in its place, or adds a new one at the end" {
 test "a sale reads back after any changes" (changes: List<(Entry, Bool)>) {
   var sale = small_sale()
   for (entry, is_saved) in changes {
-    if is_saved { sale.save(entry) } else { sale.remove(entry) }
+    if is_saved { expect sale.save(entry) } else { sale.remove(entry) }
   }
 
   expect Sale.read(json.encode(sale)) == sale
@@ -35,4 +35,21 @@ test "a sale that breaks the rules isn't read" {
   expect Sale.read(text.replace(`"id":2`, `"id":1`)) is none
   expect Sale.read(text.replace("300000.00", "-1")) is none
   expect Sale.read(text.replace("2027-03-22", "9999-03-22")) is none
+}
+
+test "a sale whose total could overflow isn't read" {
+  sale = Sale { home: Home { loans: largest_loans(each(2465, 2600)) }, offers: [small_offer()] }
+  expect Sale.read(json.encode(sale)) is none
+}
+
+test "the largest sale can be worked out, and takes another loan only in place of one" {
+  offer = Offer { id: 1, price: 0, closing_day: day("2099-12-31") }
+  loans = largest_loans(2465)
+  var sale = Sale { home: Home { loans: loans[1..] }, offers: [offer] }
+  expect Sale.read(json.encode(sale)) == sale
+  expect sale.home.proceeds(offer) == -89_997_600_000_000_000
+  expect goal.price_for(sale.home, offer, money.max_amount, :thousand) == :out_of_reach
+  expect not sale.save(:loan(loans[0])) and sale.home.loans.size == 2464
+  sale.remove(:loan(loans[1]))
+  expect sale.save(:loan(loans[0]))
 }

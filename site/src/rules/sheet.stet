@@ -40,8 +40,12 @@ pub data Line { item: Item, amount: Usd }
 
 // Every offer on a home has the same items in the same order, so their lines can go side by side.
 pub fn itemize(home: Home, offer: Offer) -> List<Line> {
+  require home.is_in_range()
+  claim never panics
+  claim terminates
+
   // Nothing is taken from the seller that isn't on the sheet, and nothing on it is left uncounted.
-  claim if home.proceeds(offer) returns kept { total(result) == kept }
+  claim total_cents(result) == home.proceeds(offer).units
 
   buyer_agent = money.percent_of(offer.price, offer.buyer_agent)
   var lines: List<Line> = [Line { item: :price, amount: offer.price }]
@@ -55,24 +59,24 @@ pub fn itemize(home: Home, offer: Offer) -> List<Line> {
 }
 
 fn loan_lines(loans: [Loan], closing_day: Day) -> List<Line> {
-  claim total(result) == -loans.sum(loan => loan.due_on(closing_day))
+  claim total_cents(result) == -loans.sum(loan => loan.due_on(closing_day).units)
 
   loans.map(loan => Line { item: :loan(loan), amount: -loan.due_on(closing_day) })
 }
 
 fn cost_lines(costs: [Cost], price: Amount) -> List<Line> {
-  claim total(result) == -costs.sum(cost => cost.at(price))
+  claim total_cents(result) == -costs.sum(cost => cost.cents_at(price))
 
   costs.map(cost => Line { item: :cost(cost), amount: -cost.at(price) })
 }
 
 fn bill_lines(bills: [Bill], closing: Closing) -> List<Line> {
-  claim total(result) == bills.sum(bill => bill.credit(closing))
+  claim total_cents(result) == bills.sum(bill => bill.credit(closing).units)
 
   bills.map(bill => Line { item: :bill(bill), amount: bill.credit(closing) })
 }
 
-spec fn total(lines: [Line]) -> Usd { lines.sum(line => line.amount) }
+spec fn total_cents(lines: [Line]) -> Int { lines.sum(line => line.amount.units) }
 
 pub fn subtotal(lines: [Line], section: Section) -> Usd {
   lines.filter(line => line.item.section() == section).sum(line => line.amount)
