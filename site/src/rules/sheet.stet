@@ -38,7 +38,28 @@ pub fn Item.section(self) -> Section {
 // `amount` is what the line adds to the seller's proceeds, so a charge is negative.
 pub data Line { item: Item, amount: Usd }
 
-// Every offer on a home has the same items in the same order, so their lines can go side by side.
+// What a line should add to the proceeds, in cents.
+spec fn Item.cents(self, home: Home, offer: Offer) -> Int {
+  match self {
+    :price => offer.price.units
+    :loan(loan) => -loan.due_on(offer.closing_day).units
+    :cost(cost) => -cost.cents_at(offer.price)
+    :buyer_agent => -((offer.price.units * offer.buyer_agent.units + 500_000) / 1_000_000)
+    :repair_credit => -offer.repair_credit.units
+    :closing_help => -offer.closing_help.units
+    :bill(bill) =>
+      bill.credit(Closing { day: offer.closing_day, belongs_to: home.closing_day_owner }).units
+  }
+}
+
+spec fn items_of(home: Home) -> [Item] {
+  [Item.price]
+    + home.loans.map(loan => Item.loan(loan))
+    + home.costs.map(cost => Item.cost(cost))
+    + [Item.buyer_agent, :repair_credit, :closing_help]
+    + home.bills.map(bill => Item.bill(bill))
+}
+
 pub fn itemize(home: Home, offer: Offer) -> List<Line> {
   require home.is_in_range()
   claim never panics
@@ -46,6 +67,12 @@ pub fn itemize(home: Home, offer: Offer) -> List<Line> {
 
   // Nothing is taken from the seller that isn't on the sheet, and nothing on it is left uncounted.
   claim total_cents(result) == home.proceeds(offer).units
+
+  // Every offer on a home has the same items in the same order, so their lines can go side by side.
+  claim result.map(line => line.item) == items_of(home)
+
+  // Each figure stands beside its own item.
+  claim every line in result { line.amount.units == line.item.cents(home, offer) }
 
   buyer_agent = money.percent_of(offer.price, offer.buyer_agent)
   var lines: List<Line> = [Line { item: :price, amount: offer.price }]
