@@ -1,6 +1,6 @@
 // The lines of the proceeds sheet.
 import ./bills { Bill }
-import ./costs { Cost }
+import ./costs { Cost, Kind }
 import ./days { Closing, Day }
 import ./loans { Loan }
 import ./money { Amount, Usd }
@@ -73,6 +73,7 @@ pub fn itemize(home: Home, offer: Offer) -> List<Line> {
 
   // Each figure stands beside its own item.
   claim every line in result { line.amount.units == line.item.cents(home, offer) }
+  claim every section: Section { section_cents(result, section) == section.cents(home, offer) }
 
   buyer_agent = money.percent_of(offer.price, offer.buyer_agent)
   var lines: List<Line> = [Line { item: :price, amount: offer.price }]
@@ -87,24 +88,93 @@ pub fn itemize(home: Home, offer: Offer) -> List<Line> {
 
 fn loan_lines(loans: [Loan], closing_day: Day) -> List<Line> {
   claim total_cents(result) == -loans.sum(loan => loan.due_on(closing_day).units)
+  claim every section: Section {
+    section_cents(result, section) == if section == :loans { total_cents(result) } else { 0 }
+  }
 
   loans.map(loan => Line { item: :loan(loan), amount: -loan.due_on(closing_day) })
 }
 
 fn cost_lines(costs: [Cost], price: Amount) -> List<Line> {
   claim total_cents(result) == -costs.sum(cost => cost.cents_at(price))
+  claim section_cents(result, :commissions) == -cents_of_kind(costs, :commission, price)
+  claim section_cents(result, :fees) == -cents_of_kind(costs, :fee, price)
+  claim every section: Section {
+    section is :commissions | :fees or section_cents(result, section) == 0
+  }
 
   costs.map(cost => Line { item: :cost(cost), amount: -cost.at(price) })
 }
 
 fn bill_lines(bills: [Bill], closing: Closing) -> List<Line> {
   claim total_cents(result) == bills.sum(bill => bill.credit(closing).units)
+  claim every section: Section {
+    section_cents(result, section) == if section == :bills { total_cents(result) } else { 0 }
+  }
 
   bills.map(bill => Line { item: :bill(bill), amount: bill.credit(closing) })
 }
 
 spec fn total_cents(lines: [Line]) -> Int { lines.sum(line => line.amount.units) }
 
-pub fn subtotal(lines: [Line], section: Section) -> Usd {
-  lines.filter(line => line.item.section() == section).sum(line => line.amount)
+// What one section of the sheet adds to the proceeds, which is nearly always negative.
+pub data Subtotal { key section: Section, amount: Usd }
+
+// Says where the price goes.
+pub fn subtotals(home: Home, offer: Offer) -> List<Subtotal> {
+  require home.is_in_range()
+  claim offer.price.units + result.sum(it => it.amount.units) == home.proceeds(offer).units
+
+  // Each section is listed once, and has just what its title says.
+  claim result.map(it => it.section) == [Section.loans, :commissions, :fees, :credits, :bills]
+  claim every it in result { it.amount.units == it.section.cents(home, offer) }
+
+  lines = itemize(home, offer)
+  proof sections_add_up(lines)
+  [
+    subtotal(lines, :loans),
+    subtotal(lines, :commissions),
+    subtotal(lines, :fees),
+    subtotal(lines, :credits),
+    subtotal(lines, :bills),
+  ]
+}
+
+// What a section should add to the proceeds, in cents. It doesn't use `Item.section`, so that a
+// slip there is caught.
+spec fn Section.cents(self, home: Home, offer: Offer) -> Int {
+  match self {
+    :price => offer.price.units
+    :loans => -home.loans.sum(loan => loan.due_on(offer.closing_day).units)
+    :commissions =>
+      Item.buyer_agent.cents(home, offer) - cents_of_kind(home.costs, :commission, offer.price)
+    :fees => -cents_of_kind(home.costs, :fee, offer.price)
+    :credits => -offer.repair_credit.units - offer.closing_help.units
+    :bills => home.bills.sum(bill => bill.credit(home.closing(offer)).units)
+  }
+}
+
+spec fn cents_of_kind(costs: [Cost], kind: Kind, price: Amount) -> Int {
+  costs.sum(cost => if cost.kind == kind { cost.cents_at(price) } else { 0 })
+}
+
+spec fn section_cents(lines: [Line], section: Section) -> Int {
+  lines.sum(line => if line.item.section() == section { line.amount.units } else { 0 })
+}
+
+proof fn sections_add_up(lines: [Line]) {
+  claim total_cents(lines)
+    == section_cents(lines, :price)
+      + section_cents(lines, :loans)
+      + section_cents(lines, :commissions)
+      + section_cents(lines, :fees)
+      + section_cents(lines, :credits)
+      + section_cents(lines, :bills)
+}
+
+fn subtotal(lines: [Line], section: Section) -> Subtotal {
+  claim result.section == section and result.amount.units == section_cents(lines, section)
+
+  amount = lines.filter(line => line.item.section() == section).sum(line => line.amount)
+  Subtotal { section, amount }
 }

@@ -4,15 +4,12 @@ import ../figures { dollars, short_dollars, signed_dollars }
 import ../house { Point }
 import ../rules/money { Usd }
 import ../rules/proceeds { Home, Offer }
-import ../rules/sheet { Section }
+import ../rules/sheet { Subtotal }
 import ../words { offer_name }
-
-// What one section of the sheet adds to the proceeds, which is nearly always negative.
-data Subtotal { key section: Section, amount: Usd }
 
 pub view Summary(home: Home, offer: Offer) {
   live kept = home.proceeds(offer)
-  live subtotals = subtotals_for(home, offer)
+  live subtotals = sheet.subtotals(home, offer)
 
   <section
     class="panel summary screen-only"
@@ -36,12 +33,6 @@ pub view Summary(home: Home, offer: Offer) {
       </dl>
     </div>
   </section>
-}
-
-fn subtotals_for(home: Home, offer: Offer) -> List<Subtotal> {
-  lines = sheet.itemize(home, offer)
-  sections = Section.all.filter(section => section != :price)
-  sections.map(section => Subtotal { section, amount: sheet.subtotal(lines, section) })
 }
 
 fn explain(kept: Usd, offer: Offer) -> Text {
