@@ -74,7 +74,9 @@ pub fn itemize(home: Home, offer: Offer) -> List<Line> {
   // Each figure stands beside its own item.
   claim every line in result { line.amount.units == line.item.cents(home, offer) }
   claim every section: Section { section_cents(result, section) == section.cents(home, offer) }
+  claim gross_cents(result) <= max_gross_cents
 
+  proof proceeds.lines_fit(home, offer)
   buyer_agent = money.percent_of(offer.price, offer.buyer_agent)
   var lines: List<Line> = [Line { item: :price, amount: offer.price }]
   lines.append(loan_lines(home.loans, offer.closing_day))
@@ -87,6 +89,7 @@ pub fn itemize(home: Home, offer: Offer) -> List<Line> {
 }
 
 fn loan_lines(loans: [Loan], closing_day: Day) -> List<Line> {
+  claim gross_cents(result) == loans.sum(loan => loan.due_on(closing_day).units)
   claim total_cents(result) == -loans.sum(loan => loan.due_on(closing_day).units)
   claim every section: Section {
     section_cents(result, section) == if section == :loans { total_cents(result) } else { 0 }
@@ -96,6 +99,7 @@ fn loan_lines(loans: [Loan], closing_day: Day) -> List<Line> {
 }
 
 fn cost_lines(costs: [Cost], price: Amount) -> List<Line> {
+  claim gross_cents(result) == costs.sum(cost => cost.at(price).units)
   claim total_cents(result) == -costs.sum(cost => cost.cents_at(price))
   claim section_cents(result, :commissions) == -cents_of_kind(costs, :commission, price)
   claim section_cents(result, :fees) == -cents_of_kind(costs, :fee, price)
@@ -107,6 +111,7 @@ fn cost_lines(costs: [Cost], price: Amount) -> List<Line> {
 }
 
 fn bill_lines(bills: [Bill], closing: Closing) -> List<Line> {
+  claim gross_cents(result) == bills.sum(bill => bill.credit(closing).units.abs())
   claim total_cents(result) == bills.sum(bill => bill.credit(closing).units)
   claim every section: Section {
     section_cents(result, section) == if section == :bills { total_cents(result) } else { 0 }
@@ -117,12 +122,20 @@ fn bill_lines(bills: [Bill], closing: Closing) -> List<Line> {
 
 spec fn total_cents(lines: [Line]) -> Int { lines.sum(line => line.amount.units) }
 
+// What the lines come to without their signs, which limits every subtotal.
+spec fn gross_cents(lines: [Line]) -> Int { lines.sum(line => line.amount.units.abs()) }
+
+// An offer adds four lines to the home's.
+const max_gross_cents = proceeds.max_total.units + 4 * money.max_amount.units
+
 // What one section of the sheet adds to the proceeds, which is nearly always negative.
 pub data Subtotal { key section: Section, amount: Usd }
 
 // Says where the price goes.
 pub fn subtotals(home: Home, offer: Offer) -> List<Subtotal> {
   require home.is_in_range()
+  claim never panics
+  claim terminates
   claim offer.price.units + result.sum(it => it.amount.units) == home.proceeds(offer).units
 
   // Each section is listed once, and has just what its title says.
@@ -173,8 +186,15 @@ proof fn sections_add_up(lines: [Line]) {
 }
 
 fn subtotal(lines: [Line], section: Section) -> Subtotal {
+  proved require gross_cents(lines) <= max_gross_cents
   claim result.section == section and result.amount.units == section_cents(lines, section)
 
-  amount = lines.filter(line => line.item.section() == section).sum(line => line.amount)
-  Subtotal { section, amount }
+  own = lines.filter(line => line.item.section() == section)
+  proof proceeds.running_sums_fit(own, line => line.amount.units, line => line.amount.units.abs())
+  prove gross_cents(own) <= gross_cents(lines)
+  prove every count in 0..=own.size {
+    own[..count].sum(line => line.amount.units).abs() <= max_gross_cents
+  }
+
+  Subtotal { section, amount: own.sum(line => line.amount) }
 }

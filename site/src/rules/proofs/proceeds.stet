@@ -39,9 +39,24 @@ proof fn bills_fit(home: Home, closing: Closing) {
   running_sums_fit(home.bills, bill => bill.credit(closing).units, bill => most_of_bill(bill))
 }
 
-proof fn running_sums_fit<T: Exact>(items: [T], cents: fn(T) -> Int, most: fn(T) -> Int) {
+pub proof fn running_sums_fit<T: Exact>(items: [T], cents: fn(T) -> Int, most: fn(T) -> Int) {
   require every item in items { cents(item).abs() <= most(item) }
   claim every count in 0..=items.size { items[..count].sum(cents).abs() <= items.sum(most) }
 
   if items.size > 0 { running_sums_fit(items[..items.size - 1], cents, most) }
+}
+
+// The lines would fit even if none offset another, so any selection of them does.
+pub proof fn lines_fit(home: Home, offer: Offer) {
+  require home.is_in_range()
+
+  spec closing = home.closing(offer)
+  claim home.costs.sum(cost => cost.at(offer.price).units)
+      + home.loans.sum(loan => loan.due_on(offer.closing_day).units)
+      + home.bills.sum(bill => bill.credit(closing).units.abs())
+    <= max_total.units
+
+  costs_fit(home, offer.price)
+  loans_fit(home, offer.closing_day)
+  sum_le(home.bills, bill => bill.credit(closing).units.abs(), bill => most_of_bill(bill))
 }
