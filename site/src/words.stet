@@ -79,8 +79,6 @@ pub fn line_note(line: Line, home: Home, offer: Offer) -> Text {
   }
 }
 
-fn days_owed(bill: Bill, closing: Closing) -> Text {
-  day_count(bill.splits(closing).sum(part => part.owed().days))
-}
+fn days_owed(bill: Bill, closing: Closing) -> Text { day_count(bill.days_owed(closing)) }
 
 pub fn day_count(days: Int) -> Text { days.with_noun("day", "days") }

@@ -190,6 +190,57 @@ pub fn Bill.credit(self, closing: Closing) -> Usd {
   splits.sum(part => part.credit())
 }
 
+// Returns how many days `credit` is for.
+pub fn Bill.days_owed(self, closing: Closing) -> Int {
+  claim never panics
+  claim terminates
+
+  spec parts = @splits(closing)
+  spec start = @first_day.day_number()
+  spec end = parts[parts.size - 1].period.end
+  spec paid_until = match @payment {
+    :unpaid => start
+    :prepaid => parts[0].period.end
+    :kept_up => end
+  }
+
+  // They're the bill's days between the end of what's paid and the handover, whichever comes first.
+  claim result == (max(start, min(closing.handover(), end)) - paid_until).abs()
+
+  splits = @splits(closing)
+  prove every part in splits {
+    part.seller.days
+      == max(part.period.start, min(closing.handover(), part.period.end)) - part.period.start
+  }
+
+  proof if @payment != :prepaid {
+    days_add_up(splits, closing.handover())
+  } else if splits.size > 1 {
+    days_add_up(splits[1..], closing.handover())
+  }
+
+  splits.sum(part => part.owed().days)
+}
+
+proof fn days_add_up(parts: [Split], handover: Int) {
+  require parts.size >= 1
+  require every i in 1..parts.size { parts[i].period.start == parts[i - 1].period.end }
+  require every part in parts {
+    part.is_prepaid == parts[0].is_prepaid
+      and part.seller.days
+        == max(part.period.start, min(handover, part.period.end)) - part.period.start
+  }
+
+  spec start = parts[0].period.start
+  spec end = parts[parts.size - 1].period.end
+  spec cut = max(start, min(handover, end))
+  claim start < end
+  claim parts.sum(part => part.owed().days)
+    == if parts[0].is_prepaid { end - cut } else { cut - start }
+
+  if parts.size > 1 { days_add_up(parts[1..], handover) }
+}
+
 proof fn credits_by_payment(parts: [Split]) {
   require parts.size >= 1
 

@@ -89,3 +89,10 @@ test "a closing before a bill starts gives back all that was prepaid, and charge
   credits = Payment.all.map(payment => march_dues(payment).credit(closing_on("2000-01-01")))
   expect credits == [0, 310, 310]
 }
+
+test "the days that are owed run between the closing and the end of what's paid" {
+  expect Payment.all.map(payment => march_dues(payment).days_owed(closing_on("2027-03-22")))
+    == [21, 10, 10]
+  expect Payment.all.map(payment => march_dues(payment).days_owed(closing_on("2027-05-03")))
+    == [63, 32, 29]
+}
