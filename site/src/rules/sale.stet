@@ -49,11 +49,52 @@ pub fn Entry.name(self) -> Text {
   }
 }
 
+spec fn has_entry(home: Home, entry: Entry) -> Bool {
+  match entry {
+    :cost(cost) => home.costs.has(cost)
+    :loan(loan) => home.loans.has(loan)
+    :bill(bill) => home.bills.has(bill)
+  }
+}
+
+// A cost, a loan and a bill may share an id.
+spec fn is_same_line(a: Entry, b: Entry) -> Bool {
+  match (a, b) {
+    (:cost(one), :cost(other)) => one.id == other.id
+    (:loan(one), :loan(other)) => one.id == other.id
+    (:bill(one), :bill(other)) => one.id == other.id
+    else => false
+  }
+}
+
+// No line is on the sheet twice.
+spec fn has_no_repeats(home: Home) -> Bool {
+  (every i, cost in home.costs {
+    every j in 0..i { home.costs[j].id != cost.id }
+  })
+    and (every i, loan in home.loans {
+      every j in 0..i { home.loans[j].id != loan.id }
+    })
+    and (every i, bill in home.bills {
+      every j in 0..i { home.bills[j].id != bill.id }
+    })
+}
+
 // Replaces the entry that has this one's id, or adds it if there's none. Returns false if the lines
 // would then be too large to add up.
 pub fn Sale.save(edit self, entry: Entry) -> Bool {
   claim if result { @home.is_in_range() } else { identical(self, old self) }
   claim if old (@home.costs.size + @home.loans.size + @home.bills.size) < 2000 { result }
+
+  // The entry is on the sheet just once, and nothing else changes.
+  claim if result { has_entry(@home, entry) }
+  claim if has_no_repeats(old @home) { has_no_repeats(@home) }
+  claim every other: Entry {
+    is_same_line(other, entry) or has_entry(@home, other) == has_entry(old @home, other)
+  }
+
+  claim identical(self, Sale { ..old self, home: @home })
+    and @home.closing_day_owner == old @home.closing_day_owner
 
   var home = @home
   match entry {
@@ -69,6 +110,15 @@ pub fn Sale.save(edit self, entry: Entry) -> Bool {
 
 pub fn Sale.remove(edit self, entry: Entry) {
   claim if old @home.is_in_range() { @home.is_in_range() }
+
+  // Just that line goes.
+  claim every other: Entry {
+    has_entry(@home, other) == (has_entry(old @home, other) and not is_same_line(other, entry))
+  }
+
+  claim if has_no_repeats(old @home) { has_no_repeats(@home) }
+  claim identical(self, Sale { ..old self, home: @home })
+    and @home.closing_day_owner == old @home.closing_day_owner
 
   match entry {
     :cost(cost) => @home.costs.retain(other => other.id != cost.id)

@@ -37,6 +37,22 @@ test "a sale that breaks the rules isn't read" {
   expect Sale.read(text.replace("2027-03-22", "9999-03-22")) is none
 }
 
+test "a sale isn't read if an offer, a loan or a bill comes twice" {
+  home = small_home()
+  sale = each(
+    Sale { home, offers: [small_offer(), small_offer()] },
+    Sale { ..small_sale(), home: Home { ..home, loans: home.loans + home.loans } },
+    Sale { ..small_sale(), home: Home { ..home, bills: home.bills + home.bills } },
+  )
+  expect Sale.read(json.encode(sale)) is none
+}
+
+test "a sale is read with up to three offers" {
+  count = each(0..=4)
+  offers = List.filled_by(count, id => `{"price":1,"closing_day":"2027-03-22","id":` + "{id}" + `}`)
+  expect (Sale.read(`{"offers":[` + offers.join(",") + `]}`) is not none) == (1 <= count <= 3)
+}
+
 test "a sale whose total could overflow isn't read" {
   sale = Sale { home: Home { loans: largest_loans(each(2465, 2600)) }, offers: [small_offer()] }
   expect Sale.read(json.encode(sale)) is none
