@@ -1,11 +1,15 @@
 // A page test's clock starts on March 1, 2027.
 import json
 import test_tabs { BrowserTab, css, open_blank_tab, open_tab }
+import ./reading { sheet_row }
 import ./rules/costs { Cost }
-import ./rules/helpers { day, largest_loans }
-import ./rules/money { Usd }
+import ./rules/days { Party }
+import ./rules/goal { Step }
+import ./rules/helpers { day, largest_loans, small_home, small_offer }
+import ./rules/money { Amount, Usd }
 import ./rules/proceeds { Home, Offer }
 import ./rules/sale { Entry, Sale }
+import ./rules/sheet
 
 with test_tabs
 
@@ -31,7 +35,11 @@ test "the example's three offers are itemized side by side" {
 
 test "a printout has the address, the offers and their prices for the goal, and no controls" {
   tab = open_tab("/")
+  on_screen = tab.texts(css(".sheet tr:not(.is-heading)"))
   tab.set_printing(true)
+  expect tab.texts(css(".sheet tr:not(.is-heading)")) == on_screen
+  totals = tab.bounding_boxes(css(".is-total td + td"))
+  expect totals[0].y == totals[2].y and totals[0].x < totals[1].x < totals[2].x
   expect tab.is_visible("Example: 48 Juniper Lane")
   expect tab.texts(css(".is-total")) == ["The seller keeps $218,897.97 $214,306.05 $220,120.13"]
   expect tab.texts(css(".goal strong")) == ["$531,500", "$546,500", "$524,200"]
@@ -101,6 +109,86 @@ test "the figures that are drawn add up to the total, for any sale" (
   lines = tab.texts(css(".is-price td + td > span, .is-line td + td > span")).map(read_figure)
   expect lines[0] == offer.price
   expect tab.texts(css(".is-total td + td")).map(read_figure) == [lines.sum()]
+}
+
+type Offers = List<Offer> where 1 <= it.size <= 3
+type FewEntries = List<Entry> where it.size <= 4
+
+// The small home has a line of every kind, and the entries add odd ones.
+fn sale_of(offers: Offers, entries: FewEntries, owner: Party) -> Sale {
+  var sale = Sale {
+    home: Home { ..small_home(), closing_day_owner: owner },
+    offers: List.filled_by(offers.size, i => Offer { ..offers[i], id: i + 1 }),
+  }
+
+  for entry in entries { expect sale.save(entry) }
+  sale
+}
+
+test "each offer's column, tab and summary show its proved figures" (
+  offers: Offers,
+  entries: FewEntries,
+  owner: Party,
+) {
+  set_time_limit(5m)
+  sale = sale_of(offers, entries, owner)
+  tab = open_with(sale)
+  for i, offer in sale.offers {
+    lines = sheet.itemize(sale.home, offer).sorted_by(line => Int(line.item.section()))
+    kept = sale.home.proceeds(offer)
+    column = tab.texts(css(".sheet tr:not(.is-detail) td:nth-child({i + 2}) > span"))
+    expect column.map(read_figure) == lines.map(line => line.amount) + [kept]
+    expect read_figure(tab.texts(css("[role=tab] small"))[i]) == kept
+
+    tab.click(css("[role=tab]:nth-child({i + 1})"))
+    subtotals = tab.texts(css(".summary dd")).map(read_figure)
+    expect subtotals == sheet.subtotals(sale.home, offer).map(it => it.amount)
+    expect tab.texts(css(".summary strong")).map(read_figure) == [kept.abs()]
+    expect tab.texts(css(".summary h2"))[0].starts_with("The seller keeps") == (kept >= 0)
+  }
+}
+
+test "each suggested price that's drawn puts at least the goal on the sheet" (
+  offers: Offers,
+  entries: FewEntries,
+  owner: Party,
+  wanted: Amount,
+  step: Step,
+) {
+  set_time_limit(5m)
+  sale = Sale { ..sale_of(offers, entries, owner), goal: wanted, step }
+  tab = open_with(sale)
+  for i, offer in sale.offers {
+    suggestion = ".goal li:nth-child({i + 1})"
+    drawn = tab.texts(css("{suggestion} strong")).map(read_figure)
+    if goal.price_for(sale.home, offer, wanted, step) is :price(price) {
+      expect drawn == [price]
+      if price != offer.price { tab.click(css("{suggestion} button")) }
+      expect read_figure(tab.texts(css(".is-price td + td"))[i]) == price
+      expect read_figure(tab.texts(css(".is-total td + td"))[i]) >= wanted
+    } else {
+      expect drawn.is_empty() and tab.is_visible(css("{suggestion} .danger"))
+    }
+  }
+}
+
+test "each line stands under its own heading" {
+  tab = open_with(Sale { home: small_home(), offers: [small_offer()] })
+  expect tab.texts(css(".is-heading td:first-child, .is-line .label")) == [
+    "Loan payoffs+ Add", "Mortgage",
+    "Commissions+ Add", "Agent", "Buyer's agent",
+    "Taxes and fees+ Add", "Stamps", "Title",
+    "Credits to the buyer", "Repair credit", "Closing cost help",
+    "Divided bills+ Add", "Tax", "Dues",
+  ]
+}
+
+test "offers that tie both keep the most, even if the seller has to bring money" {
+  low = Offer { ..small_offer(), price: 100_000 }
+  offers: List<Offer> = [Offer { ..low, id: 1, closing_help: 700.01 }, Offer { ..low, id: 2 }, low]
+  tab = open_with(Sale { home: small_home(), offers })
+  expect sheet_row(tab, "The seller keeps") == ["−$10,220.01", "−$10,220.00", "−$10,220.00"]
+  expect sheet_row(tab, "Compared") == ["$0.01 less", "Keeps the most", "Keeps the most"]
 }
 
 test "the page survives random use" {
