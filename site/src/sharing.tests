@@ -39,3 +39,9 @@ test "a link that's cut short is refused" {
   expect seller.is_visible("That link is damaged or cut short, so it wasn't opened.")
   expect kept(seller) == "$218,897.97"
 }
+
+// People keep their links, so this one is written out, and not made by today's code.
+test "a link from the first version still opens" {
+  saved = `{"offers":[{"id":1,"price":300000.00,"closing_day":"2027-03-22","buyer_agent":2.5}]}`
+  expect kept(open_tab("/#sale={codec.base64_url(saved)}")) == "$292,500.00"
+}

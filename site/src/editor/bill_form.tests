@@ -1,5 +1,5 @@
 import test_tabs { open_tab }
-import ../reading { sheet_row }
+import ../reading { kept, sheet_row }
 
 with test_tabs
 
@@ -47,4 +47,26 @@ test "a bill from the wrong century isn't saved" {
   expect tab.is_visible("Use a date from 2000 to 2099.")
   tab.click("Cancel")
   expect tab.is_disabled("Undo")
+}
+
+test "each cycle that can be chosen divides the bill over that many days" {
+  tab = open_tab("/")
+  for (cycle, figure) in [
+    ("Every month", "−$810.00 seller owes 46 days"),
+    ("Every quarter", "+$91.01 buyer owes 15 days"),
+    ("Every six months", "+$319.23 buyer owes 107 days"),
+    ("Every year", "+$430.52 buyer owes 291 days"),
+  ] {
+    tab.click("Edit HOA dues")
+    tab.type("It comes", cycle)
+    tab.click("Save")
+    expect sheet_row(tab, "HOA dues")[0] == figure
+  }
+}
+
+test "a bill can be removed, and the notice names it" {
+  tab = open_tab("/")
+  tab.click("Edit HOA dues")
+  tab.click("Remove")
+  expect tab.is_visible("Removed HOA dues.") and kept(tab) == "$218,806.96"
 }

@@ -32,6 +32,7 @@ test "giving the seller the closing day moves one day of each bill" {
   tab = open_tab("/")
   tab.type("The closing day belongs to", "The seller")
   expect tab.is_visible("Seller: 106 days, $1,986.41") and kept(tab) == "$218,873.16"
+  expect tab.texts(css(".page > footer"))[0].starts_with("The closing day is the seller's.")
 }
 
 test "a closing that's far off, or before a bill starts, is explained" {
@@ -39,10 +40,22 @@ test "a closing that's far off, or before a bill starts, is explained" {
   tab.type("Closing day", "2028-03-01")
   expect tab.texts(css("article p"))
     == ["The next 3 bills are all the seller's. The seller owes the buyer $1,620.00 for those."]
+  expect tab.texts(css("article:last-child .strip")) == [
+    "Feb 1, 2027 to Apr 30, 2027 · $540.00 · prepaid by the seller Seller: 89 days, $540.00 Buyer: 0 days, $0.00",
+    "Feb 1, 2028 to Apr 30, 2028 · $540.00 · unpaid, so the buyer will pay it Seller: 29 days, $174.00 Buyer: 61 days, $366.00",
+  ]
   tab.type("Closing day", "2027-01-01")
   expect tab.texts(css(".bills h3, article p")) == [
     "Property tax Nothing is owed",
     "HOA dues The buyer owes the seller $540.00",
     "The closing comes before this bill starts. Any earlier bill isn't counted.",
   ]
+}
+
+test "a bill that starts on the buyer's first day gets no warning" {
+  tab = open_tab("/")
+  tab.type("Closing day", "2027-01-31")
+  expect tab.count(css("article p")) == 1
+  tab.type("The closing day belongs to", "The seller")
+  expect tab.count(css("article p")) == 0
 }

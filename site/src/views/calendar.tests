@@ -34,3 +34,11 @@ test "the arrow keys move the closing day, across months too" {
   for key in ["down", "down", "right", "right", "left", "down", "down", "up"] { tab.press(key) }
   expect tab.value("Closing day") == "2027-05-08" and tab.is_focused("May 8, no change")
 }
+
+test "a large gain or loss is shortened, and keeps its sign" {
+  tab = open_tab("/")
+  tab.click("Edit Mortgage")
+  tab.type("Interest for each day after that", "20000")
+  tab.click("Save")
+  expect tab.texts(css(".day"))[14..17] == ["15 +20K", "16", "17 −20K"]
+}
