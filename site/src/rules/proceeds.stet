@@ -131,6 +131,7 @@ pub proof fn selling_costs_never_fall(home: Home, buyer_agent: Percent, low: Amo
   } by {
     // No single cost falls.
     prove every cost in home.costs { cost.cents_at(low) <= cost.cents_at(high) } by {
+      // That holds for a percentage, a flat fee and a tax by brackets alike.
       costs.never_falls(cost, low, high)
     }
 

@@ -190,11 +190,10 @@ fn subtotal(lines: [Line], section: Section) -> Subtotal {
   claim result.section == section and result.amount.units == section_cents(lines, section)
 
   own = lines.filter(line => line.item.section() == section)
+
+  // No running total is larger than all the lines without their signs.
   proof proceeds.running_sums_fit(own, line => line.amount.units, line => line.amount.units.abs())
   prove gross_cents(own) <= gross_cents(lines)
-  prove every count in 0..=own.size {
-    own[..count].sum(line => line.amount.units).abs() <= max_gross_cents
-  }
 
   Subtotal { section, amount: own.sum(line => line.amount) }
 }

@@ -22,10 +22,6 @@ proof fn loans_fit(home: Home, day: Day) {
     home.loans[..count].sum(loan => loan.due_on(day).units).abs() <= max_total.units
   }
 
-  prove every loan in home.loans { loan.due_on(day).units.abs() <= most_of_loan(loan) } by {
-    loans.delay_costs_only_its_days(loan, day, days.latest_day)
-  }
-
   running_sums_fit(home.loans, loan => loan.due_on(day).units, loan => most_of_loan(loan))
 }
 
@@ -57,6 +53,4 @@ pub proof fn lines_fit(home: Home, offer: Offer) {
     <= max_total.units
 
   costs_fit(home, offer.price)
-  loans_fit(home, offer.closing_day)
-  sum_le(home.bills, bill => bill.credit(closing).units.abs(), bill => most_of_bill(bill))
 }
