@@ -26,24 +26,46 @@ The browser saves one sheet. To keep several, keep their links.
 
 ## The rules
 
-These are **proved**, in site/src/rules, for every calculation that returns an answer:
+These are **proved**, in site/src/rules:
 
 - Each day of a divided bill belongs to just one side. Days before the closing are the seller's,
   days after it are the buyer's, and you choose who has the closing day.
-- The two parts add up to the bill exactly, and each is within half a cent of what its days are
-  worth.
-- A prepaid bill credits the seller with the buyer's part, and an unpaid one credits the buyer with
-  the seller's part.
-- The periods of a repeating bill have no gap or overlap, and reach the seller's last day.
-- An offer's lines add up to its proceeds.
+- The two parts of each period add up to the bill exactly, and each is within half a cent of what
+  its days are worth.
+- The periods of a repeating bill last 1, 3, 6 or 12 calendar months, counted from its first day.
+  They have no gap or overlap, and reach the seller's last day.
+- A paid bill credits the seller with just the buyer's part, and an unpaid one credits the buyer
+  with just the seller's parts. If only the first period was prepaid and the closing is past it,
+  the seller owes their parts of the later ones. A buyer never owes for more than one period.
+- The days that a bill is owed for are those between the closing and the end of what's paid.
+- A loan costs its payoff, plus its daily interest for each day past its good-through date. A delay
+  never lowers that, or adds more than the interest on the days that it lasts.
+- An offer has one line for the price and for each loan, cost, credit and bill, each with its own
+  amount, and they add up to its proceeds. Every offer has them in the same order.
+- Each of the summary's subtotals has just its own kind of line, and with the price they add up to
+  the proceeds.
 - A suggested price yields at least the goal, and no lower price in the chosen step does. One is
-  found whenever there is one, unless commissions and fees would take over 90% of the highest price
-  that can be entered.
+  found whenever there is one up to $1 billion, unless commissions and fees would take over 90% of
+  $1 billion.
+- All of those calculations end with an answer, and never panic, on any sheet that's *in range*.
+  That means that its loans, costs and bills, each at its largest, come to at most $90 quadrillion.
+  Every sheet with up to 2,000 of them is in range.
+- Saving or removing a loan, a cost or a bill changes no other, and never lists one twice.
 
-The rest is **only tested**. That includes the length of a month, a quarter or a year of a
-repeating bill, which of its later periods count as paid, a loan's daily interest, and that each
-line has the right label and section. It also includes all that the page reads, draws, prints,
-saves, shares and undoes, and that it doesn't panic.
+That a sheet is in range is **checked at run time**. A link or a saved sheet that isn't is treated
+as damaged, and the editor refuses a line that would take a sheet out of range.
+
+The proofs stop at the figures that the rules return. They trust Stet's dates and decimals, and
+say nothing of time or memory. The rest is **only tested**:
+
+- All that the page reads, draws, prints, saves, shares and undoes, and that it doesn't panic. For
+  generated sales of up to three offers, tests read back each column, summary and suggested price.
+- What the views work out for themselves: the calendar's gains, the comparison of offers, the
+  house's bands, and the sentence that sums up a long run of bills.
+- The sizes of the price steps and tax brackets, which the claims take from the code's tables.
+- Adding and removing offers, and refusing a link in which two lines share an id.
+
+No test checks that **Print** opens the browser's dialog, or how a printout breaks into pages.
 
 ## What it assumes
 
@@ -63,6 +85,7 @@ saves, shares and undoes, and that it doesn't panic.
 | In site/src | What's there |
 |-|-|
 | rules/ | The arithmetic and its claims, with no vars or views |
+| rules/proofs/ | Lemmas that those claims rest on |
 | desk.stet, sharing.stet | The saved sale, Undo and links |
 | views/, editor/ | The panels, and the dialog that edits a line |
 | figures.stet, words.stet, house.stet | Number formats, wording, and the house's geometry |
