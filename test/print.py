@@ -142,4 +142,5 @@ def check_printout(tab, fee_count):
 
 
 with open_site() as tab:
-    assert check_printout(tab, 30) == 2
+    # As the sheet grows, a page's end falls in each part of the printout in turn.
+    assert {check_printout(tab, fee_count) for fee_count in range(0, 70, 2)} == {1, 2, 3}
