@@ -29,3 +29,8 @@ footer { font-size: 0.85em; text-align: center; }
     overflow-y: auto;
   }
 }
+
+/* When Chromium breaks a reordered grid across pages, it draws the rows over one another. */
+@media print {
+  .details { display: flex; flex-direction: column; }
+}
