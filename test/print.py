@@ -141,6 +141,14 @@ def check_printout(tab, fee_count):
     return len(pages)
 
 
+def check_print_button(tab):
+    tab.run("window.print = () => window.was_printed = true")
+    tab.run("[...document.querySelectorAll('button')].find(it => it.innerText == 'Print').click()")
+    tab.wait_for("window.was_printed")
+
+
 with open_site() as tab:
+    check_print_button(tab)
+
     # As the sheet grows, a page's end falls in each part of the printout in turn.
     assert {check_printout(tab, fee_count) for fee_count in range(0, 70, 2)} == {1, 2, 3}
