@@ -91,3 +91,14 @@ test "a double click on Save adds a line once" {
   tab.double_click("Save")
   expect kept(tab) == "$218,497.97"
 }
+
+test "a form that was left open doesn't put an old payoff back" {
+  (first, second) = (open_tab("/"), open_tab("/"))
+  first.click("Edit Mortgage")
+  second.click("Edit Mortgage")
+  second.type("Payoff figure", "300000")
+  second.click("Save")
+  first.type("Name", "First mortgage")
+  first.click("Save")
+  expect kept(second) == "$187,348.09"
+}
