@@ -67,7 +67,7 @@ fn open_with(sale: Sale) -> BrowserTab {
 test "a long sheet is drawn whole, and not a page at a time" {
   var sale = Sale.blank(day("2027-04-01"))
   for id in 0..120 {
-    expect sale.save(:cost(Cost { id, name: "Fee", kind: :fee, basis: :flat(1) }))
+    expect sale.save(:cost(Cost { id, name: "Fee", kind: :fee, basis: :flat(1) })) is :saved
   }
 
   tab = open_with(sale)
@@ -104,7 +104,10 @@ test "the figures that are drawn add up to the total, for any sale" (
 ) {
   set_time_limit(5m)
   var sale = Sale { offers: [offer] }
-  for entry in entries { expect sale.save(entry) }
+  for entry in entries {
+    expect sale.save(entry, seen: sale.version_of(entry)) is :saved
+  }
+
   tab = open_with(sale)
   lines = tab.texts(css(".is-price td + td > span, .is-line td + td > span")).map(read_figure)
   expect lines[0] == offer.price
@@ -121,7 +124,10 @@ fn sale_of(offers: Offers, entries: FewEntries, owner: Party) -> Sale {
     offers: List.filled_by(offers.size, i => Offer { ..offers[i], id: i + 1 }),
   }
 
-  for entry in entries { expect sale.save(entry) }
+  for entry in entries {
+    expect sale.save(entry, seen: sale.version_of(entry)) is :saved
+  }
+
   sale
 }
 

@@ -24,7 +24,8 @@ pub fn close() { @subject = none }
 pub fn new_id() -> Int { Random.below(1 << 50) }
 
 pub fn save(entry: Entry) {
-  @is_too_large = not desk.change(sale => sale.save(entry))
+  seen = @subject?.entry()
+  @is_too_large = desk.change(sale => sale.save(entry, seen: seen)) is :too_large
   if not @is_too_large { close() }
 }
 
@@ -50,6 +51,14 @@ pub fn addition_to(section: Section) -> Subject? {
     :loans => :loan(none)
     :bills => :bill(none)
     :price | :credits => none
+  }
+}
+
+fn Subject.entry(self) -> Entry? {
+  match self {
+    :cost(_, cost) => :cost(try cost)
+    :loan(loan) => :loan(try loan)
+    :bill(bill) => :bill(try bill)
   }
 }
 

@@ -80,14 +80,32 @@ spec fn has_no_repeats(home: Home) -> Bool {
     })
 }
 
-// Replaces the entry that has this one's id, or adds it if there's none. Returns false if the lines
-// would then be too large to add up.
-pub fn Sale.save(edit self, entry: Entry) -> Bool {
-  claim if result { @home.is_in_range() } else { identical(self, old self) }
-  claim if old (@home.costs.size + @home.loans.size + @home.bills.size) < 2000 { result }
+// Returns the sheet's own version of this line.
+pub fn Sale.version_of(self, entry: Entry) -> Entry? {
+  match entry {
+    :cost(cost) => :cost(try @home.costs.first_where(it => it.id == cost.id))
+    :loan(loan) => :loan(try @home.loans.first_where(it => it.id == loan.id))
+    :bill(bill) => :bill(try @home.bills.first_where(it => it.id == bill.id))
+  }
+}
+
+pub type SaveOutcome = saved | too_large
+
+// Replaces the line that has this entry's id, or adds it if there's none. `seen` is that line as it
+// was when the person began to edit it.
+pub fn Sale.save(edit self, entry: Entry, seen: Entry? = none) -> SaveOutcome {
+  claim if result is :saved { @home.is_in_range() } else { identical(self, old self) }
+  claim if old (@home.costs.size + @home.loans.size + @home.bills.size) < 2000 {
+    result is not :too_large
+  }
+
+  // Nobody erases a figure that they haven't seen.
+  claim every other: Entry {
+    if has_entry(old @home, other) and seen != other { has_entry(@home, other) }
+  }
 
   // The entry is on the sheet just once, and nothing else changes.
-  claim if result { has_entry(@home, entry) }
+  claim if result is :saved { has_entry(@home, entry) }
   claim if has_no_repeats(old @home) { has_no_repeats(@home) }
   claim every other: Entry {
     is_same_line(other, entry) or has_entry(@home, other) == has_entry(old @home, other)
@@ -103,9 +121,9 @@ pub fn Sale.save(edit self, entry: Entry) -> Bool {
     :bill(bill) => put(edit home.bills, bill, it => it.id)
   }
 
-  if not home.is_in_range() { return false }
+  if not home.is_in_range() { return :too_large }
   @home = home
-  true
+  :saved
 }
 
 pub fn Sale.remove(edit self, entry: Entry) {

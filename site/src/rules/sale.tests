@@ -14,8 +14,8 @@ test "a sale has from one to three offers" {
 test "saving replaces an entry in its place, or adds a new one at the end" {
   var sale = small_sale()
   agent = small_home().costs[1]
-  expect sale.save(:cost(Cost { ..agent, name: "Broker" }))
-  expect sale.save(:cost(Cost { ..agent, id: 4, name: "Referral" }))
+  expect sale.save(:cost(Cost { ..agent, name: "Broker" }), seen: :cost(agent)) is :saved
+  expect sale.save(:cost(Cost { ..agent, id: 4, name: "Referral" })) is :saved
   sale.remove(:cost(small_home().costs[0]))
   expect sale.home.costs.map(cost => "{cost.id} {cost.name}")
     == ["2 Broker", "3 Title", "4 Referral"]
@@ -24,7 +24,11 @@ test "saving replaces an entry in its place, or adds a new one at the end" {
 test "a sale reads back after any changes" (changes: List<(Entry, Bool)>) {
   var sale = small_sale()
   for (entry, is_saved) in changes {
-    if is_saved { expect sale.save(entry) } else { sale.remove(entry) }
+    if is_saved {
+      expect sale.save(entry, seen: sale.version_of(entry)) is :saved
+    } else {
+      sale.remove(entry)
+    }
   }
 
   expect Sale.read(json.encode(sale)) == sale
@@ -65,7 +69,7 @@ test "the largest sale can be worked out, and takes another loan only in place o
   expect Sale.read(json.encode(sale)) == sale
   expect sale.home.proceeds(offer) == -89_997_600_000_000_000
   expect goal.price_for(sale.home, offer, money.max_amount, :thousand) == :out_of_reach
-  expect not sale.save(:loan(loans[0])) and sale.home.loans.size == 2464
+  expect sale.save(:loan(loans[0])) is :too_large and sale.home.loans.size == 2464
   sale.remove(:loan(loans[1]))
-  expect sale.save(:loan(loans[0]))
+  expect sale.save(:loan(loans[0])) is :saved
 }
