@@ -14,9 +14,9 @@ import ./loan_form { LoanForm }
 pub type Subject = cost(Kind, Cost?) | loan(Loan?) | bill(Bill?)
 
 var subject: Subject? = none
-var is_too_large = false
+var problem: Text? = none
 
-pub fn open(take chosen: Subject) { (@subject, @is_too_large) = (chosen, false) }
+pub fn open(take chosen: Subject) { (@subject, @problem) = (chosen, none) }
 
 pub fn close() { @subject = none }
 
@@ -25,8 +25,12 @@ pub fn new_id() -> Int { Random.below(1 << 50) }
 
 pub fn save(entry: Entry) {
   seen = @subject?.entry()
-  @is_too_large = desk.change(sale => sale.save(entry, seen: seen)) is :too_large
-  if not @is_too_large { close() }
+  match desk.change(sale => sale.save(entry, seen: seen)) {
+    :saved => close()
+    :too_large => @problem = "That would make the sheet too large to add up."
+    :out_of_date =>
+      @problem = "This line has changed since you opened it. Cancel, and open it again."
+  }
 }
 
 pub fn remove(entry: Entry) {
@@ -84,8 +88,8 @@ pub view Editor() {
       on.close={close()}
     >
       <h2>{subject.title()}</h2>
-      if @is_too_large {
-        <p class="alert danger" role="alert">"That would make the sheet too large to add up."</p>
+      if @problem is some(problem) {
+        <p class="alert danger" role="alert">{problem}</p>
       }
       match subject {
         :cost(kind, cost) => <CostForm key={cost?.id} kind={kind} cost={cost}/>

@@ -100,5 +100,11 @@ test "a form that was left open doesn't put an old payoff back" {
   second.click("Save")
   first.type("Name", "First mortgage")
   first.click("Save")
-  expect kept(second) == "$187,348.09"
+  expect kept(second) == "$187,348.09" and first.value("Name") == "First mortgage"
+  expect first.is_visible("This line has changed since you opened it. Cancel, and open it again.")
+  first.click("Cancel")
+  first.click("Edit Mortgage")
+  first.type("Name", "First mortgage")
+  first.click("Save")
+  expect kept(second) == "$187,348.09" and second.is_visible("Edit First mortgage")
 }

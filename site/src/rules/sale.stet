@@ -89,7 +89,7 @@ pub fn Sale.version_of(self, entry: Entry) -> Entry? {
   }
 }
 
-pub type SaveOutcome = saved | too_large
+pub type SaveOutcome = saved | too_large | out_of_date
 
 // Replaces the line that has this entry's id, or adds it if there's none. `seen` is that line as it
 // was when the person began to edit it.
@@ -104,6 +104,13 @@ pub fn Sale.save(edit self, entry: Entry, seen: Entry? = none) -> SaveOutcome {
     if has_entry(old @home, other) and seen != other { has_entry(@home, other) }
   }
 
+  claim if result is :out_of_date {
+    old @version_of(entry) is some(other)
+      and has_entry(old @home, other)
+      and is_same_line(other, entry)
+      and seen != other
+  }
+
   // The entry is on the sheet just once, and nothing else changes.
   claim if result is :saved { has_entry(@home, entry) }
   claim if has_no_repeats(old @home) { has_no_repeats(@home) }
@@ -114,6 +121,7 @@ pub fn Sale.save(edit self, entry: Entry, seen: Entry? = none) -> SaveOutcome {
   claim identical(self, Sale { ..old self, home: @home })
     and @home.closing_day_owner == old @home.closing_day_owner
 
+  if @version_of(entry) is some(latest) and seen != latest { return :out_of_date }
   var home = @home
   match entry {
     :cost(cost) => put(edit home.costs, cost, it => it.id)
