@@ -55,6 +55,13 @@ test "an entry that can't be read is put back, with a reason" {
   expect tab.count(css(".toast"), showing: "so it was put back") == 3
 }
 
+test "a reload doesn't keep the start of an entry that can't be read" {
+  tab = open_tab("/")
+  tab.type("Sale price", "450k")
+  tab.reload()
+  expect tab.value("Sale price") == "525,000"
+}
+
 test "there are from one to three offers, and a new one starts from the chosen one's terms" {
   tab = open_tab("/")
   expect not tab.is_visible("Add offer")
