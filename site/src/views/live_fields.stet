@@ -78,21 +78,20 @@ view LiveField<T: Shown + Equal + Owned + Copy>(
 
   fn enter(typed: Str) {
     before = @typing?.before else saved
-    latest = read(typed) else saved
+
+    // On its way to "450k", an entry passes through 450, and that mustn't be left on the sheet.
+    latest = read(typed) else before
     @last_typing = Typing { text: typed, before, latest }
     on.enter(latest)
   }
 
-  // On its way to "450k", an entry passes through 450, and that mustn't be left on the sheet.
   fn finish() {
-    entry = @typing
-    @last_typing = none
-    if entry is some(left) and read(left.text) is none {
-      on.enter(left.before)
-
+    if read(@text) is none {
       // A message under the field would push away whatever the person is about to click.
       toasts.show("{label} has to be {wanted}, so it was put back.", kind: :warning, duration: 8s)
     }
+
+    @last_typing = none
   }
 
   <label>
