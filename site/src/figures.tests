@@ -14,6 +14,8 @@ expect TypedAmount.read(
   each("", ".", "12,50", "1.2,5", "-5", "1e3", "0.001", "450k", "1000000000.01")
 ) is none
 
+expect TypedAmount.read(each("268.450", "0,125")) is none
+
 expect TypedPercent.read(each("2.5", "2.50 %"))?.percent == 2.5
 expect TypedPercent.read(each("", "2,5", "-1", "100.1")) is none
 
