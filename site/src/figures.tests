@@ -23,3 +23,14 @@ test "what a field shows reads back the same" (amount: TypedAmount, percent: Typ
   expect TypedAmount.read("{amount}") == amount
   expect TypedPercent.read("{percent}") == percent
 }
+
+type Digits = Int where 0 <= it <= 999
+
+test "three digits are read only after a comma that has thousands before it" (
+  thousands: Digits,
+  rest: Digits,
+) {
+  expect TypedAmount.read("{thousands}.{rest.zero_pad(3)}") is none
+  cents = TypedAmount.read("{thousands},{rest.zero_pad(3)}")?.amount.units
+  expect cents == if thousands > 0 { some(100 * (1000 * thousands + rest)) } else { none }
+}
