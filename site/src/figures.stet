@@ -31,7 +31,7 @@ pub TypedAmount is FromText {
   fn read(text: Str) -> TypedAmount? {
     typed = text.trim()
     number = (typed.strip_prefix("$") else typed).trim()
-    if not is_plain_number(number.replace(",", "")) or not has_sound_commas(number) { return none }
+    if not is_plain_number(number.replace(",", "")) or not has_sound_marks(number) { return none }
     TypedAmount { amount: try Amount.of(try Usd.read(number.replace(",", ""))) }
   }
 }
@@ -58,9 +58,11 @@ pub fn percentage(percent: Percent) -> Text { "{TypedPercent { percent }}%" }
 
 fn is_plain_number(text: Str) -> Bool { text.bytes.all(byte => byte is '0'..='9' | '.') }
 
-// Someone who types "12,50" may mean 12.50, so a comma can only stand between thousands.
-fn has_sound_commas(number: Str) -> Bool {
-  (whole, cents) = number.cut('.')
-  groups = whole.split(',').list()
-  groups[1..].all(group => group.size == 3) and not (cents else "").has(',')
+// Someone who types "12,50" may mean 12.50, and by "12.500" they may mean 12,500. So a comma can
+// only stand between thousands, and a point only before cents.
+fn has_sound_marks(number: Str) -> Bool {
+  (whole, fraction) = number.cut('.')
+  if fraction is some(cents) and (cents.size > 2 or cents.has(',')) { return false }
+  if not whole.has(',') { return true }
+  whole[0] is '1'..='9' and whole.split(',').list()[1..].all(group => group.size == 3)
 }
