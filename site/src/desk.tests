@@ -15,6 +15,15 @@ test "a typed price is undone and redone as one step" {
   expect kept(tab) == "$242,471.47"
 }
 
+test "Undo brings back a price that was entered earlier in the same field" {
+  tab = open_tab("/")
+  tab.type("Sale price", "550000")
+  tab.click("Copy link")
+  tab.type("Sale price", "1")
+  tab.click("Undo")
+  expect tab.value("Sale price") == "550,000"
+}
+
 test "an entry that was put back isn't a step" {
   tab = open_tab("/")
   tab.type("Repair credit", "500")
