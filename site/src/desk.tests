@@ -24,6 +24,26 @@ test "Undo brings back a price that was entered earlier in the same field" {
   expect tab.value("Sale price") == "550,000"
 }
 
+test "each finished entry in any field is a step of its own" {
+  tab = open_tab("/")
+  for field in [
+    "Address of the home", "Sale price", "Closing day", "Buyer's name", "Buyer's agent",
+    "Repair credit", "Closing cost help", "Seller's goal",
+  ] {
+    start = if field == "Closing day" { "2027-06-1" } else { "1" }
+    before = tab.value(field)
+    tab.type(field, "{start}1")
+    tab.press("enter")
+    tab.type(field, "{start}2")
+    tab.focus("Print")
+    tab.type(field, "{start}3")
+    for earlier in ["{start}2", "{start}1", before] {
+      tab.click("Undo")
+      expect tab.value(field) == earlier
+    }
+  }
+}
+
 test "an entry that was put back isn't a step" {
   tab = open_tab("/")
   tab.type("Repair credit", "500")
