@@ -11,7 +11,7 @@ import ./views/sheet_table { SheetTable }
 import ./views/summary { Summary }
 
 view Page() {
-  <div class="page">
+  <div class="page" on.focusout={desk.end_step()} on.keydown.enter={desk.end_step()}>
     <Masthead/>
     if desk.is_unreadable {
       <p class="alert warning" role="alert">

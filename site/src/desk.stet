@@ -42,7 +42,8 @@ pub fn today() -> Day {
 
 pub fn choose_offer(id: Int) { (@chosen_id, @last_control) = (id, none) }
 
-// A run of changes from one `control`, such as the keys of a price, is undone all at once.
+// A run of changes from one `control`, such as the keys of a price, is undone all at once. It
+// lasts until `end_step`.
 pub fn change<R: Owned>(make_change: pure fn(edit Sale) -> R, control: Str? = none) -> R {
   before = @current
   answer = @slot.change(make_change)
@@ -52,6 +53,8 @@ pub fn change<R: Owned>(make_change: pure fn(edit Sale) -> R, control: Str? = no
   offer_undo.stop()
   answer
 }
+
+pub fn end_step() { @last_control = none }
 
 pub fn change_offer(id: Int, make_change: pure fn(edit Offer), control: Str? = none) {
   change(sale => {
