@@ -1,4 +1,4 @@
-import test_tabs { open_blank_tab, open_tab, role }
+import test_tabs { BrowserTab, open_blank_tab, open_tab, role }
 import ./reading { kept }
 
 with test_tabs
@@ -80,6 +80,25 @@ test "Undo can't erase another tab's work" {
   first.click("Remove this offer")
   second.type("Repair credit", "500")
   expect first.is_disabled("Undo") and not first.is_visible("Undo that")
+}
+
+// A tab that's frozen in the background isn't told of another's changes.
+fn change_address_unheard(tab: BrowserTab) {
+  saved = tab.stored(:local, "sale") else panic("nothing is saved")
+  tab.store(
+    :local,
+    "sale",
+    saved.replace("Example: 48 Juniper Lane", "9 Elm Street"),
+    is_heard: false,
+  )
+}
+
+test "Undo can't erase another tab's work that this one wasn't told of" {
+  tab = open_tab("/")
+  tab.type("Repair credit", "500")
+  change_address_unheard(tab)
+  tab.click("Undo")
+  expect tab.value("Address of the home") == "9 Elm Street"
 }
 
 test "a saved sheet that can't be read is reported" {
