@@ -101,6 +101,19 @@ test "Undo can't erase another tab's work that this one wasn't told of" {
   expect tab.value("Address of the home") == "9 Elm Street"
 }
 
+test "whatever comes next, a change that this tab wasn't told of survives every Undo" {
+  tab = open_tab("/")
+  tab.type("Repair credit", "500")
+  tab.click("Remove this offer")
+  next = each("Undo", "Undo that", "Redo", "Add offer", "Use this price for Reyes")
+  if next == "Redo" { tab.click("Undo") }
+  change_address_unheard(tab)
+  tab.click(next)
+  while tab.is_enabled("Undo") { tab.click("Undo") }
+  tab.reload()
+  expect tab.value("Address of the home") == "9 Elm Street"
+}
+
 test "a saved sheet that can't be read is reported" {
   tab = open_blank_tab()
   tab.store(:local, "sale", `{"offers":[]}`)
