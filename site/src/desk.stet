@@ -45,7 +45,7 @@ pub fn choose_offer(id: Int) { (@chosen_id, @last_control) = (id, none) }
 // A run of changes from one `control`, such as the keys of a price, is undone all at once. It
 // lasts until `end_step`.
 pub fn change<R: Owned>(make_change: pure fn(edit Sale) -> R, control: Str? = none) -> R {
-  before = @current
+  before = latest()
   answer = @slot.change(make_change)
   if @current == before { return answer }
   if control is none or control != @last_control { @history.record(before) }
@@ -94,7 +94,7 @@ pub fn open(other: Sale, notice: Str) {
 }
 
 pub fn undo_step() {
-  var sale = copy @current
+  var sale = latest()
 
   // An entry that was put back has left a step that changes nothing, so go past any of those.
   while @history.undo(edit sale) and sale == @current {}
@@ -102,9 +102,15 @@ pub fn undo_step() {
 }
 
 pub fn redo_step() {
-  var sale = copy @current
+  var sale = latest()
   while @history.redo(edit sale) and sale == @current {}
   restore(sale)
+}
+
+// A tab that was frozen may not have heard of another's changes, and mustn't undo past them.
+fn latest() -> Sale {
+  @slot.read_again()
+  @current
 }
 
 fn restore(sale: Sale) {

@@ -120,3 +120,15 @@ test "a saved sheet that can't be read is reported" {
   tab.visit("/")
   expect tab.is_visible("The saved sheet couldn't be read, so this is the example.")
 }
+
+test "with no room to save, changes are still shown and undone" {
+  tab = open_tab("/")
+  tab.type("Repair credit", "500")
+  tab.set_storage_full(true)
+  tab.type("Address of the home", "A longer address than the example has")
+  tab.type("Sale price", "5500000")
+  expect tab.value("Address of the home") == "A longer address than the example has"
+  tab.click("Undo")
+  expect tab.value("Address of the home") == "A longer address than the example has"
+  expect kept(tab) == "$221,897.97"
+}
