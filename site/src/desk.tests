@@ -75,6 +75,15 @@ test "a blank sheet has nothing on it, and the old one can be brought back" {
   expect tab.value("Address of the home") == "Example: 48 Juniper Lane"
 }
 
+test "a look at the example doesn't erase the saved sheet" {
+  tab = open_tab("/")
+  tab.type("Address of the home", "9 Elm Street")
+  tab.click("New")
+  tab.click("Example sale")
+  tab.reload()
+  expect tab.value("Address of the home") == "9 Elm Street"
+}
+
 test "Undo can't erase another tab's work" {
   (first, second) = (open_tab("/"), open_tab("/"))
   first.click("Remove this offer")
