@@ -1,3 +1,4 @@
+import codec
 import test_tabs { BrowserTab, open_blank_tab, open_tab, role }
 import ./reading { kept }
 
@@ -82,6 +83,40 @@ test "a look at the example doesn't erase the saved sheet" {
   tab.click("Example sale")
   tab.reload()
   expect tab.value("Address of the home") == "9 Elm Street"
+}
+
+type Replacer = blank | example | link
+
+fn start_replacing(tab: BrowserTab, replacer: Replacer) {
+  if replacer == :link {
+    shared = `{"offers":[{"id":1,"price":1,"closing_day":"2027-03-22"}]}`
+    tab.visit("/#sale={codec.base64_url(shared)}")
+  } else {
+    tab.click("New")
+    tab.click(if replacer == :blank { "Blank sheet" } else { "Example sale" })
+  }
+}
+
+test "nothing replaces a saved sheet until the person agrees" {
+  replacer = each(Replacer.all)
+  tab = open_tab("/")
+  tab.type("Address of the home", "9 Elm Street")
+  saved = tab.stored(:local, "sale")
+  start_replacing(tab, replacer)
+  expect tab.stored(:local, "sale") == saved
+  if each(true, false) { tab.click("Keep mine") } else { tab.press("escape") }
+  expect tab.stored(:local, "sale") == saved
+  start_replacing(tab, replacer)
+  tab.click("Open it")
+  expect tab.stored(:local, "sale") != saved
+  tab.click("Undo that")
+  expect tab.stored(:local, "sale") == saved
+}
+
+test "with nothing saved, another sheet opens at once" {
+  tab = open_tab("/")
+  start_replacing(tab, each(:blank, :link))
+  expect tab.count(role(:tab)) == 1
 }
 
 test "Undo can't erase another tab's work" {
