@@ -2,11 +2,11 @@
 import widgets/toasts
 import ./desk
 import ./editor/editor { Editor }
-import ./sharing { SharedSheetQuestion }
 import ./views/bills_panel { BillsPanel }
 import ./views/goal_panel { GoalPanel }
 import ./views/masthead { Masthead }
 import ./views/offer_panel { OfferPanel }
+import ./views/replace_question { ReplaceQuestion }
 import ./views/sheet_table { SheetTable }
 import ./views/summary { Summary }
 
@@ -32,7 +32,7 @@ view Page() {
       "This is an estimate, before any income tax. The settlement statement has the final figures."
     </footer>
     <Editor/>
-    <SharedSheetQuestion/>
+    <ReplaceQuestion/>
     <toasts.ToastList/>
   </div>
 }

@@ -17,6 +17,12 @@ var history = undo.History<Sale>.new()
 // The control that made the latest change, if its next one should join the same step of Undo.
 var last_control: Text? = none
 
+// `name` is what to call it in a sentence, such as "the example".
+pub data Replacement { sale: Sale, name: Text }
+
+// Another sheet, while the person is asked whether it should replace their own.
+pub var proposed: Replacement? = none
+
 live slot = storage.slot(
   "sale",
   example_sale(@opened_on),
@@ -29,7 +35,6 @@ pub live home = @current.home
 pub live offers = @current.offers
 pub live can_undo = @history.can_undo()
 pub live can_redo = @history.can_redo()
-pub live is_saved = @slot.found is not none
 pub live is_unreadable = @slot.is_unreadable
 
 // The offer that's being edited. Another tab may have removed the one that was chosen.
@@ -81,17 +86,26 @@ pub fn remove_entry(entry: Entry) {
 
 pub fn start_blank() {
   in_a_month = today().plus_months(1) else panic("today is far from the year 9999")
-  open(Sale.blank(in_a_month), "Started a blank sheet.")
+  open(Sale.blank(in_a_month), "a blank sheet")
 }
 
-pub fn open_example() { open(example_sale(today()), "Opened the example.") }
+pub fn open_example() { open(example_sale(today()), "the example") }
 
-pub fn open(other: Sale, notice: Str) {
-  if other == @current { return }
-  change(sale => sale = copy other)
-  choose_offer(other.offers[0].id)
-  offer_undo(notice)
+// Undo doesn't outlast the page, so this asks first if there's a saved sheet to lose.
+pub fn open(other: Sale, name: Str) {
+  if other == latest() { return }
+  @proposed = Replacement { sale: other, name }
+  if @slot.found is none { accept_proposed() }
 }
+
+pub fn accept_proposed() {
+  other = @proposed.take() else return
+  change(sale => sale = copy other.sale)
+  choose_offer(other.sale.offers[0].id)
+  offer_undo("Opened {other.name}.")
+}
+
+pub fn decline_proposed() { @proposed = none }
 
 pub fn undo_step() {
   var sale = latest()

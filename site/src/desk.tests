@@ -68,11 +68,13 @@ test "a blank sheet has nothing on it, and the old one can be brought back" {
   tab.type("Address of the home", "9 Elm Street")
   tab.click("New")
   tab.click("Blank sheet")
+  tab.click("Open it")
   expect tab.texts(role(:tab)) == ["Offer 1 $0.00"] and tab.value("Address of the home") == ""
   tab.click("Undo")
   expect tab.value("Address of the home") == "9 Elm Street"
   tab.click("New")
   tab.click("Example sale")
+  tab.click("Open it")
   expect tab.value("Address of the home") == "Example: 48 Juniper Lane"
 }
 
