@@ -1,3 +1,4 @@
+import clock { FakeClock }
 import codec
 import test_tabs { BrowserTab, open_blank_tab, open_tab, role }
 import ./reading { kept }
@@ -177,4 +178,9 @@ test "with no room to save, changes are still shown and undone" {
   tab.click("Undo")
   expect tab.value("Address of the home") == "A longer address than the example has"
   expect kept(tab) == "$221,897.97"
+}
+
+test "the page opens on a device whose clock has been reset to 1970"
+    with Clock = FakeClock { ms: 0 } {
+  expect open_tab("/").count(role(:tab)) == 3
 }
