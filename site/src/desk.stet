@@ -40,9 +40,15 @@ pub live is_unreadable = @slot.is_unreadable
 // The offer that's being edited. Another tab may have removed the one that was chosen.
 pub live offer = @offers.first_where(it => it.id == @chosen_id) else @offers[0]
 
+// A device's clock can say anything. The example's dates run from a month before today to two
+// months after, and these leave room for them.
+const earliest_today = time.Date { year: days.first_year, month: 2, day: 1 }
+const latest_today = time.Date { year: days.last_year, month: 10, day: 31 }
+
 pub fn today() -> Day {
   now = Clock.now()
-  locale.local_date(now) else time.date(now)
+  date = locale.local_date(now) else time.date(now)
+  max(earliest_today, min(date, latest_today))
 }
 
 pub fn choose_offer(id: Int) { (@chosen_id, @last_control) = (id, none) }
