@@ -1,5 +1,5 @@
 import test_tabs { css, open_tab }
-import ../reading { kept }
+import ../reading { kept, sheet_row }
 
 with test_tabs
 
@@ -58,4 +58,10 @@ test "a bill that starts on the buyer's first day gets no warning" {
   expect tab.count(css("article p")) == 1
   tab.type("The closing day belongs to", "The seller")
   expect tab.count(css("article p")) == 0
+}
+
+test "the sheet itself says that a closing before the tax year leaves the tax out" {
+  tab = open_tab("/")
+  tab.type("Closing day", "2026-12-30")
+  expect sheet_row(tab, "Property tax")[0] == "— earlier bill not counted"
 }
