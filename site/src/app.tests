@@ -1,7 +1,6 @@
 // A page test's clock starts on March 1, 2027.
-import json
-import test_tabs { BrowserTab, css, open_blank_tab, open_tab }
-import ./reading { sheet_row }
+import test_tabs { css, open_tab }
+import ./reading { open_with, sheet_row }
 import ./rules/costs { Cost }
 import ./rules/days { Party }
 import ./rules/goal { Step }
@@ -55,13 +54,6 @@ test "three offers fit side by side at any width" {
     panel = tab.bounding_box(css(".sheet"))
     expect totals[0].y == totals[2].y and totals[2].x + totals[2].width < panel.x + panel.width
   }
-}
-
-fn open_with(sale: Sale) -> BrowserTab {
-  tab = open_blank_tab()
-  tab.store(:local, "sale", json.encode(sale))
-  tab.visit("/")
-  tab
 }
 
 test "a long sheet is drawn whole, and not a page at a time" {

@@ -1,5 +1,14 @@
-// Reads figures back from the page, for its tests.
-import test_tabs { BrowserTab, css }
+// Opens the page on a sale and reads its figures back, for its tests.
+import json
+import test_tabs { BrowserTab, css, open_blank_tab }
+import ./rules/sale { Sale }
+
+pub fn open_with(sale: Sale) -> BrowserTab {
+  tab = open_blank_tab()
+  tab.store(:local, "sale", json.encode(sale))
+  tab.visit("/")
+  tab
+}
 
 // Returns the texts of the sheet's row that has this label, with one for each offer.
 pub fn sheet_row(tab: BrowserTab, label: Str) -> List<Text> {
