@@ -73,12 +73,20 @@ pub fn line_note(line: Line, home: Home, offer: Offer) -> Text {
     :loan(loan) if loan.due_on(offer.closing_day) > loan.payoff =>
       "{day_count(loan.extra_days(offer.closing_day))} of interest"
     :buyer_agent if offer.buyer_agent > 0 => percentage(offer.buyer_agent)
-    :bill(bill) if line.amount > 0 => "buyer owes {days_owed(bill, home.closing(offer))}"
-    :bill(bill) if line.amount < 0 => "seller owes {days_owed(bill, home.closing(offer))}"
+    :bill(bill) => credit_note(line.amount, bill, home.closing(offer))
     else => ""
   }
 }
 
-fn days_owed(bill: Bill, closing: Closing) -> Text { day_count(bill.days_owed(closing)) }
+fn credit_note(credit: Usd, bill: Bill, closing: Closing) -> Text {
+  var notes = List<Text>()
+  if credit != 0 {
+    debtor = if credit > 0 { "buyer" } else { "seller" }
+    notes.push("{debtor} owes {day_count(bill.days_owed(closing))}")
+  }
+
+  if bill.starts_after(closing) { notes.push("earlier bill not counted") }
+  notes.join("; ")
+}
 
 pub fn day_count(days: Int) -> Text { days.with_noun("day", "days") }

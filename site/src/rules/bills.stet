@@ -192,6 +192,13 @@ pub fn Bill.credit(self, closing: Closing) -> Usd {
   splits.sum(part => part.credit())
 }
 
+// Says whether the buyer has days before this bill's first, for which nothing is divided.
+pub fn Bill.starts_after(self, closing: Closing) -> Bool {
+  claim result == (closing.owner_on(@first_day.day_number() - 1) == :buyer)
+
+  closing.handover() < @first_day.day_number()
+}
+
 // Returns how many days `credit` is for.
 pub fn Bill.days_owed(self, closing: Closing) -> Int {
   claim never panics

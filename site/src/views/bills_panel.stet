@@ -56,7 +56,7 @@ view DividedBill(bill: Bill, closing: Closing) {
       </p>
       <Strip part={@splits[@splits.size - 1]}/>
     }
-    if closing.handover() < bill.first_day.day_number() {
+    if bill.starts_after(closing) {
       <p>"The closing comes before this bill starts. Any earlier bill isn't counted."</p>
     }
   </article>

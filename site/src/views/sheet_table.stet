@@ -120,8 +120,8 @@ fn item_row(item: Item, cells: List<Cell>) -> Row {
 
 fn figure(line: Line, home: Home, offer: Offer) -> Cell {
   if line.item is :price { return Cell { text: dollars(line.amount) } }
-  if line.amount == 0 { return Cell { text: "—" } }
-  Cell { text: signed_dollars(line.amount), note: words.line_note(line, home, offer) }
+  text = if line.amount == 0 { "—" } else { signed_dollars(line.amount) }
+  Cell { text, note: words.line_note(line, home, offer) }
 }
 
 fn total_rows(totals: [Usd]) -> List<Row> {
