@@ -84,3 +84,9 @@ test "an offer's column warns just when the buyer has a day before the bill star
   expect sheet_row(tab, "Dues").map(cell => cell.ends_with("earlier bill not counted"))
     == [true, owner == :buyer, false]
 }
+
+test "dues that charge the seller aren't just called prepaid" {
+  tab = open_tab("/")
+  expect sheet_row(tab, "HOA dues")[1] == "−$105.65 seller owes 18 days"
+  expect tab.is_visible("$540 every quarter, prepaid through Apr 30, 2027")
+}
