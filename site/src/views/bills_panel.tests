@@ -1,6 +1,6 @@
 import test_tabs { css, open_tab }
 import ../reading { kept, open_with, sheet_row }
-import ../rules/bills { Payment }
+import ../rules/bills { Cycle, Payment }
 import ../rules/days { Party }
 import ../rules/helpers { day, small_home }
 import ../rules/proceeds { Home, Offer }
@@ -89,4 +89,30 @@ test "dues that charge the seller aren't just called prepaid" {
   tab = open_tab("/")
   expect sheet_row(tab, "HOA dues")[1] == "−$105.65 seller owes 18 days"
   expect tab.is_visible("$540 every quarter, prepaid through Apr 30, 2027")
+}
+
+test "the day that a bill is called prepaid through is the last that costs the seller nothing" {
+  (cycle, last_day, text) = each(
+    (Cycle.monthly, "2027-03-31", "month, prepaid through Mar 31, 2027"),
+    (Cycle.quarterly, "2027-05-31", "quarter, prepaid through May 31, 2027"),
+    (Cycle.half_yearly, "2027-08-31", "six months, prepaid through Aug 31, 2027"),
+    (Cycle.yearly, "2028-02-29", "year, prepaid through Feb 29, 2028"),
+  )
+  dues = Bill { ..small_home().bills[1], term: :repeats(cycle) }
+  tab = open_with(Sale {
+    home: Home {
+      bills: [dues, Bill { ..dues, id: 1, name: "Kept up", payment: :kept_up }],
+      closing_day_owner: :seller,
+    },
+    offers: List.filled_by(2, id => Offer {
+      id,
+      price: 1,
+      closing_day: day(last_day).plus_days(id) else panic("that's a date"),
+    }),
+  })
+
+  expect tab.is_visible("$310 every {text}")
+  expect sheet_row(tab, "Dues").map(cell => cell.contains("seller owes")) == [false, true]
+  expect tab.count(css(".sheet small"), showing: "prepaid through closing") == 1
+  expect not sheet_row(tab, "Kept up").any(cell => cell.contains("seller owes"))
 }
