@@ -26,7 +26,7 @@ test "the example's three offers are itemized side by side" {
     "Repair credit −$3,500.00 −$5,000.00 —",
     "Closing cost help — −$8,000.00 —",
     "Property tax $6,840 every year, unpaid −$1,967.67 seller owes 105 days −$2,586.08 seller owes 138 days −$1,705.32 seller owes 91 days",
-    "HOA dues $540 every quarter, prepaid +$91.01 buyer owes 15 days −$105.65 seller owes 18 days +$175.96 buyer owes 29 days",
+    "HOA dues $540 every quarter, prepaid through Apr 30, 2027 +$91.01 buyer owes 15 days −$105.65 seller owes 18 days +$175.96 buyer owes 29 days",
     "The seller keeps $218,897.97 $214,306.05 $220,120.13",
     "Compared $1,222.16 less $5,814.08 less Keeps the most",
   ]

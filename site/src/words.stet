@@ -56,7 +56,13 @@ fn bill_note(bill: Bill) -> Text {
     :repeats(cycle) => "every {cycle_name(cycle)}"
   }
 
-  status = if bill.payment == :unpaid { "unpaid" } else { "prepaid" }
+  status = match (bill.payment, bill.term) {
+    (:unpaid, _) => "unpaid"
+    (_, :once(_)) => "prepaid"
+    (:prepaid, :repeats(_)) => "prepaid through {locale.date(bill.end_of_first())}"
+    (:kept_up, :repeats(_)) => "prepaid through closing"
+  }
+
   "{short_dollars(bill.amount)} {term}, {status}"
 }
 

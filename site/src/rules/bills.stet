@@ -192,6 +192,12 @@ pub fn Bill.credit(self, closing: Closing) -> Usd {
   splits.sum(part => part.credit())
 }
 
+// Returns the last day that the first bill covers, which is the same for any closing.
+pub fn Bill.end_of_first(self) -> time.Date {
+  first = @splits(Closing { day: @first_day, belongs_to: :buyer })[0]
+  time.Date.from_day_number(first.period.end - 1)
+}
+
 // Says whether the buyer has days before this bill's first, for which nothing is divided.
 pub fn Bill.starts_after(self, closing: Closing) -> Bool {
   claim result == (closing.owner_on(@first_day.day_number() - 1) == :buyer)
