@@ -8,6 +8,11 @@ pub table Bracket | cents: Int {
   thousand        | 1000_00
 }
 
+// `cents_at` reads the sizes from that table, so this keeps a slip there from passing it.
+claim Bracket.hundred.cents == 100 * 100
+  and Bracket.five_hundred.cents == 500 * 100
+  and Bracket.thousand.cents == 1000 * 100
+
 pub type Basis = percent(Percent) | flat(Amount) | per_bracket(amount: Amount, bracket: Bracket)
 
 pub type Kind = commission | fee

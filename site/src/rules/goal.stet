@@ -9,6 +9,11 @@ pub table Step | cents: Int {
   thousand     | 1000_00
 }
 
+// The claims below read the sizes from that table, so this keeps a slip there from passing them.
+claim Step.dollar.cents == 100
+  and Step.hundred.cents == 100 * 100
+  and Step.thousand.cents == 1000 * 100
+
 pub type Answer = price(Amount) | out_of_reach | costs_too_high
 
 // Past this share of the price, the search would crawl, and a rate has surely been mistyped.

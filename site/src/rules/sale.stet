@@ -26,6 +26,15 @@ pub fn Sale.blank(closing_day: Day) -> Sale {
 
 // Adds an offer on the same terms as `model`. Returns its id, or none if there's no room.
 pub fn Sale.add_offer(edit self, model: Offer) -> Int? {
+  claim (result is none) == (old @offers.size == 3)
+  claim if result is none { identical(self, old self) }
+  claim if result is some(id) {
+    @offers == old @offers + [Offer { ..model, id, buyer: "" }]
+      and every other in old @offers { other.id != id }
+  }
+
+  claim identical(self, Sale { ..old self, offers: @offers })
+
   if @offers.size == max_offers { return none }
   id = free_id(@offers.map(offer => offer.id))
   @offers.push(Offer { ..model, id, buyer: "" })
@@ -34,6 +43,11 @@ pub fn Sale.add_offer(edit self, model: Offer) -> Int? {
 
 // The last offer can't be removed.
 pub fn Sale.remove_offer(edit self, id: Int) {
+  spec is_removable = old @offers.size > 1 and any offer in old @offers { offer.id == id }
+  claim @offers.size == old @offers.size - (if is_removable { 1 } else { 0 })
+  claim every offer in old @offers { offer.id == id or @offers.has(offer) }
+  claim identical(self, Sale { ..old self, offers: @offers })
+
   position = @offers.find_where(offer => offer.id == id) else return
   if @offers.size > 1 { _ = @offers.remove(position) }
 }
@@ -171,6 +185,12 @@ fn free_id(taken: [Int]) -> Int {
 // Reads a sale that was saved or sent, which may have been changed by hand on the way.
 pub fn Sale.read(text: Str) -> Sale? {
   claim if result is some(sale) { sale.home.is_in_range() }
+  claim if result is some(sale) { has_no_repeats(sale.home) }
+  claim if result is some(sale) {
+    every i, offer in sale.offers {
+      every j in 0..i { sale.offers[j].id != offer.id }
+    }
+  }
 
   sale = try json.try_decode<Sale>(text)
   if not sale.home.is_in_range() { return none }
