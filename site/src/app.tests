@@ -56,6 +56,19 @@ test "three offers fit side by side at any width" {
   }
 }
 
+test "each dialog's heading stands clear of what follows it" {
+  tab = open_tab("/")
+  tab.click("Remove this offer")
+  if each(true, false) {
+    tab.click("Edit Mortgage")
+  } else {
+    tab.click("New")
+    tab.click("Blank sheet")
+  }
+
+  expect not tab.bounding_box(css("dialog h2")).overlaps(tab.bounding_box(css("dialog h2 + *")))
+}
+
 test "a long sheet is drawn whole, and not a page at a time" {
   var sale = Sale.blank(day("2027-04-01"))
   for id in 0..120 {
