@@ -21,6 +21,8 @@ h2 {
   margin: 0;
 }
 
+dialog h2 { margin-bottom: 1rem; overflow-wrap: anywhere; }
+
 /* Each part of the page is a sheet of paper on the desk. */
 .panel {
   display: flex;
