@@ -9,7 +9,29 @@ only been tried in Chromium.
     stet run --watch    # serves the page, and needs Node 22.15 or later
     stet prove          # proves the rules
     stet test           # runs the tests
+    stet test --scripts # also prints the site to PDFs, and needs Python 3.10 or later
     stet release        # writes the site to site/dist
+
+## Questions for the owner
+
+The spec leaves these open. Each gives what the page does today, and then the alternative.
+
+1. **Should a repeating bill be carried backward?** With 2027's tax entered, a closing on December
+   30, 2026 is charged no tax, and its column says "earlier bill not counted". If 2026's tax is
+   unpaid, the proceeds are too high by nearly a year's tax, and the suggested price is too low.
+   Carrying it back would mean guessing that bill's amount, and whether it's paid.
+2. **Should a prepaid bill ever charge the seller?** It does once the closing is past the period
+   that was paid, unless the seller is marked as paying each new one. That could be the default.
+3. **Should an early closing lower a payoff?** The sheet shows the whole quote, so the calendar and
+   the comparison give no credit for interest that's refunded later. It could be taken off.
+4. **Should a suggested price be a safe minimum?** It's the lowest that meets the goal. With a tax
+   by brackets, a price a few dollars higher can fall short, by less than one bracket's tax.
+5. **Should a price be suggested when costs take over 90%?** The page asks for the rates to be
+   checked, even if a price exists. Searching on would get slow as they near 100%.
+6. **Should the browser keep more than one sheet?** One that's been replaced is gone after a reload,
+   and one that can't be read is set aside in storage, where the page offers no way to it.
+7. **Should links carry a checksum?** One that's cut short is refused, but one with a changed
+   character can open with a changed figure.
 
 ## Using it
 
@@ -22,7 +44,12 @@ It opens on a made-up sale. Change that, or choose **New**, then **Blank sheet**
 - Under **Work backward**, enter the seller's goal. Leave it blank for the break-even price.
 - **Print** puts the offers side by side, and **Copy link** puts the whole sheet in a link.
 
-The browser saves one sheet. To keep several, keep their links.
+The browser saves one sheet, and the page asks before **New** or a link replaces it. To keep several,
+keep their links. Every tab shows the same sheet. A change in one clears Undo in the others, and a
+form isn't saved if its line has changed since it opened.
+
+While a field can't be read, the sheet keeps its earlier figure. Each finished entry is one step of
+Undo.
 
 ## The rules
 
@@ -47,10 +74,15 @@ These are **proved**, in site/src/rules:
 - A suggested price yields at least the goal, and no lower price in the chosen step does. One is
   found whenever there is one up to $1 billion, unless commissions and fees would take over 90% of
   $1 billion.
+- The price steps are $1, $100 and $1,000, and the tax brackets $100, $500 and $1,000.
 - All of those calculations end with an answer, and never panic, on any sheet that's *in range*.
   That means that its loans, costs and bills, each at its largest, come to at most $90 quadrillion.
   Every sheet with up to 2,000 of them is in range.
 - Saving or removing a loan, a cost or a bill changes no other, and never lists one twice.
+  Saving replaces only the version of the line that it's told the person saw.
+- Adding or removing an offer changes no other, and one can be added unless there are three.
+- In a link or a saved sheet that's accepted, no two offers, loans, costs or bills of the same list
+  share an id.
 
 That a sheet is in range is **checked at run time**. A link or a saved sheet that isn't is treated
 as damaged, and the editor refuses a line that would take a sheet out of range.
@@ -61,15 +93,17 @@ say nothing of time or memory. The rest is **only tested**:
 - All that the page reads, draws, prints, saves, shares and undoes, and that it doesn't panic. For
   generated sales of up to three offers, tests read back each column, summary and suggested price.
 - What the views work out for themselves: the calendar's gains, the comparison of offers, the
-  house's bands, and the sentence that sums up a long run of bills.
-- The sizes of the price steps and tax brackets, which the claims take from the code's tables.
-- Adding and removing offers, and refusing a link in which two lines share an id.
-
-No test checks that **Print** opens the browser's dialog, or how a printout breaks into pages.
+  house's bands, the day that a bill is prepaid through, and the sentence that sums up a long run
+  of bills.
+- That a sound link or saved sheet is accepted, that a saved line keeps its place, and that the
+  editor passes on the version of a line that it showed.
+- That **Print** asks the browser to print, and that on one to three pages no word is lost or covered.
 
 ## What it assumes
 
-- Amounts are US dollars, up to a billion each, and dates run from 2000 to 2099.
+- Amounts are US dollars and cents, up to a billion each, so "268.450" is refused as a likely slip.
+- Dates run from 2000 to 2099. If the device's clock is outside those years, the dates that the page
+  suggests are at the nearer end.
 - Bills are divided by real calendar days, and not by 30-day months. The seller's part is rounded
   to the nearest cent, with half a cent going up, and the buyer has the rest.
 - A repeating bill is carried forward to the closing at the same amount, but never backward. Its
@@ -87,7 +121,7 @@ No test checks that **Print** opens the browser's dialog, or how a printout brea
 | rules/ | The arithmetic and its claims, with no vars or views |
 | rules/proofs/ | Lemmas that those claims rest on |
 | desk.stet, sharing.stet | The saved sale, Undo and links |
-| views/, editor/ | The panels, and the dialog that edits a line |
+| views/, editor/ | The panels, and the dialogs |
 | figures.stet, words.stet, house.stet | Number formats, wording, and the house's geometry |
 
 It uses Stet's look, data_table, undo, dialog, tabs, menus, toasts, tooltips and icons. It leaves
