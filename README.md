@@ -25,7 +25,7 @@ The spec leaves these open. Each gives what the page does today, and then the al
 3. **Should an early closing lower a payoff?** The sheet shows the whole quote, so the calendar and
    the comparison give no credit for interest that's refunded later. It could be taken off.
 4. **Should a suggested price be a safe minimum?** It's the lowest that meets the goal. With a tax
-   by brackets, a price a few dollars higher can fall short, by less than one bracket's tax.
+   by brackets, a price a few dollars higher can fall a few dollars short. It could go past those.
 5. **Should a price be suggested when costs take over 90%?** The page asks for the rates to be
    checked, even if a price exists. Searching on would get slow as they near 100%.
 6. **Should the browser keep more than one sheet?** One that's been replaced is gone after a reload,
@@ -97,7 +97,8 @@ say nothing of time or memory. The rest is **only tested**:
   of bills.
 - That a sound link or saved sheet is accepted, that a saved line keeps its place, and that the
   editor passes on the version of a line that it showed.
-- That **Print** asks the browser to print, and that on one to three pages no word is lost or covered.
+- That **Print** asks the browser to print, and that no word is lost or covered in a printout of one
+  to three pages.
 
 ## What it assumes
 
