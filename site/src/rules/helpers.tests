@@ -5,6 +5,7 @@ import ./days { Closing, Day, Party }
 import ./loans { Loan }
 import ./money { max_amount }
 import ./proceeds { Home, Offer }
+import ./sale { Sale }
 
 pub fn day(text: Str) -> Day { time.Date.parse(text) else panic("that isn't a date") }
 
@@ -58,6 +59,39 @@ pub fn small_offer() -> Offer {
     buyer_agent: 2,
     repair_credit: 1500,
     closing_help: 700,
+  }
+}
+
+// Adams closes before the tax year starts, and a month before the payoff quote runs out.
+pub fn summer_sale() -> Sale {
+  Sale {
+    home: Home {
+      costs: [Cost { id: 1, name: "Listing agent", kind: :commission, basis: :percent(2.5) }],
+      loans: [
+        Loan {
+          id: 1,
+          name: "Mortgage",
+          payoff: 200_000,
+          good_through: day("2027-07-15"),
+          daily_interest: 30,
+        },
+      ],
+      bills: [
+        Bill {
+          id: 1,
+          name: "Property tax",
+          amount: 7320,
+          first_day: day("2027-07-01"),
+          term: :repeats(:yearly),
+          payment: :unpaid,
+        },
+      ],
+    },
+    offers: [
+      Offer { id: 1, buyer: "Adams", price: 400_000, closing_day: day("2027-06-15"), buyer_agent: 2.5 },
+      Offer { id: 2, buyer: "Baker", price: 401_000, closing_day: day("2027-07-15"), buyer_agent: 2.5 },
+    ],
+    goal: 180_000,
   }
 }
 
