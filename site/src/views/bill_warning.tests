@@ -1,6 +1,11 @@
 import test_tabs { BrowserTab, css }
 import ../reading { open_with, sheet_row }
-import ../rules/helpers { summer_sale }
+import ../rules/bills { Bill, Cycle, Payment }
+import ../rules/days { Day, Party }
+import ../rules/helpers { day, summer_sale }
+import ../rules/money { Amount }
+import ../rules/proceeds { Home, Offer }
+import ../rules/sale { Sale }
 
 with test_tabs
 
@@ -24,4 +29,64 @@ test "an offer that closes before the tax year is warned, in its summary and wit
   expect summary_warnings(tab).is_empty()
   tab.set_printing(true)
   expect price_warnings(tab, 0) == [tax_warning] and price_warnings(tab, 1).is_empty()
+}
+
+// With so few days, a closing often falls on a bill's first day or next to it.
+type JulyDay = Int where 1 <= it <= 4
+data DrawnBill { first: JulyDay, cycle: Cycle?, payment: Payment, amount: Amount }
+data DrawnOffer { closing: JulyDay, price: Amount }
+type DrawnBills = List<DrawnBill> where it.size <= 4
+type DrawnOffers = List<DrawnOffer> where 1 <= it.size <= 3
+
+fn july(number: JulyDay) -> Day { day("2027-07-0{number}") }
+
+// The ids run backward, so that they don't give the sheet's order.
+fn sale_of(bills: DrawnBills, offers: DrawnOffers, owner: Party) -> Sale {
+  Sale {
+    home: Home {
+      bills: List.filled_by(bills.size, i => Bill {
+        id: bills.size - i,
+        name: "Bill {i}",
+        amount: bills[i].amount,
+        first_day: july(bills[i].first),
+        term: if bills[i].cycle is some(cycle) { :repeats(cycle) } else { :once(july(4)) },
+        payment: bills[i].payment,
+      }),
+      closing_day_owner: owner,
+    },
+    offers: List.filled_by(offers.size, id => Offer {
+      id,
+      price: offers[id].price,
+      closing_day: july(offers[id].closing),
+    }),
+  }
+}
+
+fn expected_warnings(bills: DrawnBills, offer: DrawnOffer, owner: Party) -> List<Text> {
+  var warnings = List<Text>()
+  for i, bill in bills {
+    eve = bill.first - 1
+    has_buyer_moved_in = offer.closing < eve or (offer.closing == eve and owner == :buyer)
+    if bill.cycle is not none and has_buyer_moved_in {
+      warnings.push("Not counted: any Bill {i} before Jul {bill.first}, 2027.")
+    }
+  }
+
+  warnings
+}
+
+test "every summary and suggested price names just the repeating bills that start too late" (
+  bills: DrawnBills,
+  offers: DrawnOffers,
+  owner: Party,
+) {
+  set_time_limit(5m)
+  tab = open_with(sale_of(bills, offers, owner))
+  for i, offer in offers {
+    expected = expected_warnings(bills, offer, owner)
+    has_price = tab.is_visible(css(".goal li:nth-child({i + 1}) strong"))
+    expect price_warnings(tab, i) == if has_price { expected } else { [] }
+    tab.click(css("[role=tab]:nth-child({i + 1})"))
+    expect summary_warnings(tab) == expected
+  }
 }
