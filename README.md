@@ -16,10 +16,6 @@ only been tried in Chromium.
 
 The spec leaves these open. Each gives what the page does today, and then the alternative.
 
-1. **Should a repeating bill be carried backward?** With 2027's tax entered, a closing on December
-   30, 2026 is charged no tax, and its column says "earlier bill not counted". If 2026's tax is
-   unpaid, the proceeds are too high by nearly a year's tax, and the suggested price is too low.
-   Carrying it back would mean guessing that bill's amount, and whether it's paid.
 2. **Should a prepaid bill ever charge the seller?** It does once the closing is past the period
    that was paid, unless the seller is marked as paying each new one. That could be the default.
 3. **Should an early closing lower a payoff?** The sheet shows the whole quote, so the calendar and
@@ -65,6 +61,9 @@ These are **proved**, in site/src/rules:
   with just the seller's parts. If only the first period was prepaid and the closing is past it,
   the seller owes their parts of the later ones. A buyer never owes for more than one period.
 - The days that a bill is owed for are those between the closing and the end of what's paid.
+- The bills that are picked for an offer's warning are just the repeating ones before whose first
+  day the buyer has the home, in the sheet's order. Every other repeating bill is divided right up
+  to the day that the home changes hands.
 - A loan costs its payoff, plus its daily interest for each day past its good-through date. A delay
   never lowers that, or adds more than the interest on the days that it lasts.
 - An offer has one line for the price and for each loan, cost, credit and bill, each with its own
@@ -91,7 +90,8 @@ The proofs stop at the figures that the rules return. They trust Stet's dates an
 say nothing of time or memory. The rest is **only tested**:
 
 - All that the page reads, draws, prints, saves, shares and undoes, and that it doesn't panic. For
-  generated sales of up to three offers, tests read back each column, summary and suggested price.
+  generated sales of up to three offers, tests read back each column, summary and suggested price,
+  and the warnings beside those.
 - What the views work out for themselves: the calendar's gains, the comparison of offers, the
   house's bands, the day that a bill is prepaid through, and the sentence that sums up a long run
   of bills.
@@ -107,9 +107,12 @@ say nothing of time or memory. The rest is **only tested**:
   suggests are at the nearer end.
 - Bills are divided by real calendar days, and not by 30-day months. The seller's part is rounded
   to the nearest cent, with half a cent going up, and the buyer has the rest.
-- A repeating bill is carried forward to the closing at the same amount, but never backward. Its
+- A repeating bill is carried forward to the closing at the same amount. Its
   later periods are unpaid, unless the seller is marked as paying each new one. So if a closing
   slips past the end of a prepaid period, the seller goes from being owed to owing.
+- A bill is never carried backward, since the page can't know an earlier one's amount, or whether
+  it's paid. If the buyer has a day before a repeating bill starts, the offer's summary and its
+  suggested price warn, as in "Not counted: any Property tax before Jul 1, 2027."
 - A payoff grows by its daily interest after its good-through date. It doesn't shrink for an
   earlier closing, since a lender refunds that afterward.
 - Percentages are of the whole price, before any credits.

@@ -8,6 +8,7 @@
   --seller: #23805a;
   --gain: light-dark(#17663f, #6fd3a0);
   --loss: light-dark(#a63d22, #f29b80);
+  --caution: light-dark(#946200, #e8b84a);
 }
 
 body {

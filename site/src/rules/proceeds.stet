@@ -30,6 +30,28 @@ pub fn Home.closing(self, offer: Offer) -> Closing {
   Closing { day: offer.closing_day, belongs_to: @closing_day_owner }
 }
 
+// Returns the repeating bills that may have an earlier one, which the proceeds leave out.
+pub fn Home.bills_starting_late(self, offer: Offer) -> List<Bill> {
+  claim never panics
+  claim terminates
+
+  // They're those before whose first day the buyer has the home, in the sheet's order.
+  spec closing = Closing { day: offer.closing_day, belongs_to: @closing_day_owner }
+  claim result == @bills.filter(bill => {
+    bill.term is :repeats(_) and closing.owner_on(bill.first_day.day_number() - 1) == :buyer
+  })
+
+  // No repeating bill goes unnamed unless the home changes hands within what's divided of it.
+  claim every bill in @bills {
+    if bill.term is :repeats(_) and not result.has(bill) {
+      parts = bill.splits(closing)
+      parts[0].period.start <= closing.handover() <= parts[parts.size - 1].period.end
+    }
+  }
+
+  @bills.filter(bill => bill.term is :repeats(_) and bill.starts_after(@closing(offer)))
+}
+
 // A Usd overflows a little past this.
 pub const max_total: Usd = 90_000_000_000_000_000
 

@@ -1,5 +1,5 @@
 import test_tabs { BrowserTab, css }
-import ../reading { open_with, sheet_row }
+import ../reading { kept, open_with, sheet_row }
 import ../rules/bills { Bill, Cycle, Payment }
 import ../rules/days { Day, Party }
 import ../rules/helpers { day, summer_sale }
@@ -29,6 +29,74 @@ test "an offer that closes before the tax year is warned, in its summary and wit
   expect summary_warnings(tab).is_empty()
   tab.set_printing(true)
   expect price_warnings(tab, 0) == [tax_warning] and price_warnings(tab, 1).is_empty()
+}
+
+test "starting the tax a year earlier counts it, and ends the warning" {
+  tab = open_with(summer_sale())
+  tab.click("Edit Property tax")
+  tab.type("First day it covers", "2026-07-01")
+  tab.click("Save")
+  expect tab.count(css(".warning")) == 0
+  expect sheet_row(tab, "The seller keeps") == ["$173,000.88", "$173,350.00"]
+  expect tab.texts(css(".goal strong")) == ["$407,400", "$408,000"]
+}
+
+test "a closing on the eve of the tax year is warned only if that day is the buyer's" {
+  tab = open_with(summer_sale())
+  tab.type("Closing day", "2027-06-30")
+  expect summary_warnings(tab) == [tax_warning] and price_warnings(tab, 0) == [tax_warning]
+  expect kept(tab) == "$180,000.00"
+  tab.type("The closing day belongs to", "The seller")
+  expect tab.count(css(".warning")) == 0 and kept(tab) == "$180,000.00"
+}
+
+test "each repeating bill gets a sentence, and one that comes once gets none" {
+  var sale = summer_sale()
+  tax = sale.home.bills[0]
+  sale.home.bills += [
+    Bill {
+      ..tax,
+      id: 2,
+      name: "HOA dues",
+      amount: 90,
+      first_day: day("2027-08-01"),
+      term: :repeats(:monthly),
+    },
+    Bill {
+      ..tax,
+      id: 3,
+      name: "Assessment",
+      amount: 1200,
+      first_day: day("2027-09-01"),
+      term: :once(day("2027-12-31")),
+    },
+  ]
+
+  tab = open_with(sale)
+  dues_warning = "Not counted: any HOA dues before Aug 1, 2027."
+  expect summary_warnings(tab) == [tax_warning, dues_warning]
+  expect price_warnings(tab, 0) == [tax_warning, dues_warning]
+  tab.click("Baker $180,670.00")
+  expect summary_warnings(tab) == [dues_warning] and price_warnings(tab, 1) == [dues_warning]
+  expect sheet_row(tab, "The seller keeps") == ["$180,000.00", "$180,670.00"]
+  expect sheet_row(tab, "Assessment")
+    == ["— earlier bill not counted", "— earlier bill not counted"]
+}
+
+test "a seller who has to bring money is still warned" {
+  sale = summer_sale()
+  tab = open_with(Sale { ..sale, offers: [Offer { ..sale.offers[0], price: 200_000 }] })
+  expect tab.texts(css(".summary h2")) == ["The seller has to bring $10,000.00"]
+  expect summary_warnings(tab) == [tax_warning] and price_warnings(tab, 0) == [tax_warning]
+  expect tab.texts(css(".goal strong")) == ["$400,000"]
+}
+
+test "an offer with no price yet is warned, even of a bill of $0" {
+  var sale = summer_sale()
+  sale.offers[0].price = 0
+  sale.home.bills[0].amount = 0
+  tab = open_with(sale)
+  expect summary_warnings(tab) == [tax_warning] and price_warnings(tab, 0) == [tax_warning]
 }
 
 // With so few days, a closing often falls on a bill's first day or next to it.

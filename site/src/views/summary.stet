@@ -6,6 +6,7 @@ import ../rules/money { Usd }
 import ../rules/proceeds { Home, Offer }
 import ../rules/sheet { Subtotal }
 import ../words { offer_name }
+import ./bill_warning { BillWarning }
 
 pub view Summary(home: Home, offer: Offer) {
   live kept = home.proceeds(offer)
@@ -23,6 +24,7 @@ pub view Summary(home: Home, offer: Offer) {
         <strong>{dollars(@kept.abs())}</strong>
       </h2>
       <p>{explain(@kept, offer)}</p>
+      <BillWarning home={home} offer={offer}/>
       <dl>
         for subtotal in @subtotals {
           <div data-part={subtotal.section.name}>
