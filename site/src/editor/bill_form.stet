@@ -6,6 +6,8 @@ import ../words { cycle_name }
 import ./editor
 import ./form_parts { AmountInput, Buttons, DayInput, Name, NameInput }
 
+const start_hint = "Earlier bills aren't counted. Start no later than the closing, and no later than the oldest unpaid bill."
+
 pub view BillForm(bill: Bill?) {
   var cycle: Cycle? = if bill?.term is some(:repeats(saved)) { saved } else { none }
   var is_paid = bill?.payment is some(:prepaid | :kept_up)
@@ -41,7 +43,12 @@ pub view BillForm(bill: Bill?) {
         }
       </select>
     </label>
-    <DayInput name="first_day" label="First day it covers" day={bill?.first_day}/>
+    <DayInput
+      name="first_day"
+      label="First day it covers"
+      day={bill?.first_day}
+      hint={if @cycle is none { "" } else { start_hint }}
+    />
     if @cycle is none {
       <DayInput name="last_day" label="Last day it covers" day={last_day_of(bill)}/>
     }

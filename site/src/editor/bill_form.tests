@@ -1,4 +1,4 @@
-import test_tabs { open_tab }
+import test_tabs { css, open_tab }
 import ../reading { kept, sheet_row }
 
 with test_tabs
@@ -34,6 +34,22 @@ test "a seller who keeps paying the dues is still owed at a late closing" {
   tab.click("The seller has paid this bill")
   tab.click("Save")
   expect sheet_row(tab, "HOA dues")[1] == "−$645.65 seller owes 107 days"
+}
+
+test "the form says where to start a bill, just while it's set to repeat" {
+  hint = "Earlier bills aren't counted. Start no later than the closing, and no later than the oldest unpaid bill."
+  by_first_day = css("[name=first_day] + small")
+  tab = open_tab("/")
+  tab.click("Add a bill")
+  tab.type("First day it covers", "2027-04-01")
+  expect not tab.is_visible(hint)
+  tab.type("It comes", "Every month")
+  expect tab.texts(by_first_day) == [hint] and tab.value("First day it covers") == "2027-04-01"
+  tab.type("It comes", "Once")
+  expect not tab.is_visible(hint)
+  tab.click("Cancel")
+  tab.click("Edit Property tax")
+  expect tab.texts(by_first_day) == [hint]
 }
 
 test "a bill from the wrong century isn't saved" {

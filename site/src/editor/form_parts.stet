@@ -38,17 +38,19 @@ pub view AmountInput(label: Str, amount: Amount?, hint: Str = "", ...input) {
   </label>
 }
 
-pub view DayInput(label: Str, day: Day?, ...input) {
+pub view DayInput(label: Str, day: Day?, hint: Str = "", ...input) {
   <label>
     {label}
     <input
       type="date"
+      aria-label={label}
       required
       min="{first_year}-01-01"
       max="{last_year}-12-31"
       value={day.map(it => "{it}") else ""}
       ...
     />
+    if not hint.is_empty() { <small>{hint}</small> }
   </label>
 }
 
