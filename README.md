@@ -12,23 +12,6 @@ only been tried in Chromium.
     stet test --scripts # also prints the site to PDFs, and needs Python 3.10 or later
     stet release        # writes the site to site/dist
 
-## Questions for the owner
-
-The spec leaves these open. Each gives what the page does today, and then the alternative.
-
-2. **Should a prepaid bill ever charge the seller?** It does once the closing is past the period
-   that was paid, unless the seller is marked as paying each new one. That could be the default.
-3. **Should an early closing lower a payoff?** The sheet shows the whole quote, so the calendar and
-   the comparison give no credit for interest that's refunded later. It could be taken off.
-4. **Should a suggested price be a safe minimum?** It's the lowest that meets the goal. With a tax
-   by brackets, a price a few dollars higher can fall a few dollars short. It could go past those.
-5. **Should a price be suggested when costs take over 90%?** The page asks for the rates to be
-   checked, even if a price exists. Searching on would get slow as they near 100%.
-6. **Should the browser keep more than one sheet?** One that's been replaced is gone after a reload,
-   and one that can't be read is set aside in storage, where the page offers no way to it.
-7. **Should links carry a checksum?** One that's cut short is refused, but one with a changed
-   character can open with a changed figure.
-
 ## Using it
 
 It opens on a made-up sale. Change that, or choose **New**, then **Blank sheet**.
@@ -40,9 +23,13 @@ It opens on a made-up sale. Change that, or choose **New**, then **Blank sheet**
 - Under **Work backward**, enter the seller's goal. Leave it blank for the break-even price.
 - **Print** puts the offers side by side, and **Copy link** puts the whole sheet in a link.
 
-The browser saves one sheet, and the page asks before **New** or a link replaces it. To keep several,
-keep their links. Every tab shows the same sheet. A change in one clears Undo in the others, and a
-form isn't saved if its line has changed since it opened.
+The browser saves one sheet, and the page asks before **New** or a link replaces it. One that's been
+replaced is gone after a reload, and one that can't be read is set aside in storage, where the page
+offers no way to it. To keep several, keep their links. A link has no checksum, so one that's cut
+short is refused, but one with a changed character can open with a changed figure.
+
+Every tab shows the same sheet. A change in one clears Undo in the others, and a form isn't saved if
+its line has changed since it opened.
 
 While a field can't be read, the sheet keeps its earlier figure. Each finished entry is one step of
 Undo.
@@ -58,8 +45,9 @@ These are **proved**, in site/src/rules:
 - The periods of a repeating bill last 1, 3, 6 or 12 calendar months, counted from its first day.
   They have no gap or overlap, and reach the seller's last day.
 - A paid bill credits the seller with just the buyer's part, and an unpaid one credits the buyer
-  with just the seller's parts. If only the first period was prepaid and the closing is past it,
-  the seller owes their parts of the later ones. A buyer never owes for more than one period.
+  with just the seller's parts. Once a prepaid period runs out, the seller owes their parts of the
+  later ones, unless they're marked as paying each new one. A buyer never owes for more than one
+  period.
 - The days that a bill is owed for are those between the closing and the end of what's paid.
 - The bills that are picked for an offer's warning are just the repeating ones before whose first
   day the buyer has the home, in the sheet's order. Every other repeating bill is divided right up
@@ -70,9 +58,10 @@ These are **proved**, in site/src/rules:
   amount, and they add up to its proceeds. Every offer has them in the same order.
 - Each of the summary's subtotals has just its own kind of line, and with the price they add up to
   the proceeds.
-- A suggested price yields at least the goal, and no lower price in the chosen step does. One is
-  found whenever there is one up to $1 billion, unless commissions and fees would take over 90% of
-  $1 billion.
+- A suggested price yields at least the goal at closing, and no lower price in the chosen step does.
+  That says nothing of a higher price, which a tax by brackets can leave a few dollars short.
+- No price is suggested if commissions and fees would take over 90% of $1 billion. Otherwise one is
+  found whenever there is one up to $1 billion.
 - The price steps are $1, $100 and $1,000, and the tax brackets $100, $500 and $1,000.
 - All of those calculations end with an answer, and never panic, on any sheet that's *in range*.
   That means that its loans, costs and bills, each at its largest, come to at most $90 quadrillion.
@@ -107,14 +96,15 @@ say nothing of time or memory. The rest is **only tested**:
   suggests are at the nearer end.
 - Bills are divided by real calendar days, and not by 30-day months. The seller's part is rounded
   to the nearest cent, with half a cent going up, and the buyer has the rest.
-- A repeating bill is carried forward to the closing at the same amount. Its
-  later periods are unpaid, unless the seller is marked as paying each new one. So if a closing
-  slips past the end of a prepaid period, the seller goes from being owed to owing.
+- The buyer has the closing day, unless you give it to the seller.
+- A repeating bill is carried forward to the closing at the same amount.
 - A bill is never carried backward, since the page can't know an earlier one's amount, or whether
   it's paid. If the buyer has a day before a repeating bill starts, the offer's summary and its
   suggested price warn, as in "Not counted: any Property tax before Jul 1, 2027."
-- A payoff grows by its daily interest after its good-through date. It doesn't shrink for an
-  earlier closing, since a lender refunds that afterward.
+- An early closing doesn't lower a payoff, since the lender collects the whole quote and sends back
+  the unused interest later. When any offer has such a refund, the sheet ends with an estimate of it
+  and with the proceeds plus that refund. Of two or three offers, each with the highest of those
+  sums is marked "Most in the end". Every other figure counts only the money at closing.
 - Percentages are of the whole price, before any credits.
 - It knows no local rates. The example's are made up, and income tax is left out.
 
