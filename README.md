@@ -54,12 +54,18 @@ These are **proved**, in site/src/rules:
   to the day that the home changes hands.
 - A loan costs its payoff, plus its daily interest for each day past its good-through date. A delay
   never lowers that, or adds more than the interest on the days that it lasts.
+- A loan's refund is its daily interest for each day after the closing day, through its good-through
+  date, up to its payoff. It's the same whoever has the closing day. No loan both charges extra
+  interest and refunds some for the same closing.
+- An offer's refund is the sum over the loans, and is never negative or more than their payoffs. The
+  proceeds leave it out, and the proceeds with the refund add just that.
 - An offer has one line for the price and for each loan, cost, credit and bill, each with its own
   amount, and they add up to its proceeds. Every offer has them in the same order.
 - Each of the summary's subtotals has just its own kind of line, and with the price they add up to
   the proceeds.
-- A suggested price yields at least the goal at closing, and no lower price in the chosen step does.
-  That says nothing of a higher price, which a tax by brackets can leave a few dollars short.
+- A suggested price yields at least the goal at closing, without any refund, and no lower price in
+  the chosen step does. That says nothing of a higher price, which a tax by brackets can leave a few
+  dollars short.
 - No price is suggested if commissions and fees would take over 90% of $1 billion. Otherwise one is
   found whenever there is one up to $1 billion.
 - The price steps are $1, $100 and $1,000, and the tax brackets $100, $500 and $1,000.

@@ -88,8 +88,20 @@ pub fn summer_sale() -> Sale {
       ],
     },
     offers: [
-      Offer { id: 1, buyer: "Adams", price: 400_000, closing_day: day("2027-06-15"), buyer_agent: 2.5 },
-      Offer { id: 2, buyer: "Baker", price: 401_000, closing_day: day("2027-07-15"), buyer_agent: 2.5 },
+      Offer {
+        id: 1,
+        buyer: "Adams",
+        price: 400_000,
+        closing_day: day("2027-06-15"),
+        buyer_agent: 2.5,
+      },
+      Offer {
+        id: 2,
+        buyer: "Baker",
+        price: 401_000,
+        closing_day: day("2027-07-15"),
+        buyer_agent: 2.5,
+      },
     ],
     goal: 180_000,
   }

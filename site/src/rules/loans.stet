@@ -36,6 +36,24 @@ pub proof fn delay_costs_only_its_days(loan: Loan, early: Day, late: Day) {
   claim 0 <= added <= (late.day_number() - early.day_number()) * loan.daily_interest.units
 }
 
+// Returns the unused interest that the lender sends back after an early closing.
+pub fn Loan.refund(self, closing_day: Day) -> Usd {
+  claim never panics
+
+  // It's for each day after the closing, through the quote's last, and stops at the payoff.
+  spec days_unused = @good_through.day_number() - closing_day.day_number()
+  claim if days_unused <= 0 { result == 0 }
+  claim if days_unused > 0 {
+    result.units == min(days_unused * @daily_interest.units, @payoff.units)
+  }
+
+  // Nobody is promised more than they paid, or interest back on a closing that costs them extra.
+  claim 0 <= result <= @payoff
+  claim result == 0 or @due_on(closing_day) == @payoff
+
+  min(@daily_interest * max(0, time.days_between(closing_day, @good_through)), @payoff)
+}
+
 test "interest is added for each day after the quote runs out" {
   good_through = time.Date { year: 2027, month: 2, day: 25 }
   loan = Loan { id: 1, name: "Mortgage", payoff: 200_000, good_through, daily_interest: 30.25 }
@@ -43,4 +61,14 @@ test "interest is added for each day after the quote runs out" {
   expect loan.due_on(good_through) == 200_000
   expect loan.due_on(time.Date { year: 2027, month: 3, day: 1 }) == 200_121
   expect loan.due_on(time.Date { year: 2028, month: 3, day: 1 }) == 211_192.50
+}
+
+test "interest is refunded for each day that's left of the quote, up to the payoff" {
+  good_through = time.Date { year: 2028, month: 3, day: 1 }
+  loan = Loan { id: 1, name: "Mortgage", payoff: 500, good_through, daily_interest: 30.25 }
+  expect loan.refund(time.Date { year: 2028, month: 3, day: 2 }) == 0
+  expect loan.refund(good_through) == 0
+  expect loan.refund(time.Date { year: 2028, month: 2, day: 28 }) == 60.50
+  expect loan.refund(time.Date { year: 2028, month: 2, day: 14 }) == 484
+  expect loan.refund(time.Date { year: 2028, month: 2, day: 13 }) == 500
 }

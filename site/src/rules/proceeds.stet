@@ -105,6 +105,32 @@ pub fn Home.proceeds(self, offer: Offer) -> Usd {
   offer.price - @selling_costs(offer.price, offer.buyer_agent) - @settlements(offer)
 }
 
+// Returns the interest that the lenders send back after closing, which is no part of the proceeds.
+pub fn Home.refund(self, offer: Offer) -> Usd {
+  require @is_in_range()
+  claim never panics
+  claim terminates
+  claim result.units == @loans.sum(loan => loan.refund(offer.closing_day).units)
+  claim 0 <= result.units <= @loans.sum(loan => loan.payoff.units)
+
+  proof refunds_fit(self, offer.closing_day)
+  @loans.sum(loan => loan.refund(offer.closing_day))
+}
+
+// Returns what the seller has once that refund has come.
+pub fn Home.proceeds_with_refund(self, offer: Offer) -> Usd {
+  require @is_in_range()
+  claim never panics
+  claim terminates
+  claim result.units == @proceeds(offer).units + @refund(offer).units
+
+  // The refund only gives back some of what the payoffs took, so this can't overflow.
+  prove @refund(offer).units <= @loans.sum(loan => loan.due_on(offer.closing_day).units)
+  proof bills_fit(self, @closing(offer))
+  proof costs_fit(self, offer.price)
+  @proceeds(offer) + @refund(offer)
+}
+
 // Adds up all that can change with the price.
 pub fn Home.selling_costs(self, price: Amount, buyer_agent: Percent) -> Usd {
   require @is_in_range()

@@ -25,6 +25,15 @@ proof fn loans_fit(home: Home, day: Day) {
   running_sums_fit(home.loans, loan => loan.due_on(day).units, loan => most_of_loan(loan))
 }
 
+proof fn refunds_fit(home: Home, day: Day) {
+  require home.is_in_range()
+  claim every count in 0..=home.loans.size {
+    home.loans[..count].sum(loan => loan.refund(day).units).abs() <= max_total.units
+  }
+
+  running_sums_fit(home.loans, loan => loan.refund(day).units, loan => most_of_loan(loan))
+}
+
 proof fn bills_fit(home: Home, closing: Closing) {
   require home.is_in_range()
   claim home.bills.sum(bill => bill.credit(closing).units).abs() <= home.bills.sum(most_of_bill)
