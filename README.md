@@ -87,9 +87,9 @@ say nothing of time or memory. The rest is **only tested**:
 - All that the page reads, draws, prints, saves, shares and undoes, and that it doesn't panic. For
   generated sales of up to three offers, tests read back each column, summary and suggested price,
   and the warnings beside those.
-- What the views work out for themselves: the calendar's gains, the comparison of offers, the
-  house's bands, the day that a bill is prepaid through, and the sentence that sums up a long run
-  of bills.
+- What the views work out for themselves: the calendar's gains, the comparison of offers, which are
+  marked "Most in the end", the house's bands, the day that a bill is prepaid through, and the
+  sentence that sums up a long run of bills.
 - That a sound link or saved sheet is accepted, that a saved line keeps its place, and that the
   editor passes on the version of a line that it showed.
 - That **Print** asks the browser to print, and that no word is lost or covered in a printout of one

@@ -144,11 +144,18 @@ test "each offer's column, tab and summary show its proved figures" (
   set_time_limit(5m)
   sale = sale_of(offers, entries, owner)
   tab = open_with(sale)
+  has_refund = sale.offers.any(offer => sale.home.refund(offer) > 0)
   for i, offer in sale.offers {
     lines = sheet.itemize(sale.home, offer).sorted_by(line => Int(line.item.section()))
     kept = sale.home.proceeds(offer)
+    refund = sale.home.refund(offer)
+    later: List<Usd> = if has_refund { [refund, kept + refund] } else { [] }
     column = tab.texts(css(".sheet tr:not(.is-detail) td:nth-child({i + 2}) > span"))
-    expect column.map(read_figure) == lines.map(line => line.amount) + [kept]
+    expect column.map(read_figure) == lines.map(line => line.amount) + [kept] + later
+    is_beaten = sale.offers.any(other => sale.home.proceeds_with_refund(other) > kept + refund)
+    expect tab.is_visible(
+      css(".sheet tr:last-child td:nth-child({i + 2}) small", text: "Most in the end")
+    ) == (has_refund and sale.offers.size > 1 and not is_beaten)
     expect read_figure(tab.texts(css("[role=tab] small"))[i]) == kept
 
     tab.click(css("[role=tab]:nth-child({i + 1})"))

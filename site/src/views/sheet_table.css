@@ -50,6 +50,10 @@ small {
   font-weight: 700;
 }
 
+/* A line sets the money that comes later apart from the money at closing. */
+.sheet :global(tr:not(.is-later) + .is-later td) { border-top: 1px solid var(--border); }
+.sheet :global(.is-later td + td small) { color: var(--gain); font-weight: 700; }
+
 button.label { display: inline; white-space: normal; text-align: start; }
 button.label:hover { color: var(--primary-text); }
 
@@ -98,5 +102,6 @@ button.label :global(svg) {
   .sheet :global(td + td) { padding-block: 0 0.5rem; }
   .sheet :global(:is(th:first-child, .is-heading td + td)) { display: none; }
   .sheet :global(.is-total td + td) { padding-top: 0; border: 0; font-size: 1em; }
+  .sheet :global(tr:not(.is-later) + .is-later td + td) { border: 0; }
   .sheet :global(td:first-child small) { display: inline; margin-inline-start: 0.4rem; }
 }

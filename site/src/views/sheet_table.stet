@@ -11,7 +11,7 @@ import ../rules/proceeds { Home, Offer }
 import ../rules/sheet { Item, Line, Section }
 import ../words
 
-type Style = heading | line | price | total | detail
+type Style = heading | line | price | total | detail | later
 
 data Cell { text: Text, note: Text = "", opens: Subject? = none }
 
@@ -93,7 +93,7 @@ fn sheet_rows(home: Home, offers: [Offer]) -> List<Row> {
     }
   }
 
-  rows + total_rows(offers.map(offer => home.proceeds(offer)))
+  rows + total_rows(offers.map(offer => home.proceeds(offer))) + refund_rows(home, offers)
 }
 
 fn heading_row(section: Section) -> Row {
@@ -131,6 +131,22 @@ fn total_rows(totals: [Usd]) -> List<Row> {
   gaps =
     totals.map(kept => if kept == best { "Keeps the most" } else { "{dollars(best - kept)} less" })
   [total, plain_row(:detail, "Compared", gaps)]
+}
+
+fn refund_rows(home: Home, offers: [Offer]) -> List<Row> {
+  refunds = offers.map(offer => home.refund(offer))
+  if refunds.all(refund => refund == 0) { return [] }
+  texts = refunds.map(refund => if refund == 0 { "—" } else { dollars(refund) })
+  var refund_row = plain_row(:later, "Interest refunded later", texts)
+  refund_row.cells[0].note = "an estimate"
+
+  totals = offers.map(offer => home.proceeds_with_refund(offer))
+  var total_row = plain_row(:later, "With that refund", totals.map(dollars))
+  for i, total in totals {
+    if totals.size > 1 and total == totals.max() { total_row.cells[i + 1].note = "Most in the end" }
+  }
+
+  [refund_row, total_row]
 }
 
 fn plain_row(style: Style, label: Str, texts: [Text]) -> Row {

@@ -1,0 +1,89 @@
+import test_tabs { BrowserTab, css }
+import ../reading { kept, open_with, sheet_row }
+import ../rules/helpers { day, summer_sale }
+import ../rules/loans { Loan }
+import ../rules/sale { Sale }
+
+with test_tabs
+
+// Returns the rows from the proceeds down.
+fn last_rows(tab: BrowserTab) -> List<Text> { tab.texts(css(".is-total, .is-total ~ tr")) }
+
+test "a refund can change which offer is best in the end, on screen and in print" {
+  tab = open_with(summer_sale())
+  tab.set_printing(each(false, true))
+  expect last_rows(tab) == [
+    "The seller keeps $180,000.00 $180,670.00",
+    "Compared $670.00 less Keeps the most",
+    "Interest refunded later an estimate $900.00 —",
+    "With that refund $180,900.00 Most in the end $180,670.00",
+  ]
+}
+
+test "the summary, the calendar and the suggested prices count no refund" {
+  tab = open_with(summer_sale())
+  expect tab.texts(css(".summary strong")) == ["$180,000.00"]
+  expect tab.texts(css(".summary dd"))[0] == "−$200,000.00"
+  expect tab.is_visible("Jun 1, no change") and tab.is_visible("Jun 30, no change")
+  expect tab.texts(css(".goal strong")) == ["$400,000", "$400,300"]
+}
+
+test "the refund follows the closing day, whoever has that day" {
+  tab = open_with(summer_sale())
+  tab.type("Closing day", "2027-06-30")
+  for owner in ["The buyer", "The seller"] {
+    tab.type("The closing day belongs to", owner)
+    expect kept(tab) == "$180,000.00"
+    expect sheet_row(tab, "Interest refunded later") == ["$450.00", "—"]
+  }
+}
+
+test "a small loan refunds no more than its payoff" {
+  var sale = summer_sale()
+  sale.home.loans.push(Loan {
+    id: 2,
+    name: "Small",
+    payoff: 500,
+    good_through: day("2027-08-14"),
+    daily_interest: 10,
+  })
+
+  tab = open_with(sale)
+  expect sheet_row(tab, "The seller keeps") == ["$179,500.00", "$180,170.00"]
+  expect sheet_row(tab, "Interest refunded later") == ["$1,400.00", "$300.00"]
+  expect sheet_row(tab, "With that refund") == ["$180,900.00 Most in the end", "$180,470.00"]
+  expect tab.texts(css(".goal strong")) == ["$400,600", "$400,900"]
+}
+
+test "the rows go once no offer has a refund" {
+  tab = open_with(summer_sale())
+  tab.click("Edit Mortgage")
+  tab.type("Good through", "2027-06-15")
+  tab.click("Save")
+  expect last_rows(tab)
+    == ["The seller keeps $180,000.00 $179,770.00", "Compared Keeps the most $230.00 less"]
+}
+
+test "an early closing on a loan with no daily interest adds no rows" {
+  var sale = summer_sale()
+  sale.home.loans[0].daily_interest = 0
+  expect last_rows(open_with(sale)).size == 2
+}
+
+test "a lone offer isn't marked, and its refund can leave it under water" {
+  sale = summer_sale()
+  tab = open_with(Sale { ..sale, offers: [Offer { ..sale.offers[0], price: 200_000 }] })
+  expect last_rows(tab) == [
+    "The seller keeps −$10,000.00",
+    "Interest refunded later an estimate $900.00",
+    "With that refund −$9,100.00",
+  ]
+}
+
+test "each offer that ties in the end is marked, even one with no refund" {
+  var sale = summer_sale()
+  sale.offers[0].closing_help = 230
+  sale.offers.push(Offer { ..sale.offers[0], id: 3, closing_help: 230.01 })
+  expect sheet_row(open_with(sale), "With that refund")
+    == ["$180,670.00 Most in the end", "$180,670.00 Most in the end", "$180,669.99"]
+}
