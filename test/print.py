@@ -101,7 +101,16 @@ def open_site():
 def show_sale(tab, fee_count):
     costs = [{"id": i, "name": "Fee", "kind": "fee", "basis": {"flat": 1}} for i in range(fee_count)]
     offers = [{"id": i, "price": 500_000, "closing_day": "2027-04-16"} for i in (1, 2, 3)]
-    sale = json.dumps({"home": {"costs": costs}, "offers": offers, "goal": 225_000})
+
+    # The closing comes before both of these days, so each offer has a refund and a warning.
+    loan = {"payoff": 200_000, "good_through": "2027-05-16", "daily_interest": 30}
+    bill = {"amount": 7320, "first_day": "2027-07-01", "term": {"repeats": "yearly"}}
+    home = {
+        "costs": costs,
+        "loans": [{"id": 1, "name": "Mortgage", **loan}],
+        "bills": [{"id": 1, "name": "Property tax", "payment": "unpaid", **bill}],
+    }
+    sale = json.dumps({"home": home, "offers": offers, "goal": 225_000})
     tab.run(f"localStorage.sale = {json.dumps(sale)}; window.is_old = true")
     tab.call("Page.reload")
     tab.wait_for("!window.is_old && !!document.querySelector('.is-total')")
@@ -131,6 +140,9 @@ def check_printout(tab, fee_count):
     """Checks that every word is printed, and none over another. Returns the number of pages."""
     show_sale(tab, fee_count)
     words, pages = print_pages(tab)
+    text = " ".join(words)
+    assert text.count("Not counted: any Property tax before Jul 1, 2027.") == 3, text
+    assert "Interest refunded later an estimate $900.00" in text and "With that refund" in text, text
     printed = {number for page in pages for number, _ in page}
     missing = [word for number, word in enumerate(words) if number not in printed]
     assert not missing, f"with {fee_count} fees, these aren't printed: {missing}"
