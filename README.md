@@ -87,9 +87,9 @@ say nothing of time or memory. The rest is **only tested**:
 - All that the page reads, draws, prints, saves, shares and undoes, and that it doesn't panic. For
   generated sales of up to three offers, tests read back each column, summary and suggested price,
   and the warnings beside those.
-- What the views work out for themselves: the calendar's gains, the comparison of offers, which are
-  marked "Most in the end", the house's bands, the day that a bill is prepaid through, and the
-  sentence that sums up a long run of bills.
+- What the views work out for themselves: the calendar's gains, the comparison of offers, the mark
+  "Most in the end", the house's bands, the day that a bill is prepaid through, and the sentence
+  that sums up a long run of bills.
 - That a sound link or saved sheet is accepted, that a saved line keeps its place, and that the
   editor passes on the version of a line that it showed.
 - That **Print** asks the browser to print, and that no word is lost or covered in a printout of one
@@ -106,7 +106,8 @@ say nothing of time or memory. The rest is **only tested**:
 - A repeating bill is carried forward to the closing at the same amount.
 - A bill is never carried backward, since the page can't know an earlier one's amount, or whether
   it's paid. If the buyer has a day before a repeating bill starts, the offer's summary and its
-  suggested price warn, as in "Not counted: any Property tax before Jul 1, 2027."
+  suggested price warn, as in "Not counted: any Property tax before Jul 1, 2027." Otherwise there's
+  no warning, even if an older bill is unpaid, so the form says to start no later than that one.
 - An early closing doesn't lower a payoff, since the lender collects the whole quote and sends back
   the unused interest later. When any offer has such a refund, the sheet ends with an estimate of it
   and with the proceeds plus that refund. Of two or three offers, each with the highest of those
