@@ -34,6 +34,26 @@ its line has changed since it opened.
 While a field can't be read, the sheet keeps its earlier figure. Each finished entry is one step of
 Undo.
 
+## Bands, minimums and jumps
+
+- A commission, tax or fee can be charged **By price bands**. It has 2 to 10, whose limits rise
+  strictly, and are above $0 and below $1 billion. A price exactly at a limit is in the lower band.
+- Either each rate is charged on its own slice of the price, or the price's band gives one rate for
+  all of it. In that case, no rate may be lower than the one before. The charge is rounded once, to
+  the nearest cent, with half a cent going up.
+- Any of those lines but a fixed amount can have a minimum, a maximum or both. Blank means none, and
+  $0 means $0. A column notes "the minimum" or "the maximum" only where that changes its charge.
+- A form that breaks those rules isn't saved, and a link or a saved sheet that does is damaged.
+- Each limit of a whole-price charge is a *jump*, even if the charge doesn't rise there. If a jump
+  below an offer's price would leave more at closing, the summary and the sheet name the one that
+  leaves the most, or the highest of any that tie.
+- A suggested price warns of each jump at or above it where one cent more misses the goal, and gives
+  the next price in the step that meets it, if there's one up to $1 billion.
+- No price is suggested if commissions and fees count as over 90% of $1 billion. There, a charge by
+  bands counts at its highest rate on the whole price. Minimums count, and maximums don't.
+- A negative total is noted "the seller has to bring this", and a heading with no lines isn't
+  printed.
+
 ## The rules
 
 These are **proved**, in site/src/rules:
