@@ -1,9 +1,10 @@
 import time
+import ./bands { Band, Bands, Limit, Reach }
 import ./bills { Bill }
 import ./costs { Cost }
 import ./days { Closing, Day, Party }
 import ./loans { Loan }
-import ./money { max_amount }
+import ./money { Percent, Rate, Usd, max_amount }
 import ./proceeds { Home, Offer }
 import ./sale { Sale }
 
@@ -116,4 +117,26 @@ pub fn largest_loans(count: Size) -> List<Loan> {
     good_through: day("2000-01-01"),
     daily_interest: max_amount,
   })
+}
+
+pub fn two_bands(rate: Percent, limit: Limit, top_rate: Percent, reach: Reach) -> Bands {
+  Bands { lower: [Band { rate, limit }], top_rate, reach }
+}
+
+// Generated bands are seldom in order, so these are drawn as widths. With so few of those, two
+// charges often share a limit.
+type Width = Int where 1 <= it <= 6
+pub data DrawnBands { lower: List<(Width, u8)>, top: u8, reach: Reach } where 1 <= lower.size <= 9
+
+// The limits are whole numbers of `unit`, and the rates are under 29%.
+pub fn bands_from(drawn: DrawnBands, unit: Usd) -> Bands {
+  var sizes = drawn.lower.map(((_, size)) => size) + [drawn.top]
+  if drawn.reach == :whole_price { sizes.sort() }
+  rates = sizes.map(size => Rate.units(Int(size) * 1111))
+  lower = List.filled_by(drawn.lower.size, i => Band {
+    rate: rates[i],
+    limit: unit * drawn.lower[..=i].sum(((width, _)) => width),
+  })
+
+  Bands { lower, top_rate: rates[lower.size], reach: drawn.reach }
 }

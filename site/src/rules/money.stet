@@ -10,7 +10,7 @@ pub type Amount = Usd where 0 <= it <= max_amount
 
 pub type Percent = Rate where 0 <= it <= 100
 
-const units_in_100_percent = 1_000_000
+pub const units_in_100_percent = 1_000_000
 
 // Returns `part / whole` of the amount, to the nearest cent. Half a cent goes up.
 pub fn share_of(amount: Amount, part: Int, whole: Int) -> Amount {

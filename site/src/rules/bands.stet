@@ -1,0 +1,90 @@
+// Charges whose rate changes with the price.
+import ./money { Amount, Percent, Usd, max_amount, units_in_100_percent }
+
+pub const min_bands = 2
+pub const max_bands = 10
+
+// The highest price that's in a band.
+pub type Limit = Usd where 0 < it < max_amount
+
+pub data Band { rate: Percent, limit: Limit }
+
+// What a band's rate is charged on.
+pub type Reach = slice | whole_price
+
+// The last band has no limit, so it's just a rate.
+pub data Bands { lower: List<Band>, top_rate: Percent, reach: Reach }
+  where min_bands <= lower.size + 1 <= max_bands
+    and limits_rise(lower)
+    and (reach == :slice or rates_never_fall(lower, top_rate))
+
+pub fn limits_rise(lower: [Band]) -> Bool {
+  claim result == every i, band in lower {
+    every j in 0..i { lower[j].limit < band.limit }
+  }
+
+  for i in 1..lower.size {
+    if lower[i].limit <= lower[i - 1].limit { return false }
+  }
+
+  true
+}
+
+pub fn rates_never_fall(lower: [Band], top_rate: Percent) -> Bool {
+  claim result == every i, band in lower {
+    band.rate <= top_rate and every j in 0..i { lower[j].rate <= band.rate }
+  }
+
+  for i in 1..lower.size {
+    if lower[i].rate < lower[i - 1].rate { return false }
+  }
+
+  lower.all(band => band.rate <= top_rate)
+}
+
+// The rate of the band that a price of this many cents is in.
+pub spec fn Bands.rate_at(self, cents: Int) -> Int {
+  match @lower.find_where(band => cents <= band.limit.units) {
+    some(position) => @lower[position].rate.units
+    none => @top_rate.units
+  }
+}
+
+// What the charge should come to before it's rounded, in millionths of a cent. By slices, each cent
+// of the price pays just the rate of its own band.
+spec fn Bands.exact_at(self, price: Amount) -> Int {
+  match @reach {
+    :slice => range_list(0, price.units).sum(below => @rate_at(below + 1))
+    :whole_price => price.units * @rate_at(price.units)
+  }
+}
+
+// What the charge should come to, in cents.
+pub spec fn Bands.cents_at(self, price: Amount) -> Int { (@exact_at(price) + 500_000) / 1_000_000 }
+
+pub fn Bands.at(self, price: Amount) -> Usd {
+  claim result.units == @cents_at(price)
+
+  // Bands never take more than the price.
+  claim 0 <= result <= price
+
+  match @reach {
+    :slice => Usd.units(@sum_of_slices(price)).div(units_in_100_percent, :half_up)
+    :whole_price => {
+      rate = @lower.first_where(band => price <= band.limit)?.rate else @top_rate
+      money.percent_of(price, rate)
+    }
+  }
+}
+
+// Returns millionths of a cent, so that the slices aren't rounded one by one.
+fn Bands.sum_of_slices(self, price: Amount) -> Int {
+  var total = 0, charged = 0
+  for band in @lower {
+    end = min(band.limit, price).units
+    total += (end - charged) * band.rate.units
+    charged = end
+  }
+
+  total + (price.units - charged) * @top_rate.units
+}
