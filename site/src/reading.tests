@@ -19,5 +19,12 @@ pub fn sheet_row(tab: BrowserTab, label: Str) -> List<Text> {
   cells[position * width..(position + 1) * width]
 }
 
+// Returns what's written under a line's name.
+pub fn terms_of(tab: BrowserTab, label: Str) -> Text {
+  cells = tab.texts(css(".is-line td:first-child"))
+  terms = cells.filter_map(cell => cell.strip_prefix("{label} ").map(it => Text(it)))
+  terms.first() else panic("the sheet has no such terms")
+}
+
 // Returns what the seller keeps from the first offer.
 pub fn kept(tab: BrowserTab) -> Text { sheet_row(tab, "The seller keeps")[0] }

@@ -1,6 +1,7 @@
 // The words that go with the figures.
 import locale
 import ./figures { dollars, percentage, short_dollars }
+import ./rules/bands { Bands }
 import ./rules/bills { Bill, Cycle }
 import ./rules/costs { Basis }
 import ./rules/days { Closing }
@@ -47,7 +48,15 @@ fn basis_note(basis: Basis) -> Text {
     :flat(_) => ""
     :per_bracket(amount, bracket) =>
       "{dollars(amount)} for each {short_dollars(Usd.units(bracket.cents))} or part"
+    :by_bands(bands) => bands_note(bands)
   }
+}
+
+fn bands_note(bands: Bands) -> Text {
+  rates = bands.lower.map(band => "{percentage(band.rate)} up to {short_dollars(band.limit)}")
+    + [percentage(bands.top_rate)]
+  reach = if bands.reach == :slice { "each on its own slice" } else { "on the whole price" }
+  "{rates.join(", then ")}, {reach}"
 }
 
 fn bill_note(bill: Bill) -> Text {

@@ -1,30 +1,37 @@
 import ../figures { TypedAmount, TypedPercent, short_dollars }
+import ../rules/bands { Bands, Reach }
 import ../rules/costs { Basis, Bracket, Cost, Kind }
-import ../rules/money { Amount, Usd }
+import ../rules/money { Amount, Percent, Usd }
 import ../rules/sale { Entry }
+import ./band_fields { BandFields, TypedBand }
 import ./editor
-import ./form_parts { AmountInput, Buttons, Name, NameInput }
+import ./form_parts { AmountInput, Buttons, Mistake, Name, NameInput, PercentInput }
 
 table Method  | label: Str {
   percent     | "A percentage of the price"
   flat        | "A fixed amount"
   per_bracket | "So much for each $100, $500 or $1,000"
+  by_bands    | "By price bands"
 }
+
+const no_amount = Mistake { text: "Say how much it is." }
 
 // What the fields hold when the form opens.
 data Start {
   method: Method,
-  percent: Text = "",
+  percent: Percent? = none,
   amount: Amount? = none,
   bracket: Bracket = :five_hundred,
+  bands: Bands? = none,
 }
 
 fn start_for(kind: Kind, basis: Basis?) -> Start {
   match basis {
     none => Start { method: if kind == :commission { :percent } else { :flat } }
-    some(:percent(percent)) => Start { method: :percent, percent: "{TypedPercent { percent }}" }
+    some(:percent(percent)) => Start { method: :percent, percent }
     some(:flat(amount)) => Start { method: :flat, amount }
     some(:per_bracket(amount, bracket)) => Start { method: :per_bracket, amount, bracket }
+    some(:by_bands(bands)) => Start { method: :by_bands, bands }
   }
 }
 
@@ -34,26 +41,38 @@ pub view CostForm(kind: Kind, cost: Cost?) {
   var bracket = @start.bracket
   var problem: Text? = none
 
-  // The form has a field for just one of `percent` and `amount`.
-  fn basis_from(percent: TypedPercent?, amount: TypedAmount?) -> Basis? {
+  // The form has fields for just one of `percent`, `amount` and `bands`, which comes with `reach`.
+  fn basis_from(
+    percent: TypedPercent?,
+    amount: TypedAmount?,
+    bands: [TypedBand],
+    reach: Reach?,
+  ) -> Basis {
     match @method {
-      :percent => :percent(try percent?.percent)
-      :flat => :flat(try amount?.amount)
-      :per_bracket => :per_bracket(try amount?.amount, @bracket)
+      :percent => :percent(percent?.percent else fail no_amount)
+      :flat => :flat(amount?.amount else fail no_amount)
+      :per_bracket => :per_bracket(amount?.amount else fail no_amount, @bracket)
+      :by_bands =>
+        :by_bands(band_fields.read_bands(bands, reach else panic("one is always chosen")))
     }
   }
 
-  fn save(name: Name, percent: TypedPercent?, amount: TypedAmount?) {
-    match basis_from(percent, amount) {
-      none => @problem = "Say how much it is."
-      some(basis) if not costs.is_possible(basis) =>
-        @problem = "That would come to more than the price."
-      some(basis) => editor.save(:cost(Cost {
-        id: cost?.id else editor.new_id(),
-        name: name.trim(),
-        kind,
-        basis,
-      }))
+  fn save(
+    name: Name,
+    percent: TypedPercent?,
+    amount: TypedAmount?,
+    bands: List<TypedBand>,
+    reach: Reach?,
+  ) {
+    {
+      basis = basis_from(percent, amount, bands, reach)
+      if not costs.is_possible(basis) {
+        fail Mistake { text: "That would come to more than the price." }
+      }
+
+      editor.save(:cost(Cost { id: cost?.id else editor.new_id(), name: name.trim(), kind, basis }))
+    } catch mistake {
+      @problem = mistake.text
     }
   }
 
@@ -69,19 +88,9 @@ pub view CostForm(kind: Kind, cost: Cost?) {
       </select>
     </label>
     if @method == :percent {
-      <label>
-        "Percentage"
-        <span class="input">
-          <input
-            name="percent"
-            aria-label="Percentage"
-            inputmode="decimal"
-            required
-            value={@start.percent}
-          />
-          <span>"%"</span>
-        </span>
-      </label>
+      <PercentInput name="percent" label="Percentage" percent={@start.percent}/>
+    } else if @method == :by_bands {
+      <BandFields saved={@start.bands} on.resize={@problem = none}/>
     } else {
       <AmountInput name="amount" label="Amount" amount={@start.amount} required/>
     }

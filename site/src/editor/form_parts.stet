@@ -1,11 +1,14 @@
 // What the editor's forms have in common.
-import ../figures { TypedAmount }
+import ../figures { TypedAmount, TypedPercent }
 import ../rules/days { Day, first_year, last_year }
-import ../rules/money { Amount }
+import ../rules/money { Amount, Percent }
 import ../rules/sale { Entry }
 import ./editor
 
 pub type Name = Text where not it.is_blank(), "Give it a name."
+
+// Why a form can't be saved, though each of its fields can be read.
+pub data Mistake { text: Text }
 
 pub view NameInput(name: Str?, example: Str) {
   <label>
@@ -35,6 +38,23 @@ pub view AmountInput(label: Str, amount: Amount?, hint: Str = "", ...input) {
       />
     </span>
     if not hint.is_empty() { <small>{hint}</small> }
+  </label>
+}
+
+pub view PercentInput(label: Str, percent: Percent?, ...input) {
+  <label>
+    {label}
+    <span class="input">
+      <input
+        aria-label={label}
+        inputmode="decimal"
+        autocomplete="off"
+        required
+        value={percent.map(it => "{TypedPercent { percent: it }}") else ""}
+        ...
+      />
+      <span>"%"</span>
+    </span>
   </label>
 }
 

@@ -1,4 +1,5 @@
 // Commissions, transfer taxes and fees, which depend on the price and not on the date.
+import ./bands { Bands }
 import ./money { Amount, Percent, Usd }
 
 // Many transfer taxes are charged "for each $500 of the price, or any part of $500".
@@ -13,7 +14,11 @@ claim Bracket.hundred.cents == 100 * 100
   and Bracket.five_hundred.cents == 500 * 100
   and Bracket.thousand.cents == 1000 * 100
 
-pub type Basis = percent(Percent) | flat(Amount) | per_bracket(amount: Amount, bracket: Bracket)
+pub type Basis =
+  | percent(Percent)
+  | flat(Amount)
+  | per_bracket(amount: Amount, bracket: Bracket)
+  | by_bands(Bands)
 
 pub type Kind = commission | fee
 
@@ -22,7 +27,7 @@ pub data Cost { key id: Int, name: Text, kind: Kind, basis: Basis } where is_pos
 // A tax on each $500 can't be more than $500, just as a percentage can't be more than 100.
 pub fn is_possible(basis: Basis) -> Bool {
   match basis {
-    :percent(_) | :flat(_) => true
+    :percent(_) | :flat(_) | :by_bands(_) => true
     :per_bracket(amount, bracket) => amount.units <= bracket.cents
   }
 }
@@ -34,6 +39,7 @@ pub spec fn Cost.cents_at(self, price: Amount) -> Int {
     :flat(amount) => amount.units
     :per_bracket(amount, bracket) =>
       amount.units * ((price.units + bracket.cents - 1) / bracket.cents)
+    :by_bands(bands) => bands.cents_at(price)
   }
 }
 
@@ -50,6 +56,7 @@ pub fn Cost.at(self, price: Amount) -> Usd {
     :percent(percent) => money.percent_of(price, percent)
     :flat(amount) => amount
     :per_bracket(amount, bracket) => amount * price.units.ceil_div(bracket.cents)
+    :by_bands(bands) => bands.at(price)
   }
 }
 

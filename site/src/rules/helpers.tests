@@ -123,6 +123,36 @@ pub fn two_bands(rate: Percent, limit: Limit, top_rate: Percent, reach: Reach) -
   Bands { lower: [Band { rate, limit }], top_rate, reach }
 }
 
+// The city's tax jumps just above Adams's price, so Baker offers more and leaves less.
+pub fn city_sale() -> Sale {
+  closing_day = day("2027-07-15")
+  offer = Offer { id: 1, buyer: "Adams", price: 500_000, closing_day, buyer_agent: 2.5 }
+  tax = two_bands(1, 500_000, 1.425, :whole_price)
+  Sale {
+    home: Home {
+      costs: [
+        Cost { id: 1, name: "Listing agent", kind: :commission, basis: :percent(2.5) },
+        Cost { id: 2, name: "City tax", kind: :fee, basis: :by_bands(tax) },
+      ],
+      loans: [
+        Loan {
+          id: 1,
+          name: "Mortgage",
+          payoff: 300_000,
+          good_through: closing_day,
+          daily_interest: 0,
+        },
+      ],
+    },
+    offers: [
+      offer,
+      Offer { ..offer, id: 2, buyer: "Baker", price: 501_000 },
+      Offer { ..offer, id: 3, buyer: "Clark", price: 510_000 },
+    ],
+    goal: 169_000,
+  }
+}
+
 // Generated bands are seldom in order, so these are drawn as widths. With so few of those, two
 // charges often share a limit.
 type Width = Int where 1 <= it <= 6

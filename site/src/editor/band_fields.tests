@@ -1,0 +1,151 @@
+import codec
+import json
+import test_tabs { BrowserTab, css, open_tab, role }
+import ../reading { open_with, sheet_row, terms_of }
+import ../rules/helpers { city_sale }
+
+with test_tabs
+
+const city_terms = "1% up to $500,000, then 1.425%, on the whole price"
+const city_tax: List<Text> = ["−$5,000.00", "−$7,139.25", "−$7,267.50"]
+
+// Opens the Listing agent's form, and fills in 7% up to $100,000, then 2.5%, by slices.
+fn enter_agent_bands(tab: BrowserTab) {
+  tab.click("Edit Listing agent")
+  tab.type("Charged as", "By price bands")
+  tab.type("Band 1 rate", "7")
+  tab.type("Band 1 limit", "100,000")
+  tab.type("Band 2 rate", "2.5")
+}
+
+test "a tax by bands is added, and its form opens as it was saved" {
+  var sale = city_sale()
+  sale.home.costs.truncate(1)
+  tab = open_with(sale)
+  tab.click("Add a tax or fee")
+  tab.type("Name", "City tax")
+  tab.type("Charged as", "By price bands")
+  tab.click("One rate on the whole price")
+  tab.type("Band 1 rate", "1")
+  tab.type("Band 1 limit", "500000")
+  tab.type("Band 2 rate", "1.425")
+  tab.click("Save")
+  expect sheet_row(tab, "City tax") == city_tax and terms_of(tab, "City tax") == city_terms
+
+  tab.reload()
+  tab.click("Edit City tax")
+  expect tab.value("Band 1 limit") == "500,000" and tab.is_checked("One rate on the whole price")
+  tab.click("Save")
+  expect not tab.is_visible(role(:dialog)) and tab.is_disabled("Undo")
+}
+
+test "a tax can go by slices, is rounded once, and each save is a step of Undo" {
+  tab = open_with(city_sale())
+  tab.click("Edit City tax")
+  tab.click("Each rate on its own slice")
+  tab.click("Save")
+  expect sheet_row(tab, "City tax") == ["−$5,000.00", "−$5,014.25", "−$5,142.50"]
+  expect terms_of(tab, "City tax") == "1% up to $500,000, then 1.425%, each on its own slice"
+
+  tab.click("Edit City tax")
+  tab.type("Band 1 rate", "0.5")
+  tab.type("Band 1 limit", "100,001")
+  tab.type("Band 2 rate", "1.5")
+  tab.click("Save")
+  expect sheet_row(tab, "City tax")[0] == "−$6,499.99"
+
+  tab.click("Undo")
+  tab.click("Undo")
+  expect sheet_row(tab, "City tax") == city_tax and terms_of(tab, "City tax") == city_terms
+}
+
+test "a commission's rate can fall by slices" {
+  tab = open_with(city_sale())
+  enter_agent_bands(tab)
+  tab.click("Save")
+  expect sheet_row(tab, "Listing agent") == ["−$17,000.00", "−$17,025.00", "−$17,250.00"]
+  expect tab.texts(css(".goal strong")) == ["$506,100", "$506,100", "$506,100"]
+}
+
+// Saves a form that breaks a rule, and returns what it says is wrong.
+fn refusal(tab: BrowserTab) -> List<Text> {
+  before = tab.stored(:local, "sale")
+  tab.click("Save")
+  expect tab.stored(:local, "sale") == before
+  expect tab.value("Band 1 rate") == "7" and tab.value("Band 2 rate") == "2.5"
+  tab.texts(css(".editor .alert"))
+}
+
+test "bands that break a rule are refused, and what was typed is kept" {
+  tab = open_with(city_sale())
+  enter_agent_bands(tab)
+  tab.click("Save")
+  tab.click("Edit Listing agent")
+  tab.click("One rate on the whole price")
+  expect refusal(tab) == ["On the whole price, a rate can't be lower than the one before."]
+  expect tab.is_checked("One rate on the whole price")
+
+  tab.click("Each rate on its own slice")
+  for limit in ["0", "1,000,000,000", ""] {
+    tab.type("Band 1 limit", limit)
+    expect refusal(tab) == ["Band 1 needs a limit that's above $0 and below $1 billion."]
+    expect tab.value("Band 1 limit") == limit
+  }
+
+  tab.type("Band 1 limit", "100,000")
+  tab.click("Add a band")
+  tab.type("Band 3 rate", "2")
+  for limit in ["100,000", "99,999.99"] {
+    tab.type("Band 2 limit", limit)
+    expect refusal(tab) == ["Each limit has to be higher than the one before."]
+  }
+
+  for rate in ["101", ""] {
+    tab.type("Band 3 rate", rate)
+    expect refusal(tab).is_empty() and tab.count(css(".band:last-of-type .field-error")) == 1
+  }
+}
+
+test "there are 2 to 10 bands, and removing one leaves the others as they were typed" {
+  tab = open_with(city_sale())
+  tab.click("Edit City tax")
+  expect tab.is_disabled("Remove band 1") and tab.is_disabled("Remove band 2")
+  for number in 3..=10 {
+    tab.click("Add a band")
+    expect tab.is_focused("Band {number - 1} limit")
+    tab.type("Band {number - 1} limit", "{500_000 + number}")
+    tab.type("Band {number} rate", "{number}")
+  }
+
+  expect tab.is_disabled("Add a band")
+  tab.click("Save")
+  expect sheet_row(tab, "City tax") == ["−$5,000.00", "−$50,100.00", "−$51,000.00"]
+
+  tab.click("Edit City tax")
+  tab.type("Band 4 limit", "500,005.50")
+  for number in [10, 7, 6, 5, 3, 1] { tab.click("Remove band {number}") }
+  tab.click("Save")
+  expect terms_of(tab, "City tax")
+    == "1.425% up to $500,003, then 4% up to $500,005.50, then 8% up to $500,009, then 9%, on the whole price"
+}
+
+test "a link whose bands break a rule is damaged" {
+  saved = json.encode(city_sale()).replace("500000.00", "500000").replace("1.0000", "1")
+  band = `{"rate":1,"limit":500000}`
+  rising = List.filled_by(10, i => band.replace("500000", "{i + 1}"))
+  (lower, is_sound) = each<(Text, Bool)>(
+    (band, true),
+    (rising[..9].join(","), true),
+    (rising.join(","), false),
+    ("", false),
+    ("{band},{band}", false),
+    (band.replace("500000", "0"), false),
+    (band.replace("500000", "1000000000"), false),
+    (band.replace(":1,", ":1.4251,"), false),
+  )
+
+  expect saved.contains(band)
+  tab = open_tab("/#sale={codec.base64_url(saved.replace(band, lower))}")
+  expect tab.is_visible("Edit City tax") == is_sound
+  expect tab.is_visible("That link is damaged or cut short, so it wasn't opened.") != is_sound
+}
