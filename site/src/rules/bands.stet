@@ -88,3 +88,10 @@ fn Bands.sum_of_slices(self, price: Amount) -> Int {
 
   total + (price.units - charged) * @top_rate.units
 }
+
+pub fn Bands.highest_rate(self) -> Percent {
+  claim result >= @top_rate and every band in @lower { result >= band.rate }
+  claim result == @top_rate or any band in @lower { result == band.rate }
+
+  max(@top_rate, @lower.map(band => band.rate).max() else never)
+}

@@ -1,6 +1,6 @@
 // Commissions, transfer taxes and fees, which depend on the price and not on the date.
 import ./bands { Bands }
-import ./money { Amount, Percent, Usd }
+import ./money { Amount, Percent, Usd, max_amount }
 
 // Many transfer taxes are charged "for each $500 of the price, or any part of $500".
 pub table Bracket | cents: Int {
@@ -57,6 +57,24 @@ pub fn Cost.at(self, price: Amount) -> Usd {
     :flat(amount) => amount
     :per_bracket(amount, bracket) => amount * price.units.ceil_div(bracket.cents)
     :by_bands(bands) => bands.at(price)
+  }
+}
+
+// What a cost should count for against the limit on suggesting a price, in cents.
+pub spec fn Cost.steepest_cents(self) -> Int {
+  match @basis {
+    :by_bands(bands) => max_amount.units * bands.highest_rate().units / 1_000_000
+    else => @cents_at(max_amount)
+  }
+}
+
+// Returns what it would come to at the highest price, if it rose all the way at its steepest.
+pub fn Cost.at_steepest(self) -> Usd {
+  claim result.units == @steepest_cents()
+
+  match @basis {
+    :by_bands(bands) => money.percent_of(max_amount, bands.highest_rate())
+    else => @at(max_amount)
   }
 }
 

@@ -36,13 +36,13 @@ pub fn price_for(home: Home, offer: Offer, goal: Amount, step: Step) -> Answer {
     }
   }
 
-  claim (result is :costs_too_high)
-    == (home.selling_cents(max_amount, offer.buyer_agent) * 100 > max_amount.units * 90)
+  spec counted_cents = home.costs.sum(cost => cost.steepest_cents())
+    + max_amount.units * offer.buyer_agent.units / 1_000_000
+  claim (result is :costs_too_high) == (counted_cents * 100 > max_amount.units * 90)
 
-  if home.selling_costs(max_amount, offer.buyer_agent)
-      > money.percent_of(max_amount, max_cost_percent) {
-    return :costs_too_high
-  }
+  counted = home.costs.sum(cost => i128(cost.at_steepest().units))
+    + money.percent_of(max_amount, offer.buyer_agent).units
+  if counted > money.percent_of(max_amount, max_cost_percent).units { return :costs_too_high }
 
   price = lowest_price(home, offer.buyer_agent, goal + home.settlements(offer), step)
     else return :out_of_reach

@@ -1,5 +1,6 @@
+import ./bands { Reach }
 import ./costs { Basis, Cost }
-import ./helpers { day, small_home, small_offer }
+import ./helpers { DrawnBands, bands_from, day, small_home, small_offer, two_bands }
 
 fn home_with(bases: [Basis]) -> Home {
   Home { costs: bases.map(basis => Cost { id: 1, name: "Fee", kind: :fee, basis }) }
@@ -25,11 +26,32 @@ test "costs can take up to 90% of the price" {
     == :costs_too_high
 }
 
+test "a charge by bands counts toward that 90% at its highest rate, however narrow its band" {
+  (first, last) = each<(Percent, Percent)>((85, 1), (1, 85))
+  reach = if first < last { each(Reach.all) } else { Reach.slice }
+  limit: Amount = if first < last { 999_999_999 } else { 1 }
+  tax = Basis.by_bands(two_bands(first, limit, last, reach))
+  expect price_for(home_with([tax, :percent(5)]), bare_offer(), 1000, :hundred) == :price(1100)
+  expect price_for(home_with([tax, :percent(5.0001)]), bare_offer(), 1000, :hundred)
+    == :costs_too_high
+}
+
 test "the answer matches trying every price in turn" (goal: u8, percent: u8, stamp: u8) {
   home = home_with([
     :percent(money.Rate.units(Int(percent) * 1111)),
     :per_bracket(Usd.units(Int(stamp) * 13), :hundred),
   ])
+  var price: Amount = 0
+  while home.proceeds(Offer { ..bare_offer(), price }) < Usd(goal) { price += 1 }
+  expect price_for(home, bare_offer(), Usd(goal), :dollar) == :price(price)
+}
+
+test "the answer matches trying every price in turn, whatever the bands" (
+  goal: u8,
+  drawn: (DrawnBands, DrawnBands),
+) {
+  home =
+    home_with([:by_bands(bands_from(drawn.0, unit: 10)), :by_bands(bands_from(drawn.1, unit: 7.5))])
   var price: Amount = 0
   while home.proceeds(Offer { ..bare_offer(), price }) < Usd(goal) { price += 1 }
   expect price_for(home, bare_offer(), Usd(goal), :dollar) == :price(price)
