@@ -45,3 +45,11 @@ test "a link from the first version still opens" {
   saved = `{"offers":[{"id":1,"price":300000.00,"closing_day":"2027-03-22","buyer_agent":2.5}]}`
   expect kept(open_tab("/#sale={codec.base64_url(saved)}")) == "$292,500.00"
 }
+
+test "a link from before there were bands, minimums and maximums has the same figures" {
+  saved = `{"offers":[{"id":1,"price":300000.01,"closing_day":"2027-03-22"}],"home":{"costs":[`
+    + `{"id":1,"name":"Agent","kind":"commission","basis":{"percent":3.0000}},`
+    + `{"id":2,"name":"Stamps","kind":"fee","basis":{"per_bracket":[5.00,"five_hundred"]}},`
+    + `{"id":3,"name":"Title","kind":"fee","basis":{"flat":900.00}}]}}`
+  expect kept(open_tab("/#sale={codec.base64_url(saved)}")) == "$287,095.01"
+}

@@ -3,7 +3,7 @@ import locale
 import ./figures { dollars, percentage, short_dollars }
 import ./rules/bands { Bands }
 import ./rules/bills { Bill, Cycle }
-import ./rules/costs { Basis }
+import ./rules/costs { Basis, Cost }
 import ./rules/days { Closing }
 import ./rules/loans { Loan }
 import ./rules/money { Usd }
@@ -30,7 +30,7 @@ pub fn item_name(item: Item) -> Text {
 pub fn item_note(item: Item) -> Text {
   match item {
     :loan(loan) => loan_note(loan)
-    :cost(cost) => basis_note(cost.basis)
+    :cost(cost) => cost_note(cost)
     :bill(bill) => bill_note(bill)
     :price | :buyer_agent | :repair_credit | :closing_help => ""
   }
@@ -40,6 +40,13 @@ fn loan_note(loan: Loan) -> Text {
   quote = "{short_dollars(loan.payoff)} through {locale.date(loan.good_through)}"
   if loan.daily_interest == 0 { return quote }
   "{quote}, then {short_dollars(loan.daily_interest)} a day"
+}
+
+fn cost_note(cost: Cost) -> Text {
+  var note = basis_note(cost.basis)
+  if cost.minimum is some(least) { note += "; at least {short_dollars(least)}" }
+  if cost.maximum is some(most) { note += "; at most {short_dollars(most)}" }
+  note
 }
 
 fn basis_note(basis: Basis) -> Text {
@@ -87,6 +94,7 @@ pub fn line_note(line: Line, home: Home, offer: Offer) -> Text {
   match line.item {
     :loan(loan) if loan.due_on(offer.closing_day) > loan.payoff =>
       "{day_count(loan.extra_days(offer.closing_day))} of interest"
+    :cost(cost) if cost.bound_at(offer.price) is some(bound) => "the {bound.name}"
     :buyer_agent if offer.buyer_agent > 0 => percentage(offer.buyer_agent)
     :bill(bill) => credit_note(line.amount, bill, home.closing(offer))
     else => ""

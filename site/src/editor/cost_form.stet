@@ -63,6 +63,8 @@ pub view CostForm(kind: Kind, cost: Cost?) {
     amount: TypedAmount?,
     bands: List<TypedBand>,
     reach: Reach?,
+    minimum: TypedAmount?,
+    maximum: TypedAmount?,
   ) {
     {
       basis = basis_from(percent, amount, bands, reach)
@@ -70,7 +72,18 @@ pub view CostForm(kind: Kind, cost: Cost?) {
         fail Mistake { text: "That would come to more than the price." }
       }
 
-      editor.save(:cost(Cost { id: cost?.id else editor.new_id(), name: name.trim(), kind, basis }))
+      if not costs.are_sound_bounds(basis, minimum?.amount, maximum?.amount) {
+        fail Mistake { text: "The minimum can't be more than the maximum." }
+      }
+
+      editor.save(:cost(Cost {
+        id: cost?.id else editor.new_id(),
+        name: name.trim(),
+        kind,
+        basis,
+        minimum: minimum?.amount,
+        maximum: maximum?.amount,
+      }))
     } catch mistake {
       @problem = mistake.text
     }
@@ -105,6 +118,12 @@ pub view CostForm(kind: Kind, cost: Cost?) {
           }
         </select>
       </label>
+    }
+    if @method != :flat {
+      <div class="bounds">
+        <AmountInput name="minimum" label="Minimum" placeholder="None" amount={cost?.minimum}/>
+        <AmountInput name="maximum" label="Maximum" placeholder="None" amount={cost?.maximum}/>
+      </div>
     }
     if @problem is some(problem) {
       <p class="alert danger" role="alert">{problem}</p>

@@ -36,6 +36,18 @@ test "a charge by bands counts toward that 90% at its highest rate, however narr
     == :costs_too_high
 }
 
+test "a maximum doesn't lower what a charge counts for, and a minimum can raise it" {
+  var home = home_with([each<Basis>(:percent(91), :per_bracket(91, :hundred))])
+  home.costs[0].maximum = 1
+  expect price_for(home, bare_offer(), 1000, :dollar) == :costs_too_high
+
+  home = home_with([:percent(1)])
+  home.costs[0].minimum = 900_000_000
+  expect price_for(home, bare_offer(), 1000, :dollar) == :price(900_001_000)
+  home.costs[0].minimum = 900_000_000.01
+  expect price_for(home, bare_offer(), 1000, :dollar) == :costs_too_high
+}
+
 test "the answer matches trying every price in turn" (goal: u8, percent: u8, stamp: u8) {
   home = home_with([
     :percent(money.Rate.units(Int(percent) * 1111)),

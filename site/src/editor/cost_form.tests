@@ -1,0 +1,108 @@
+import codec
+import json
+import test_tabs { BrowserTab, css, open_tab }
+import ../reading { open_with, sheet_row, terms_of }
+import ../rules/helpers { city_sale }
+
+with test_tabs
+
+fn set_field(tab: BrowserTab, line: Str, field: Str, text: Str) {
+  tab.click("Edit {line}")
+  tab.type(field, text)
+  tab.click("Save")
+}
+
+test "a minimum and a maximum are in the terms, and noted just where they change a charge" {
+  tab = open_with(city_sale())
+  set_field(tab, "Listing agent", "Minimum", "12,525")
+  set_field(tab, "City tax", "Maximum", "7200")
+  expect tab.texts(css(".is-total td + td > span")) == ["$169,975.00", "$168,810.75", "$177,300.00"]
+  expect sheet_row(tab, "Listing agent")
+    == ["−$12,525.00 the minimum", "−$12,525.00", "−$12,750.00"]
+  expect sheet_row(tab, "City tax") == ["−$5,000.00", "−$7,139.25", "−$7,200.00 the maximum"]
+  expect terms_of(tab, "Listing agent") == "2.5% of the price; at least $12,525"
+  expect terms_of(tab, "City tax")
+    == "1% up to $500,000, then 1.425%, on the whole price; at most $7,200"
+}
+
+test "a tax by brackets can have both, and a blank is none where $0 isn't" {
+  tab = open_tab("/")
+  set_field(tab, "Transfer tax", "Minimum", "2,400")
+  set_field(tab, "Transfer tax", "Maximum", "2,400")
+  expect terms_of(tab, "Transfer tax")
+    == "$2.28 for each $500 or part; at least $2,400; at most $2,400"
+  expect sheet_row(tab, "Transfer tax")
+    == ["−$2,400.00 the minimum", "−$2,400.00 the maximum", "−$2,400.00 the minimum"]
+
+  set_field(tab, "Transfer tax", "Minimum", " ")
+  set_field(tab, "Transfer tax", "Maximum", "0")
+  set_field(tab, "Transfer tax", "Name", "Stamps")
+  expect terms_of(tab, "Stamps") == "$2.28 for each $500 or part; at most $0"
+  expect sheet_row(tab, "Stamps")[0] == "— the maximum"
+}
+
+test "a minimum that's over the maximum is refused, and what was typed is kept" {
+  tab = open_with(city_sale())
+  tab.click("Edit Listing agent")
+  tab.type("Minimum", "9,000")
+  tab.type("Maximum", "8,000")
+  tab.type("Charged as", "By price bands")
+  tab.type("Band 1 rate", "7")
+  tab.type("Band 1 limit", "100,000")
+  tab.type("Band 2 rate", "2.5")
+  tab.click("Save")
+  expect tab.texts(css(".editor .alert")) == ["The minimum can't be more than the maximum."]
+  expect tab.value("Minimum") == "9,000" and tab.value("Maximum") == "8,000"
+  expect tab.value("Band 1 limit") == "100,000"
+  expect tab.stored(:local, "sale") == json.encode(city_sale())
+}
+
+test "a charge that becomes a fixed amount loses its minimum" {
+  tab = open_with(city_sale())
+  set_field(tab, "Listing agent", "Minimum", "12,525")
+  tab.click("Edit Listing agent")
+  tab.type("Charged as", "A fixed amount")
+  expect not tab.is_visible("Minimum") and not tab.is_visible("Maximum")
+  tab.type("Amount", "5000")
+  tab.click("Save")
+  expect sheet_row(tab, "Listing agent") == ["−$5,000.00", "−$5,000.00", "−$5,000.00"]
+}
+
+test "a link or a saved sheet whose minimum or maximum breaks a rule is damaged" {
+  (terms, is_sound) = each(
+    (`{"percent":1},"minimum":5,"maximum":5`, true),
+    (`{"percent":1},"minimum":5.01,"maximum":5`, false),
+    (`{"percent":1},"minimum":-1`, false),
+    (`{"flat":5}`, true),
+    (`{"flat":5},"minimum":1`, false),
+    (`{"flat":5},"maximum":9`, false),
+  )
+
+  saved = `{"offers":[{"id":1,"price":1,"closing_day":"2027-03-22"}],`
+    + `"home":{"costs":[{"id":1,"name":"Fee","kind":"fee","basis":`
+    + terms
+    + `}]}}`
+  tab = open_tab("/#sale={codec.base64_url(saved)}")
+  expect tab.is_visible("Edit Fee") == is_sound
+  tab.store(:local, "sale", saved)
+  tab.reload()
+  expect tab.is_visible("The saved sheet couldn't be read, so this is the example.") != is_sound
+}
+
+test "a steep first band counts in full toward the 90% limit, whatever the maximum" {
+  tab = open_with(city_sale())
+  tab.click("Edit City tax")
+  tab.click("Each rate on its own slice")
+  tab.type("Band 1 rate", "85")
+  tab.type("Band 1 limit", "1,000")
+  tab.type("Band 2 rate", "1")
+  tab.type("Maximum", "9,000")
+  tab.click("Save")
+  expect sheet_row(tab, "City tax")[0] == "−$5,840.00"
+  expect tab.texts(css(".goal strong")) == ["$499,900", "$499,900", "$499,900"]
+
+  set_field(tab, "City tax", "Band 1 rate", "86")
+  expect sheet_row(tab, "City tax")[0] == "−$5,850.00" and tab.count(css(".goal strong")) == 0
+  expect tab.texts(css(".goal .danger"))
+    == List.filled(3, "Commissions and fees take over 90% of the price. Check their rates.")
+}
