@@ -113,3 +113,10 @@ fn credit_note(credit: Usd, bill: Bill, closing: Closing) -> Text {
 }
 
 pub fn day_count(days: Int) -> Text { days.with_noun("day", "days") }
+
+// Names each bill of which an offer's figures may be missing an earlier one.
+pub fn bill_warnings(home: Home, offer: Offer) -> List<Text> {
+  home.bills_starting_late(offer).map(bill => {
+    "Not counted: any {bill.name} before {locale.date(bill.first_day)}."
+  })
+}

@@ -5,8 +5,8 @@ import ../rules/goal { Step }
 import ../rules/money { Amount, Usd, max_amount }
 import ../rules/proceeds { Offer }
 import ../words { offer_name }
-import ./bill_warning { BillWarning }
 import ./live_fields { AmountField }
+import ./warning { Warning }
 
 pub view GoalPanel() {
   <section class="panel goal">
@@ -56,7 +56,7 @@ view Suggestion(offer: Offer, price: Amount) {
   <strong>{short_dollars(price)}</strong>
   <p>"leaves {dollars(desk.home.proceeds(Offer { ..offer, price }))}"</p>
   <p>{compare(price, offer.price)}</p>
-  <BillWarning home={desk.home} offer={offer}/>
+  <Warning sentences={words.bill_warnings(desk.home, offer)}/>
   <button
     class="small screen-only"
     aria-label="Use this price for {offer_name(offer)}"

@@ -6,7 +6,7 @@ import ../rules/money { Usd }
 import ../rules/proceeds { Home, Offer }
 import ../rules/sheet { Subtotal }
 import ../words { offer_name }
-import ./bill_warning { BillWarning }
+import ./warning { Warning }
 
 pub view Summary(home: Home, offer: Offer) {
   live kept = home.proceeds(offer)
@@ -24,7 +24,7 @@ pub view Summary(home: Home, offer: Offer) {
         <strong>{dollars(@kept.abs())}</strong>
       </h2>
       <p>{explain(@kept, offer)}</p>
-      <BillWarning home={home} offer={offer}/>
+      <Warning sentences={words.bill_warnings(home, offer)}/>
       <dl>
         for subtotal in @subtotals {
           <div data-part={subtotal.section.name}>
