@@ -116,7 +116,7 @@ test "the figures that are drawn add up to the total, for any sale" (
   tab = open_with(sale)
   lines = tab.texts(css(".is-price td + td > span, .is-line td + td > span")).map(read_figure)
   expect lines[0] == offer.price
-  expect tab.texts(css(".is-total td + td")).map(read_figure) == [lines.sum()]
+  expect tab.texts(css(".is-total td + td > span")).map(read_figure) == [lines.sum()]
 }
 
 type Offers = List<Offer> where 1 <= it.size <= 3
@@ -183,7 +183,7 @@ test "each suggested price that's drawn puts at least the goal on the sheet" (
       expect drawn == [price]
       if price != offer.price { tab.click(css("{suggestion} button")) }
       expect read_figure(tab.texts(css(".is-price td + td"))[i]) == price
-      expect read_figure(tab.texts(css(".is-total td + td"))[i]) >= wanted
+      expect read_figure(tab.texts(css(".is-total td + td > span"))[i]) >= wanted
     } else {
       expect drawn.is_empty() and tab.is_visible(css("{suggestion} .danger"))
     }

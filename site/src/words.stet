@@ -5,6 +5,7 @@ import ./rules/bands { Bands }
 import ./rules/bills { Bill, Cycle }
 import ./rules/costs { Basis, Cost }
 import ./rules/days { Closing }
+import ./rules/jumps
 import ./rules/loans { Loan }
 import ./rules/money { Usd }
 import ./rules/proceeds { Home, Offer }
@@ -119,4 +120,10 @@ pub fn bill_warnings(home: Home, offer: Offer) -> List<Text> {
   home.bills_starting_late(offer).map(bill => {
     "Not counted: any {bill.name} before {locale.date(bill.first_day)}."
   })
+}
+
+// Has one sentence if a lower jump would leave more than the offer's price, and otherwise none.
+pub fn jump_warnings(home: Home, offer: Offer) -> List<Text> {
+  better = jumps.better_price(home, offer) else return []
+  ["{short_dollars(better.price)} would leave {dollars(better.gain)} more."]
 }

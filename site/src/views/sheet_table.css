@@ -50,6 +50,19 @@ small {
   font-weight: 700;
 }
 
+/* A warning wraps between its words, so its column is wide enough for each figure in it. */
+.sheet :global(.warning) {
+  display: block;
+  max-width: 9rem;
+  margin-inline-start: auto;
+  padding: 0.3rem;
+  font-size: 0.75rem;
+  font-weight: 400;
+  text-align: start;
+  white-space: normal;
+  overflow-wrap: break-word;
+}
+
 /* A line sets the money that comes later apart from the money at closing. */
 .sheet :global(tr:not(.is-later) + .is-later td) { border-top: 1px solid var(--border); }
 .sheet :global(.is-later td + td small) { color: var(--gain); font-weight: 700; }

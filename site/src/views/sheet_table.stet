@@ -6,14 +6,14 @@ import extra/data_table
 import ../desk
 import ../editor/editor { Subject }
 import ../figures { dollars, signed_dollars }
-import ../rules/money { Usd }
 import ../rules/proceeds { Home, Offer }
 import ../rules/sheet { Item, Line, Section }
 import ../words
+import ./warning { Warning }
 
 type Style = heading | line | price | total | detail | later
 
-data Cell { text: Text, note: Text = "", opens: Subject? = none }
+data Cell { text: Text, note: Text = "", warnings: List<Text> = [], opens: Subject? = none }
 
 // The first cell is the row's label, and then each offer has one.
 data Row { id: Text, style: Style, cells: List<Cell> }
@@ -77,6 +77,7 @@ view SheetCell(row: Row, field: Text) {
     }
   }
   if not cell.note.is_empty() { " " <small>{cell.note}</small> }
+  <Warning sentences={cell.warnings}/>
 }
 
 fn sheet_rows(home: Home, offers: [Offer]) -> List<Row> {
@@ -93,7 +94,7 @@ fn sheet_rows(home: Home, offers: [Offer]) -> List<Row> {
     }
   }
 
-  rows + total_rows(offers.map(offer => home.proceeds(offer))) + refund_rows(home, offers)
+  rows + total_rows(home, offers) + refund_rows(home, offers)
 }
 
 fn heading_row(section: Section) -> Row {
@@ -124,8 +125,13 @@ fn figure(line: Line, home: Home, offer: Offer) -> Cell {
   Cell { text, note: words.line_note(line, home, offer) }
 }
 
-fn total_rows(totals: [Usd]) -> List<Row> {
-  total = plain_row(:total, "The seller keeps", totals.map(dollars))
+fn total_rows(home: Home, offers: [Offer]) -> List<Row> {
+  totals = offers.map(offer => home.proceeds(offer))
+  var total = plain_row(:total, "The seller keeps", totals.map(dollars))
+  for i, offer in offers {
+    total.cells[i + 1].warnings = words.jump_warnings(home, offer)
+  }
+
   if totals.size == 1 { return [total] }
   best = totals.max() else panic("a sale has an offer")
   gaps =

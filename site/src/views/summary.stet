@@ -24,7 +24,7 @@ pub view Summary(home: Home, offer: Offer) {
         <strong>{dollars(@kept.abs())}</strong>
       </h2>
       <p>{explain(@kept, offer)}</p>
-      <Warning sentences={words.bill_warnings(home, offer)}/>
+      <Warning sentences={words.bill_warnings(home, offer) + words.jump_warnings(home, offer)}/>
       <dl>
         for subtotal in @subtotals {
           <div data-part={subtotal.section.name}>

@@ -1,8 +1,9 @@
 import test_tabs { BrowserTab, css }
 import ../reading { kept, open_with, sheet_row }
 import ../rules/bills { Bill, Cycle, Payment }
+import ../rules/costs { Cost }
 import ../rules/days { Day, Party }
-import ../rules/helpers { day, summer_sale }
+import ../rules/helpers { city_sale, day, summer_sale, two_bands }
 import ../rules/money { Amount }
 import ../rules/proceeds { Home, Offer }
 import ../rules/sale { Sale }
@@ -157,4 +158,73 @@ test "every summary and suggested price names just the repeating bills that star
     tab.click(css("[role=tab]:nth-child({i + 1})"))
     expect summary_warnings(tab) == expected
   }
+}
+
+// Returns the warning under each offer's total, or "" for none. Each summary has to end with it.
+fn jump_warnings(tab: BrowserTab) -> List<Text> {
+  var warnings = List<Text>()
+  for i in 0..tab.count(css("[role=tab]")) {
+    under_total = tab.texts(css(".is-total td:nth-child({i + 2}) .warning p"))
+    tab.click(css("[role=tab]:nth-child({i + 1})"))
+    expect summary_warnings(tab).filter(it => not it.starts_with("Not counted")) == under_total
+    warnings.push(under_total.join(" "))
+  }
+
+  warnings
+}
+
+fn totals(tab: BrowserTab) -> List<Text> { tab.texts(css(".is-total td + td > span")) }
+
+test "an offer just over a jump is told what the jump would leave" {
+  tab = open_with(city_sale())
+  expect totals(tab) == ["$170,000.00", "$168,810.75", "$177,232.50"]
+  expect jump_warnings(tab) == ["", "$500,000 would leave $1,189.25 more.", ""]
+
+  tab.click("Adams $170,000.00")
+  tab.type("Sale price", "500,000.01")
+  expect sheet_row(tab, "City tax")[0] == "−$7,125.00"
+  expect jump_warnings(tab)[0] == "$500,000 would leave $2,124.99 more."
+}
+
+test "a tax by slices has no jump to warn of" {
+  var sale = city_sale()
+  sale.home.costs[1].basis = :by_bands(two_bands(1, 500_000, 1.425, :slice))
+  expect open_with(sale).count(css(".warning")) == 0
+}
+
+test "a minimum changes what a jump would leave, and a maximum can flatten it" {
+  var sale = city_sale()
+  sale.home.costs[0].minimum = 12_525
+  sale.home.costs[1].maximum = 7200
+  tab = open_with(sale)
+  expect jump_warnings(tab) == ["", "$500,000 would leave $1,164.25 more.", ""]
+  tab.click("Edit City tax")
+  tab.type("Maximum", "5,000")
+  tab.click("Save")
+  expect tab.count(css(".warning")) == 0
+}
+
+fn county_sale() -> Sale {
+  var sale = city_sale()
+  tax = two_bands(0, 505_000, 1, :whole_price)
+  sale.home.costs.push(Cost { id: 3, name: "County tax", kind: :fee, basis: :by_bands(tax) })
+  sale
+}
+
+test "of two jumps, just the one that leaves the most is named" {
+  tab = open_with(county_sale())
+  expect totals(tab)[2] == "$172,132.50"
+  expect jump_warnings(tab)[2] == "$505,000 would leave $421.25 more."
+  tab.click("Clark $172,132.50")
+  tab.type("Sale price", "506,000")
+  expect jump_warnings(tab)[2] == "$505,000 would leave $4,124.25 more."
+}
+
+test "the warnings about jumps come after those about bills" {
+  var sale = city_sale()
+  sale.home.bills = [Bill { ..summer_sale().home.bills[0], first_day: day("2027-08-01") }]
+  tab = open_with(sale)
+  tab.click("Baker $168,810.75")
+  bill_warning = "Not counted: any Property tax before Aug 1, 2027."
+  expect summary_warnings(tab) == [bill_warning, "$500,000 would leave $1,189.25 more."]
 }
