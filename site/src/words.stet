@@ -5,6 +5,7 @@ import ./rules/bands { Bands }
 import ./rules/bills { Bill, Cycle }
 import ./rules/costs { Basis, Cost }
 import ./rules/days { Closing }
+import ./rules/goal { Miss }
 import ./rules/jumps
 import ./rules/loans { Loan }
 import ./rules/money { Usd }
@@ -126,4 +127,9 @@ pub fn bill_warnings(home: Home, offer: Offer) -> List<Text> {
 pub fn jump_warnings(home: Home, offer: Offer) -> List<Text> {
   better = jumps.better_price(home, offer) else return []
   ["{short_dollars(better.price)} would leave {dollars(better.gain)} more."]
+}
+
+pub fn miss_warning(miss: Miss) -> Text {
+  start = "Just over {short_dollars(miss.jump)}, the goal is missed again"
+  if miss.until is some(until) { "{start} until {short_dollars(until)}." } else { "{start}." }
 }

@@ -1,4 +1,6 @@
 // Works backward from what a seller wants to keep, to the price that gets it.
+import ./bands { Limit }
+import ./jumps
 import ./money { Amount, Percent, Usd, max_amount }
 import ./proceeds { Home, Offer }
 
@@ -44,31 +46,102 @@ pub fn price_for(home: Home, offer: Offer, goal: Amount, step: Step) -> Answer {
     + money.percent_of(max_amount, offer.buyer_agent).units
   if counted > money.percent_of(max_amount, max_cost_percent).units { return :costs_too_high }
 
-  price = lowest_price(home, offer.buyer_agent, goal + home.settlements(offer), step)
+  price = lowest_price(home, offer.buyer_agent, goal + home.settlements(offer), step, 0)
     else return :out_of_reach
   :price(price)
 }
 
-// Finds the lowest price that leaves `needed` after the selling costs.
+// Just over `jump`, the goal is missed until `until`, or at every higher price if that's none.
+pub data Miss { jump: Limit, until: Amount? }
+
+spec fn meets(home: Home, offer: Offer, goal: Amount, price: Amount) -> Bool {
+  home.proceeds(Offer { ..offer, price }) >= goal
+}
+
+spec fn is_missed_over(home: Home, offer: Offer, goal: Amount, jump: Limit) -> Bool {
+  not meets(home, offer, goal, Usd.units(jump.units + 1))
+}
+
+// Finds the jumps at or above the suggested price where one cent more misses the goal.
+pub fn misses_from(
+  home: Home,
+  offer: Offer,
+  goal: Amount,
+  step: Step,
+  suggested: Amount,
+) -> List<Miss> {
+  require home.is_in_range()
+  claim never panics
+  claim terminates
+
+  // Each is named once, lowest first, and no other is.
+  claim every jump: Limit {
+    (any miss in result { miss.jump == jump })
+      == (jumps.is_jump(home, jump)
+        and jump >= suggested
+        and is_missed_over(home, offer, goal, jump))
+  }
+
+  claim every i, miss in result {
+    every j in 0..i { result[j].jump < miss.jump }
+  }
+
+  // The price that ends a miss is a round one above its jump, and really yields the goal.
+  claim every miss in result {
+    if miss.until is some(until) {
+      until > miss.jump and until.units % step.cents == 0 and meets(home, offer, goal, until)
+    }
+  }
+
+  // If any such price yields it, then that one or a lower one is given.
+  claim every miss in result {
+    every price: Amount {
+      if price > miss.jump and price.units % step.cents == 0 and meets(home, offer, goal, price) {
+        miss.until is some(until) and until <= price
+      }
+    }
+  }
+
+  needed = goal + home.settlements(offer)
+  var misses = List<Miss>()
+  for jump in jumps.jumps_of(home) {
+    over = jump + 0.01
+    if jump < suggested or over - home.selling_costs(over, offer.buyer_agent) >= needed { continue }
+    misses.push(Miss { jump, until: lowest_price(home, offer.buyer_agent, needed, step, over) })
+  }
+
+  misses
+}
+
+// Finds the lowest price, from `least` up, that leaves `needed` after the selling costs.
 //
 // A higher price can leave less, as when one more dollar starts a new tax bracket, so a binary
 // search could miss it. But costs never fall as the price rises. So a price that's $800 short has
 // to go up by at least $800, and raising it by just its shortfall never jumps over the answer.
-fn lowest_price(home: Home, buyer_agent: Percent, needed: Usd, step: Step) -> Amount? {
+fn lowest_price(
+  home: Home,
+  buyer_agent: Percent,
+  needed: Usd,
+  step: Step,
+  least: Amount,
+) -> Amount? {
   require home.is_in_range()
   require needed.units.abs() <= proceeds.max_total.units + 3 * max_amount.units
-  claim if result is some(found) { is_enough(home, buyer_agent, needed, step, found) }
+  claim if result is some(found) {
+    found >= least and is_enough(home, buyer_agent, needed, step, found)
+  }
+
   claim every other: Amount {
-    if is_enough(home, buyer_agent, needed, step, other) {
+    if other >= least and is_enough(home, buyer_agent, needed, step, other) {
       result is some(found) and found <= other
     }
   }
 
-  var price: Amount = 0
+  var price = try Amount.of(round_up(least, step))
   loop {
-    invariant price.units % step.cents == 0
+    invariant price >= least and price.units % step.cents == 0
     invariant every other: Amount {
-      if is_enough(home, buyer_agent, needed, step, other) { price <= other }
+      if other >= least and is_enough(home, buyer_agent, needed, step, other) { price <= other }
     }
 
     decreases max_amount.units - price.units

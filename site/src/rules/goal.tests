@@ -68,3 +68,21 @@ test "the answer matches trying every price in turn, whatever the bands" (
   while home.proceeds(Offer { ..bare_offer(), price }) < Usd(goal) { price += 1 }
   expect price_for(home, bare_offer(), Usd(goal), :dollar) == :price(price)
 }
+
+test "a miss begins only if a cent over the jump falls short, and ends at a round price" {
+  home = home_with([:by_bands(two_bands(0, 999.99, 10, :whole_price))])
+  expect misses_from(home, bare_offer(), 900, :dollar, 900).is_empty()
+  expect misses_from(home, bare_offer(), 900.01, :dollar, 901)
+    == [Miss { jump: 999.99, until: 1001 }]
+  expect misses_from(home, bare_offer(), 900.01, :hundred, 1100).is_empty()
+}
+
+test "a miss can last to the highest price, or past it" {
+  home = home_with([:by_bands(two_bands(0, 999_999_999.99, 10, :whole_price))])
+  expect misses_from(home, bare_offer(), 900_000_000.01, :dollar, 900_000_001)
+    == [Miss { jump: 999_999_999.99, until: none }]
+
+  earlier = home_with([:by_bands(two_bands(0, 900_000_000, 10, :whole_price))])
+  expect misses_from(earlier, bare_offer(), 900_000_000, :thousand, 900_000_000)
+    == [Miss { jump: 900_000_000, until: max_amount }]
+}

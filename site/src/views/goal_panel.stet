@@ -53,10 +53,12 @@ pub view GoalPanel() {
 }
 
 view Suggestion(offer: Offer, price: Amount) {
+  live misses = goal.misses_from(desk.home, offer, desk.current.goal, desk.current.step, price)
+
   <strong>{short_dollars(price)}</strong>
   <p>"leaves {dollars(desk.home.proceeds(Offer { ..offer, price }))}"</p>
   <p>{compare(price, offer.price)}</p>
-  <Warning sentences={words.bill_warnings(desk.home, offer)}/>
+  <Warning sentences={words.bill_warnings(desk.home, offer) + @misses.map(words.miss_warning)}/>
   <button
     class="small screen-only"
     aria-label="Use this price for {offer_name(offer)}"

@@ -1,4 +1,4 @@
-import test_tabs { BrowserTab, css }
+import test_tabs { BrowserTab, css, open_tab }
 import ../reading { kept, open_with, sheet_row }
 import ../rules/bills { Bill, Cycle, Payment }
 import ../rules/costs { Cost }
@@ -11,6 +11,7 @@ import ../rules/sale { Sale }
 with test_tabs
 
 const tax_warning = "Not counted: any Property tax before Jul 1, 2027."
+const city_miss = "Just over $500,000, the goal is missed again until $501,300."
 
 fn summary_warnings(tab: BrowserTab) -> List<Text> { tab.texts(css(".summary .warning p")) }
 
@@ -227,4 +228,65 @@ test "the warnings about jumps come after those about bills" {
   tab.click("Baker $168,810.75")
   bill_warning = "Not counted: any Property tax before Aug 1, 2027."
   expect summary_warnings(tab) == [bill_warning, "$500,000 would leave $1,189.25 more."]
+  expect price_warnings(tab, 1) == [bill_warning, city_miss]
+}
+
+// Returns the suggested price and then its warnings, which have to be the same for all three
+// offers.
+fn suggestion(tab: BrowserTab) -> List<Text> {
+  cards = List.filled_by(
+    3,
+    i => tab.texts(css(".goal li:nth-child({i + 1}) strong")) + price_warnings(tab, i),
+  )
+  expect cards[1] == cards[0] and cards[2] == cards[0]
+  cards[0]
+}
+
+test "a suggested price says where a higher one misses the goal again" {
+  tab = open_with(city_sale())
+  expect suggestion(tab) == ["$499,000", city_miss]
+  tab.type("Seller's goal", "170,000")
+  expect suggestion(tab)
+    == ["$500,000", "Just over $500,000, the goal is missed again until $502,300."]
+  tab.type("Seller's goal", "170,000.01")
+  expect suggestion(tab) == ["$502,300"]
+  tab.type("Seller's goal", "167,000")
+  expect suggestion(tab) == ["$496,900"]
+  tab.type("Seller's goal", "169,000")
+  tab.type("In steps of", "$1,000")
+  expect suggestion(tab)
+    == ["$499,000", "Just over $500,000, the goal is missed again until $502,000."]
+}
+
+test "each jump that misses the goal gets a sentence, lowest first" {
+  var sale = county_sale()
+  if each(false, true) { sale.home.costs.reverse() }
+  expect suggestion(open_with(sale))
+    == ["$499,000", city_miss, "Just over $505,000, the goal is missed again until $506,700."]
+}
+
+test "a miss may never end, and an offer with no suggested price has no warning there" {
+  var sale = Sale { ..city_sale(), goal: 900_000_000 }
+  sale.home.costs[1].basis = :by_bands(two_bands(0, 950_000_000, 10, :whole_price))
+  sale.offers[1].buyer_agent = 4
+  sale.offers[2].buyer_agent = 80
+  tab = open_with(sale)
+  expect tab.texts(css(".goal strong")) == ["$947,684,300"]
+  expect tab.texts(css(".goal .warning p")) == ["Just over $950,000,000, the goal is missed again."]
+}
+
+test "a reload and a copied link each give the same sheet" {
+  var sale = city_sale()
+  if each(false, true) {
+    (sale.home.costs[0].minimum, sale.home.costs[1].maximum) = (12_525, 7200)
+  }
+
+  tab = open_with(sale)
+  before = tab.texts(css("main"))
+  tab.click("Copy link")
+  link = tab.copied() else panic("nothing was copied")
+  (_, some(fragment)) = link.cut_text("/#") else panic("the link has no fragment")
+  expect open_tab("/#{fragment}", browser: "seller").texts(css("main")) == before
+  tab.reload()
+  expect tab.texts(css("main")) == before and suggestion(tab)[1] == city_miss
 }
