@@ -77,7 +77,7 @@ test "a long sheet is drawn whole, and not a page at a time" {
 
   tab = open_with(sale)
   expect tab.count("Edit Fee") == 120
-  expect tab.texts(css(".is-total")) == ["The seller keeps −$120.00"]
+  expect tab.texts(css(".is-total")) == ["The seller keeps −$120.00 the seller has to bring this"]
 }
 
 test "the largest sheet is drawn to the cent, and the editor says why it can't grow" {
@@ -95,7 +95,8 @@ test "the largest sheet is drawn to the cent, and the editor says why it can't g
   expect tab.texts(css(".editor .alert")) == ["That would make the sheet too large to add up."]
   tab.type(css("[name=daily_interest]"), "")
   tab.click(css(".editor .primary"))
-  expect tab.texts(css(".is-total")) == ["The seller keeps −$89,997,600,000,000,000.01"]
+  expect tab.texts(css(".is-total"))
+    == ["The seller keeps −$89,997,600,000,000,000.01 the seller has to bring this"]
 }
 
 fn read_figure(text: Str) -> Usd {
@@ -205,7 +206,8 @@ test "offers that tie both keep the most, even if the seller has to bring money"
   low = Offer { ..small_offer(), price: 100_000 }
   offers: List<Offer> = [Offer { ..low, id: 1, closing_help: 700.01 }, Offer { ..low, id: 2 }, low]
   tab = open_with(Sale { home: small_home(), offers })
-  expect sheet_row(tab, "The seller keeps") == ["−$10,220.01", "−$10,220.00", "−$10,220.00"]
+  expect sheet_row(tab, "The seller keeps")
+    == ["−$10,220.01", "−$10,220.00", "−$10,220.00"].map(it => "{it} the seller has to bring this")
   expect sheet_row(tab, "Compared") == ["$0.01 less", "Keeps the most", "Keeps the most"]
 }
 

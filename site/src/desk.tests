@@ -196,6 +196,6 @@ test "each use of today's date works in the months around the first and the last
     tab.type("Name", "X")
     tab.type("Payoff figure", "5")
     tab.click("Save")
-    expect kept(tab) == "−$5.00"
+    expect kept(tab) == "−$5.00 the seller has to bring this"
   }
 }

@@ -129,6 +129,7 @@ fn total_rows(home: Home, offers: [Offer]) -> List<Row> {
   totals = offers.map(offer => home.proceeds(offer))
   var total = plain_row(:total, "The seller keeps", totals.map(dollars))
   for i, offer in offers {
+    if totals[i] < 0 { total.cells[i + 1].note = "the seller has to bring this" }
     total.cells[i + 1].warnings = words.jump_warnings(home, offer)
   }
 

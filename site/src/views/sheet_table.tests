@@ -1,6 +1,6 @@
 import test_tabs { BrowserTab, css }
 import ../reading { kept, open_with, sheet_row }
-import ../rules/helpers { day, summer_sale }
+import ../rules/helpers { city_sale, day, summer_sale }
 import ../rules/loans { Loan }
 import ../rules/sale { Sale }
 
@@ -74,7 +74,7 @@ test "a lone offer isn't marked, and its refund can leave it under water" {
   sale = summer_sale()
   tab = open_with(Sale { ..sale, offers: [Offer { ..sale.offers[0], price: 200_000 }] })
   expect last_rows(tab) == [
-    "The seller keeps −$10,000.00",
+    "The seller keeps −$10,000.00 the seller has to bring this",
     "Interest refunded later an estimate $900.00",
     "With that refund −$9,100.00",
   ]
@@ -86,4 +86,17 @@ test "each offer that ties in the end is marked, even one with no refund" {
   sale.offers.push(Offer { ..sale.offers[0], id: 3, closing_help: 230.01 })
   expect sheet_row(open_with(sale), "With that refund")
     == ["$180,670.00 Most in the end", "$180,670.00 Most in the end", "$180,669.99"]
+}
+
+test "a negative total says who has to bring it, and a total of $0 doesn't" {
+  var sale = city_sale()
+  sale.offers[1].closing_help = 168_810.75
+  sale.offers[2].closing_help = 177_232.51
+  tab = open_with(sale)
+  tab.type("Sale price", "300,000")
+  expect sheet_row(tab, "The seller keeps") == [
+    "−$18,000.00 the seller has to bring this",
+    "$0.00 $500,000 would leave $1,189.25 more.",
+    "−$0.01 the seller has to bring this",
+  ]
 }
