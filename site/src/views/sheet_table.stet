@@ -16,7 +16,7 @@ type Style = heading | line | price | total | detail | later
 data Cell { text: Text, note: Text = "", warnings: List<Text> = [], opens: Subject? = none }
 
 // The first cell is the row's label, and then each offer has one.
-data Row { id: Text, style: Style, cells: List<Cell> }
+data Row { id: Text, style: Style, cells: List<Cell>, is_printed: Bool = true }
 Row is fields.Fields
 
 pub view SheetTable() {
@@ -47,6 +47,7 @@ pub view SheetTable() {
           row={row}
           cell={SheetCell}
           class="is-{row.record.style.name}"
+          class.screen-only={not row.record.is_printed}
         />
       }
     </data_table.Table>
@@ -86,7 +87,7 @@ fn sheet_rows(home: Home, offers: [Offer]) -> List<Row> {
     plain_row(:detail, "Closing day", offers.map(offer => locale.date(offer.closing_day))),
   ]
   for section in Section.all {
-    if section != :price { rows.push(heading_row(section)) }
+    if section != :price { rows.push(heading_row(section, columns[0])) }
     for position, line in columns[0] {
       if line.item.section() != section { continue }
       cells = List.filled_by(offers.size, i => figure(columns[i][position], home, offers[i]))
@@ -97,9 +98,11 @@ fn sheet_rows(home: Home, offers: [Offer]) -> List<Row> {
   rows + total_rows(home, offers) + refund_rows(home, offers)
 }
 
-fn heading_row(section: Section) -> Row {
+// A heading that has no lines stays on the screen, for its "+ Add".
+fn heading_row(section: Section, lines: [Line]) -> Row {
   label = Cell { text: section.title, opens: editor.addition_to(section) }
-  Row { id: section.title, style: :heading, cells: [label] }
+  is_printed = lines.any(line => line.item.section() == section)
+  Row { id: section.title, style: :heading, cells: [label], is_printed }
 }
 
 fn item_row(item: Item, cells: List<Cell>) -> Row {

@@ -100,3 +100,21 @@ test "a negative total says who has to bring it, and a total of $0 doesn't" {
     "−$0.01 the seller has to bring this",
   ]
 }
+
+test "a printout has the terms and both warnings about a jump, and no heading for bills" {
+  tab = open_with(city_sale())
+  tab.set_printing(true)
+  expect tab.texts(css(".is-heading"))
+    == ["Loan payoffs", "Commissions", "Taxes and fees", "Credits to the buyer"]
+  expect tab.is_visible("1% up to $500,000, then 1.425%, on the whole price")
+  expect tab.texts(css(".sheet .warning")) == ["$500,000 would leave $1,189.25 more."]
+  expect tab.texts(css(".goal .warning"))
+    == List.filled(3, "Just over $500,000, the goal is missed again until $501,300.")
+}
+
+test "a blank sheet prints just the headings that have lines, and keeps the rest on the screen" {
+  tab = open_with(Sale.blank(day("2027-07-15")))
+  expect tab.count(css(".is-heading")) == 5
+  tab.set_printing(true)
+  expect tab.texts(css(".is-heading")) == ["Commissions", "Credits to the buyer"]
+}
