@@ -23,6 +23,7 @@ h2 {
 }
 
 dialog h2 { margin-bottom: 1rem; overflow-wrap: anywhere; }
+dialog .alert { scroll-margin-block: 6rem; }
 
 /* Each part of the page is a sheet of paper on the desk. */
 .panel {

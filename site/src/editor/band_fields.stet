@@ -58,7 +58,7 @@ pub view BandFields(saved: Bands?, on.resize) {
         }
         <button
           type="button"
-          class="ghost icon"
+          class="ghost icon small"
           aria-label="Remove band {i + 1}"
           disabled={@rows.size == min_bands}
           on.click={

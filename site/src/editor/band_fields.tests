@@ -2,7 +2,7 @@ import codec
 import json
 import test_tabs { BrowserTab, css, open_tab, role }
 import ../reading { open_with, sheet_row, terms_of }
-import ../rules/helpers { city_sale }
+import ../rules/helpers { city_sale, ten_bands }
 
 with test_tabs
 
@@ -148,4 +148,24 @@ test "a link whose bands break a rule is damaged" {
   tab = open_tab("/#sale={codec.base64_url(saved.replace(band, lower))}")
   expect tab.is_visible("Edit City tax") == is_sound
   expect tab.is_visible("That link is damaged or cut short, so it wasn't opened.") != is_sound
+}
+
+test "on a phone, the longest form fits, and shows why it isn't saved wherever it's scrolled to" {
+  var sale = city_sale()
+  sale.home.costs[1].basis = :by_bands(ten_bands())
+  tab = open_with(sale)
+  tab.resize(360, 640)
+  tab.click("Edit City tax")
+  expect not tab.overflows_horizontally(role(:dialog))
+  if each(true, false) {
+    tab.type("Band 1 limit", "0")
+    tab.press("enter")
+  } else {
+    sale.home.costs[1].name = "Town tax"
+    tab.store(:local, "sale", json.encode(sale))
+    tab.click("Save")
+  }
+
+  (message, dialog) = (tab.bounding_box(css(".editor .alert")), tab.bounding_box(role(:dialog)))
+  expect dialog.y <= message.y and message.y + message.height <= dialog.y + dialog.height
 }

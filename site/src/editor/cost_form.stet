@@ -86,6 +86,7 @@ pub view CostForm(kind: Kind, cost: Cost?) {
       }))
     } catch mistake {
       @problem = mistake.text
+      Window.scroll_into_view("cost-problem")
     }
   }
 
@@ -126,7 +127,7 @@ pub view CostForm(kind: Kind, cost: Cost?) {
       </div>
     }
     if @problem is some(problem) {
-      <p class="alert danger" role="alert">{problem}</p>
+      <p id="cost-problem" class="alert danger" role="alert">{problem}</p>
     }
     <Buttons saved={cost.map(it => Entry.cost(it))}/>
   </form>

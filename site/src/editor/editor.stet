@@ -26,11 +26,14 @@ pub fn new_id() -> Int { Random.below(1 << 50) }
 pub fn save(entry: Entry) {
   seen = @subject?.entry()
   match desk.change(sale => sale.save(entry, seen: seen)) {
-    :saved => close()
+    :saved => return close()
     :too_large => @problem = "That would make the sheet too large to add up."
     :out_of_date =>
       @problem = "This line has changed since you opened it. Cancel, and open it again."
   }
+
+  // A form with many bands is longer than a phone's screen.
+  Window.scroll_into_view("sheet-problem")
 }
 
 pub fn remove(entry: Entry) {
@@ -89,7 +92,7 @@ pub view Editor() {
     >
       <h2>{subject.title()}</h2>
       if @problem is some(problem) {
-        <p class="alert danger" role="alert">{problem}</p>
+        <p id="sheet-problem" class="alert danger" role="alert">{problem}</p>
       }
       match subject {
         :cost(kind, cost) => <CostForm key={cost?.id} kind={kind} cost={cost}/>

@@ -123,6 +123,16 @@ pub fn two_bands(rate: Percent, limit: Limit, top_rate: Percent, reach: Reach) -
   Bands { lower: [Band { rate, limit }], top_rate, reach }
 }
 
+// 1.0625% up to $100,000,000.25, and a point more for each further $100 million.
+pub fn ten_bands() -> Bands {
+  lower = List.filled_by(9, i => Band {
+    rate: Rate(i) + 1.0625,
+    limit: Usd((i + 1) * 100_000_000) + 0.25,
+  })
+
+  Bands { lower, top_rate: 10.0625, reach: :whole_price }
+}
+
 // The city's tax jumps just above Adams's price, so Baker offers more and leaves less.
 pub fn city_sale() -> Sale {
   closing_day = day("2027-07-15")
