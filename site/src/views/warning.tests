@@ -1,10 +1,12 @@
 import test_tabs { BrowserTab, css, open_tab }
+import ../figures { dollars, short_dollars }
 import ../reading { kept, open_with, sheet_row }
+import ../rules/bands { Bands }
 import ../rules/bills { Bill, Cycle, Payment }
 import ../rules/costs { Cost }
 import ../rules/days { Day, Party }
-import ../rules/helpers { city_sale, day, summer_sale, two_bands }
-import ../rules/money { Amount }
+import ../rules/helpers { DrawnBands, bands_from, city_sale, day, summer_sale, two_bands }
+import ../rules/money { Amount, Rate, Usd }
 import ../rules/proceeds { Home, Offer }
 import ../rules/sale { Sale }
 
@@ -289,4 +291,83 @@ test "a reload and a copied link each give the same sheet" {
   expect open_tab("/#{fragment}", browser: "seller").texts(css("main")) == before
   tab.reload()
   expect tab.texts(css("main")) == before and suggestion(tab)[1] == city_miss
+}
+
+// The prices are so low that each dollar can be tried. Few prices are near a jump, so the offers
+// and the goal are drawn from around the limits, which are all whole numbers of `limit_unit`.
+const limit_unit: Usd = 7.50
+type Near = Int where 5 <= it <= 10
+data NearOffer { near: Near, cents_over: u8, buyer_agent: Int where 0 <= it <= 3, credit: u8 }
+type NearOffers = List<NearOffer> where 1 <= it.size <= 3
+type DrawnCharges = List<DrawnBands> where it.size <= 2
+
+fn banded_sale(charges: [Bands], offers: NearOffers, goal_near: Near, maximum: u8?) -> Sale {
+  var sale = Sale {
+    home: Home {
+      costs: List.filled_by(charges.size, id => Cost {
+        id,
+        name: "Tax",
+        kind: :fee,
+        basis: :by_bands(charges[id]),
+      }),
+    },
+    offers: List.filled_by(offers.size, id => Offer {
+      id,
+      price: limit_unit * offers[id].near + Usd.units(offers[id].cents_over),
+      closing_day: july(1),
+      buyer_agent: Rate(offers[id].buyer_agent),
+      repair_credit: Usd.units(offers[id].credit),
+    }),
+    step: :dollar,
+  }
+
+  sale.home.costs[0].maximum = maximum.map(it => Usd(it))
+  sale.goal = kept_at(sale, sale.offers[0], limit_unit * goal_near) - 1
+  sale
+}
+
+fn kept_at(sale: Sale, offer: Offer, price: Amount) -> Usd {
+  sale.home.proceeds(Offer { ..offer, price })
+}
+
+fn first_dollar_that_meets(sale: Sale, offer: Offer, from: Int) -> Amount {
+  var price: Amount = Usd(from)
+  while kept_at(sale, offer, price) < sale.goal { price += 1 }
+  price
+}
+
+test "each warning about a jump matches trying every price in turn" (
+  drawn: DrawnCharges,
+  offers: NearOffers,
+  goal_near: Near,
+  maximum: u8?,
+) {
+  set_time_limit(5m)
+  charges = drawn.map(it => bands_from(it, unit: limit_unit))
+    + [two_bands(0, 45, 10, :whole_price), two_bands(1, 52.50, 14, :whole_price)]
+  jumps = List.filled_by(55, i => limit_unit * i).filter(price => {
+    charges.any(it => it.reach == :whole_price and it.lower.any(band => band.limit == price))
+  })
+
+  sale = banded_sale(charges, offers, goal_near, maximum)
+  tab = open_with(sale)
+  under_totals = jump_warnings(tab)
+  for i, offer in sale.offers {
+    gains = jumps
+      .filter(jump => jump < offer.price)
+      .map(jump => (kept_at(sale, offer, jump) - sale.home.proceeds(offer), jump))
+    expect under_totals[i] == match gains.max() {
+      some((gain, jump)) if gain > 0 => "{short_dollars(jump)} would leave {dollars(gain)} more."
+      else => ""
+    }
+
+    suggested = first_dollar_that_meets(sale, offer, 0)
+    expect tab.texts(css(".goal li:nth-child({i + 1}) strong")) == [short_dollars(suggested)]
+    missed =
+      jumps.filter(jump => jump >= suggested and kept_at(sale, offer, jump + 0.01) < sale.goal)
+    expect price_warnings(tab, i) == missed.map(jump => {
+      until = first_dollar_that_meets(sale, offer, jump.to_int(:down) + 1)
+      "Just over {short_dollars(jump)}, the goal is missed again until {short_dollars(until)}."
+    })
+  }
 }
