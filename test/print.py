@@ -100,7 +100,13 @@ def open_site():
 
 def show_sale(tab, fee_count):
     costs = [{"id": i, "name": "Fee", "kind": "fee", "basis": {"flat": 1}} for i in range(fee_count)]
-    offers = [{"id": i, "price": 500_000, "closing_day": "2027-04-16"} for i in (1, 2, 3)]
+
+    # One offer has to bring money, one is just over the tax's jump, and the goal is missed there.
+    prices = [150_000, 426_000, 500_000]
+    offers = [{"id": i, "price": it, "closing_day": "2027-04-16"} for i, it in enumerate(prices)]
+    bands = {"lower": [{"rate": 0, "limit": 425_500}], "top_rate": 1, "reach": "whole_price"}
+    tax = {"name": "City tax", "kind": "fee", "basis": {"by_bands": bands}, "maximum": 4500}
+    costs.append({"id": fee_count, **tax})
 
     # The closing comes before both of these days, so each offer has a refund and a warning.
     loan = {"payoff": 200_000, "good_through": "2027-05-16", "daily_interest": 30}
@@ -143,6 +149,9 @@ def check_printout(tab, fee_count):
     text = " ".join(words)
     assert text.count("Not counted: any Property tax before Jul 1, 2027.") == 3, text
     assert "Interest refunded later an estimate $900.00" in text and "With that refund" in text, text
+    assert "0% up to $425,500, then 1%, on the whole price; at most $4,500" in text, text
+    assert "$425,500 would leave $3,760.00 more." in text and "the seller has to bring this" in text, text
+    assert text.count("Just over $425,500, the goal is missed again until $429,") == 3, text
     printed = {number for page in pages for number, _ in page}
     missing = [word for number, word in enumerate(words) if number not in printed]
     assert not missing, f"with {fee_count} fees, these aren't printed: {missing}"
