@@ -107,7 +107,14 @@ pub fn misses_from(
   for jump in jumps.jumps_of(home) {
     over = jump + 0.01
     if jump < suggested or over - home.selling_costs(over, offer.buyer_agent) >= needed { continue }
-    misses.push(Miss { jump, until: lowest_price(home, offer.buyer_agent, needed, step, over) })
+
+    // A jump that comes before the end of the last miss shares that end, which saves a search.
+    until = match misses.last() {
+      some(last) if jump < (last.until else max_amount) => last.until
+      else => lowest_price(home, offer.buyer_agent, needed, step, over)
+    }
+
+    misses.push(Miss { jump, until })
   }
 
   misses

@@ -86,3 +86,13 @@ test "a miss can last to the highest price, or past it" {
   expect misses_from(earlier, bare_offer(), 900_000_000, :thousand, 900_000_000)
     == [Miss { jump: 900_000_000, until: max_amount }]
 }
+
+test "misses that overlap end together, but one that begins where another ends doesn't" {
+  (second, ends) = each<(Limit, List<Amount?>)>((999.99, [1125, 1125]), (1000, [1000, 1125]))
+  home = home_with([
+    :by_bands(two_bands(0, 900, 10, :whole_price)),
+    :by_bands(two_bands(0, second, 10, :whole_price)),
+  ])
+
+  expect misses_from(home, bare_offer(), 900, :dollar, 900).map(miss => miss.until) == ends
+}
