@@ -50,11 +50,15 @@ pub spec fn Bands.rate_at(self, cents: Int) -> Int {
   }
 }
 
-// What the charge should come to before it's rounded, in millionths of a cent. By slices, each cent
-// of the price pays just the rate of its own band.
+// By slices, each cent of the price pays just the rate of its own band.
+spec fn Bands.slices_through(self, cents: Int) -> Int {
+  range_list(0, cents).sum(below => @rate_at(below + 1))
+}
+
+// What the charge should come to before it's rounded, in millionths of a cent.
 spec fn Bands.exact_at(self, price: Amount) -> Int {
   match @reach {
-    :slice => range_list(0, price.units).sum(below => @rate_at(below + 1))
+    :slice => @slices_through(price.units)
     :whole_price => price.units * @rate_at(price.units)
   }
 }
@@ -79,14 +83,30 @@ pub fn Bands.at(self, price: Amount) -> Usd {
 
 // Returns millionths of a cent, so that the slices aren't rounded one by one.
 fn Bands.sum_of_slices(self, price: Amount) -> Int {
+  claim result == @slices_through(price.units)
+  claim 0 <= result <= price.units * units_in_100_percent
+
   var total = 0, charged = 0
-  for band in @lower {
+  for i, band in @lower {
+    invariant charged == if i == 0 { 0 } else { min(@lower[i - 1].limit, price).units }
+    invariant total == @slices_through(charged) and 0 <= total <= charged * units_in_100_percent
+
     end = min(band.limit, price).units
+    proof slice_at_one_rate(self, charged, end, band.rate.units)
     total += (end - charged) * band.rate.units
     charged = end
   }
 
+  proof slice_at_one_rate(self, charged, price.units, @top_rate.units)
   total + (price.units - charged) * @top_rate.units
+}
+
+proof fn slice_at_one_rate(bands: Bands, start: Int, end: Int, rate: Int) {
+  require 0 <= start <= end
+  require every below in start..end { bands.rate_at(below + 1) == rate }
+  claim bands.slices_through(end) == bands.slices_through(start) + (end - start) * rate
+
+  if start < end { slice_at_one_rate(bands, start, end - 1, rate) }
 }
 
 pub fn Bands.highest_rate(self) -> Percent {

@@ -104,7 +104,20 @@ pub fn misses_from(
 
   needed = goal + home.settlements(offer)
   var misses = List<Miss>()
-  for jump in jumps.jumps_of(home) {
+  limits = jumps.jumps_of(home)
+  for i, jump in limits {
+    invariant every miss in misses {
+      limits[..i].has(miss.jump)
+        and miss.jump >= suggested
+        and is_missed_over(home, offer, goal, miss.jump)
+    }
+
+    invariant every done in limits[..i] {
+      if done >= suggested and is_missed_over(home, offer, goal, done) {
+        any miss in misses { miss.jump == done }
+      }
+    }
+
     over = jump + 0.01
     if jump < suggested or over - home.selling_costs(over, offer.buyer_agent) >= needed { continue }
 
@@ -133,7 +146,8 @@ fn lowest_price(
   least: Amount,
 ) -> Amount? {
   require home.is_in_range()
-  require needed.units.abs() <= proceeds.max_total.units + 3 * max_amount.units
+  require needed.units.abs() + home.costs.sum(proceeds.most_of_cost)
+    <= proceeds.max_total.units + 3 * max_amount.units
   claim if result is some(found) {
     found >= least and is_enough(home, buyer_agent, needed, step, found)
   }

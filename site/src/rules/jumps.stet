@@ -26,14 +26,14 @@ pub fn jumps_of(home: Home) -> List<Limit> {
     every j in 0..i { result[j] < jump }
   }
 
-  var limits = Set<Limit>()
-  for cost in home.costs {
-    :by_bands(bands) = cost.basis else continue
-    if bands.reach == :slice { continue }
-    for band in bands.lower { limits.add(band.limit) }
-  }
+  Set.of(home.costs.flat_map(whole_price_limits)).keys().sorted()
+}
 
-  limits.keys().sorted()
+fn whole_price_limits(cost: Cost) -> List<Limit> {
+  match cost.basis {
+    :by_bands(bands) if bands.reach == :whole_price => bands.lower.map(band => band.limit)
+    else => []
+  }
 }
 
 // A lower price that would leave the seller `gain` more at closing.

@@ -60,7 +60,7 @@ const max_line_cents = 4_000_000_000_000_000
 type LineCents = Int where 0 <= it <= max_line_cents
 
 // These return the most that a line can come to.
-fn most_of_cost(cost: Cost) -> LineCents { cost.at(money.max_amount).units }
+pub fn most_of_cost(cost: Cost) -> LineCents { cost.at(money.max_amount).units }
 
 fn most_of_loan(loan: Loan) -> LineCents { loan.due_on(days.latest_day).units }
 
@@ -136,6 +136,7 @@ pub fn Home.selling_costs(self, price: Amount, buyer_agent: Percent) -> Usd {
   require @is_in_range()
   claim never panics
   claim result.units == @selling_cents(price, buyer_agent)
+  claim 0 <= result.units <= @costs.sum(most_of_cost) + money.max_amount.units
 
   proof costs_fit(self, price)
   @costs.sum(cost => cost.at(price)) + money.percent_of(price, buyer_agent)
@@ -179,7 +180,7 @@ pub proof fn selling_costs_never_fall(home: Home, buyer_agent: Percent, low: Amo
   } by {
     // No single cost falls.
     prove every cost in home.costs { cost.cents_at(low) <= cost.cents_at(high) } by {
-      // That holds for a percentage, a flat fee and a tax by brackets alike.
+      // That holds however it's charged, and whatever its minimum and maximum.
       costs.never_falls(cost, low, high)
     }
 
