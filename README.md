@@ -43,6 +43,7 @@ Undo.
   the nearest cent, with half a cent going up.
 - Any of those lines but a fixed amount can have a minimum, a maximum or both. Blank means none, and
   $0 means $0. A column notes "the minimum" or "the maximum" only where that changes its charge.
+- A minimum can't be over its maximum, and a line that's changed to a fixed amount loses both.
 - A form that breaks those rules isn't saved, and a link or a saved sheet that does is damaged.
 - Each limit of a whole-price charge is a *jump*, even if the charge doesn't rise there. If a jump
   below an offer's price would leave more at closing, the summary and the sheet name the one that
@@ -79,14 +80,25 @@ These are **proved**, in site/src/rules:
   interest and refunds some for the same closing.
 - An offer's refund is the sum over the loans, and is never negative or more than their payoffs. The
   proceeds leave it out, and the proceeds with the refund add just that.
+- By slices, each cent of the price pays just the rate of its own band. On the whole price, every
+  cent pays the rate of the price's band. Either way the sum is rounded once, and is never more
+  than the price, before any minimum.
+- No commission, tax or fee is less at a higher price, or outside its minimum and maximum. One of
+  those is picked for a column's note just when it changes the rounded charge.
+- If any jump below an offer's price leaves more, then the one that leaves the most is picked, or
+  the highest of any that tie. That price leaves exactly the gain that's given. Otherwise none is
+  picked.
 - An offer has one line for the price and for each loan, cost, credit and bill, each with its own
   amount, and they add up to its proceeds. Every offer has them in the same order.
 - Each of the summary's subtotals has just its own kind of line, and with the price they add up to
   the proceeds.
 - A suggested price yields at least the goal at closing, without any refund, and no lower price in
-  the chosen step does. That says nothing of a higher price, which a tax by brackets can leave a few
-  dollars short.
-- No price is suggested if commissions and fees would take over 90% of $1 billion. Otherwise one is
+  the chosen step does, whatever the bands. That says nothing of a higher price, which a jump can
+  leave short, and so can a tax by brackets, by a few dollars and with no warning.
+- The jumps that are picked for a suggested price's warning are just those at or above it where one
+  cent more misses the goal, each once and lowest first. Each comes with the lowest price in the
+  step above it that meets the goal, or with none only if there's none up to $1 billion.
+- No price is suggested if commissions and fees count as over 90% of $1 billion. Otherwise one is
   found whenever there is one up to $1 billion.
 - The price steps are $1, $100 and $1,000, and the tax brackets $100, $500 and $1,000.
 - All of those calculations end with an answer, and never panic, on any sheet that's *in range*.
@@ -99,19 +111,21 @@ These are **proved**, in site/src/rules:
   share an id.
 
 That a sheet is in range is **checked at run time**. A link or a saved sheet that isn't is treated
-as damaged, and the editor refuses a line that would take a sheet out of range.
+as damaged, and the editor refuses a line that would take a sheet out of range. The rules for a
+charge's bands, minimum and maximum are checked in the same places.
 
 The proofs stop at the figures that the rules return. They trust Stet's dates and decimals, and
 say nothing of time or memory. The rest is **only tested**:
 
 - All that the page reads, draws, prints, saves, shares and undoes, and that it doesn't panic. For
   generated sales of up to three offers, tests read back each column, summary and suggested price,
-  and the warnings beside those.
+  and the warnings beside those and under each total.
 - What the views work out for themselves: the calendar's gains, the comparison of offers, the mark
-  "Most in the end", the house's bands, the day that a bill is prepaid through, and the sentence
-  that sums up a long run of bills.
-- That a sound link or saved sheet is accepted, that a saved line keeps its place, and that the
-  editor passes on the version of a line that it showed.
+  "Most in the end", the note on a negative total, the headings that are printed, the house's bands,
+  the day that a bill is prepaid through, and the sentence that sums up a long run of bills.
+- That a sound link or saved sheet is accepted, that an old one has the same figures, that a saved
+  line keeps its place, and that the editor passes on the version of a line that it showed.
+- That a form says which rule it breaks, and keeps what was typed.
 - That **Print** asks the browser to print, and that no word is lost or covered in a printout of one
   to three pages.
 
@@ -132,7 +146,9 @@ say nothing of time or memory. The rest is **only tested**:
   the unused interest later. When any offer has such a refund, the sheet ends with an estimate of it
   and with the proceeds plus that refund. Of two or three offers, each with the highest of those
   sums is marked "Most in the end". Every other figure counts only the money at closing.
-- Percentages are of the whole price, before any credits.
+- Percentages and bands go by the full price, before any credits.
+- A sheet has few charges by bands. Every charge is worked out at every jump, so with ten
+  whole-price bands each, 200 of them take about 0.3 s a key, and 2,000 about 20 s.
 - It knows no local rates. The example's are made up, and income tax is left out.
 
 ## The code
