@@ -1,6 +1,7 @@
 import test_tabs { BrowserTab, css }
 import ../reading { kept, open_with, sheet_row }
-import ../rules/helpers { city_sale, day, summer_sale }
+import ../rules/costs { Cost }
+import ../rules/helpers { city_sale, day, summer_sale, ten_bands }
 import ../rules/loans { Loan }
 import ../rules/sale { Sale }
 
@@ -117,4 +118,19 @@ test "a blank sheet prints just the headings that have lines, and keeps the rest
   expect tab.count(css(".is-heading")) == 5
   tab.set_printing(true)
   expect tab.texts(css(".is-heading")) == ["Commissions", "Credits to the buyer"]
+}
+
+test "the longest terms, a warning and a negative total's note fit at any width" {
+  var sale = city_sale()
+  sale.home.costs.push(Cost { id: 3, name: "State tax", kind: :fee, basis: :by_bands(ten_bands()) })
+  sale.offers[0].price = 300_000
+  tab = open_with(sale)
+  for width in [360, 680, 1000, 1110] {
+    tab.resize(width, 800)
+    expect not tab.overflows_horizontally(css("html"))
+    (cells, panel) = (tab.bounding_boxes(css(".is-total td + td")), tab.bounding_box(css(".sheet")))
+    expect cells[0].y == cells[2].y and cells[2].x + cells[2].width < panel.x + panel.width
+    warning = tab.bounding_box(css(".sheet .warning"))
+    expect cells[1].x <= warning.x and warning.x + warning.width <= cells[2].x
+  }
 }
