@@ -34,6 +34,18 @@ its line has changed since it opened.
 While a field can't be read, the sheet keeps its earlier figure. Each finished entry is one step of
 Undo.
 
+## Closing cost help
+
+- Each offer gives its help in dollars or as a percentage, from 0 to 100, of the full price. That's
+  rounded to the nearest cent, with half a cent going up, and noted under its figure unless it's 0%.
+- Switching to **$** keeps the help at its present amount, and switching to **%** starts at 0. Each
+  switch is one step of Undo, and choosing the form that it already has does nothing.
+- A blank sheet starts in dollars, and an added offer copies its model's help in the same form.
+- A percentage follows every price that the page tries, so a suggested price and the warnings about
+  jumps count the help at the price that they name.
+- Help is a credit in either form, so it doesn't count toward the 90% limit on commissions and fees.
+- A link or a saved sheet with a percentage outside 0 to 100 is damaged. Old ones open in dollars.
+
 ## Bands, minimums and jumps
 
 - A commission, tax or fee can be charged **By price bands**. It has 2 to 10, whose limits rise
