@@ -204,7 +204,11 @@ test "each line stands under its own heading" {
 
 test "offers that tie both keep the most, even if the seller has to bring money" {
   low = Offer { ..small_offer(), price: 100_000 }
-  offers: List<Offer> = [Offer { ..low, id: 1, closing_help: 700.01 }, Offer { ..low, id: 2 }, low]
+  offers: List<Offer> = [
+    Offer { ..low, id: 1, closing_help: :dollars(700.01) },
+    Offer { ..low, id: 2 },
+    low,
+  ]
   tab = open_with(Sale { home: small_home(), offers })
   expect sheet_row(tab, "The seller keeps")
     == ["−$10,220.01", "−$10,220.00", "−$10,220.00"].map(it => "{it} the seller has to bring this")

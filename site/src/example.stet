@@ -34,7 +34,7 @@ fn offers(today: Day) -> List<Offer> {
       closing_day: day_in(today, 2, 19),
       buyer_agent: 3,
       repair_credit: 5000,
-      closing_help: 8000,
+      closing_help: :dollars(8000),
     },
     Offer {
       id: 3,

@@ -98,6 +98,7 @@ pub fn line_note(line: Line, home: Home, offer: Offer) -> Text {
       "{day_count(loan.extra_days(offer.closing_day))} of interest"
     :cost(cost) if cost.bound_at(offer.price) is some(bound) => "the {bound.name}"
     :buyer_agent if offer.buyer_agent > 0 => percentage(offer.buyer_agent)
+    :closing_help if offer.closing_help is :percent(percent) and percent > 0 => percentage(percent)
     :bill(bill) => credit_note(line.amount, bill, home.closing(offer))
     else => ""
   }

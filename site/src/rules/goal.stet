@@ -1,7 +1,7 @@
 // Works backward from what a seller wants to keep, to the price that gets it.
 import ./bands { Limit }
 import ./jumps
-import ./money { Amount, Percent, Usd, max_amount }
+import ./money { Amount, Usd, max_amount }
 import ./proceeds { Home, Offer }
 
 // A suggested price is a whole number of these.
@@ -46,8 +46,8 @@ pub fn price_for(home: Home, offer: Offer, goal: Amount, step: Step) -> Answer {
     + money.percent_of(max_amount, offer.buyer_agent).units
   if counted > money.percent_of(max_amount, max_cost_percent).units { return :costs_too_high }
 
-  price = lowest_price(home, offer.buyer_agent, goal + home.settlements(offer), step, 0)
-    else return :out_of_reach
+  price =
+    lowest_price(home, offer, goal + home.settlements(offer), step, 0) else return :out_of_reach
   :price(price)
 }
 
@@ -119,12 +119,12 @@ pub fn misses_from(
     }
 
     over = jump + 0.01
-    if jump < suggested or over - home.selling_costs(over, offer.buyer_agent) >= needed { continue }
+    if jump < suggested or over - home.selling_costs(offer, over) >= needed { continue }
 
     // A jump that comes before the end of the last miss shares that end, which saves a search.
     until = match misses.last() {
       some(last) if jump < (last.until else max_amount) => last.until
-      else => lowest_price(home, offer.buyer_agent, needed, step, over)
+      else => lowest_price(home, offer, needed, step, over)
     }
 
     misses.push(Miss { jump, until })
@@ -138,22 +138,16 @@ pub fn misses_from(
 // A higher price can leave less, as when one more dollar starts a new tax bracket, so a binary
 // search could miss it. But costs never fall as the price rises. So a price that's $800 short has
 // to go up by at least $800, and raising it by just its shortfall never jumps over the answer.
-fn lowest_price(
-  home: Home,
-  buyer_agent: Percent,
-  needed: Usd,
-  step: Step,
-  least: Amount,
-) -> Amount? {
+fn lowest_price(home: Home, offer: Offer, needed: Usd, step: Step, least: Amount) -> Amount? {
   require home.is_in_range()
   require needed.units.abs() + home.costs.sum(proceeds.most_of_cost)
     <= proceeds.max_total.units + 3 * max_amount.units
   claim if result is some(found) {
-    found >= least and is_enough(home, buyer_agent, needed, step, found)
+    found >= least and is_enough(home, offer, needed, step, found)
   }
 
   claim every other: Amount {
-    if other >= least and is_enough(home, buyer_agent, needed, step, other) {
+    if other >= least and is_enough(home, offer, needed, step, other) {
       result is some(found) and found <= other
     }
   }
@@ -162,14 +156,14 @@ fn lowest_price(
   loop {
     invariant price >= least and price.units % step.cents == 0
     invariant every other: Amount {
-      if other >= least and is_enough(home, buyer_agent, needed, step, other) { price <= other }
+      if other >= least and is_enough(home, offer, needed, step, other) { price <= other }
     }
 
     decreases max_amount.units - price.units
 
-    shortfall = needed - (price - home.selling_costs(price, buyer_agent))
+    shortfall = needed - (price - home.selling_costs(offer, price))
     if shortfall <= 0 { return price }
-    proof proceeds.selling_costs_never_fall(home, buyer_agent, price)
+    proof proceeds.selling_costs_never_fall(home, offer, price)
     price = try Amount.of(price + round_up(shortfall, step))
   }
 }
@@ -178,13 +172,6 @@ fn round_up(amount: Usd, step: Step) -> Usd {
   Usd.units(amount.units.ceil_div(step.cents) * step.cents)
 }
 
-spec fn is_enough(
-  home: Home,
-  buyer_agent: Percent,
-  needed: Usd,
-  step: Step,
-  price: Amount,
-) -> Bool {
-  price.units % step.cents == 0
-    and price.units - home.selling_cents(price, buyer_agent) >= needed.units
+spec fn is_enough(home: Home, offer: Offer, needed: Usd, step: Step, price: Amount) -> Bool {
+  price.units % step.cents == 0 and price.units - home.selling_cents(offer, price) >= needed.units
 }

@@ -59,7 +59,7 @@ pub fn small_offer() -> Offer {
     closing_day: day("2027-03-22"),
     buyer_agent: 2,
     repair_credit: 1500,
-    closing_help: 700,
+    closing_help: :dollars(700),
   }
 }
 
@@ -161,6 +161,17 @@ pub fn city_sale() -> Sale {
     ],
     goal: 169_000,
   }
+}
+
+// Adams asks for a percentage toward closing costs, and Baker for dollars.
+pub fn help_sale() -> Sale {
+  var sale = city_sale()
+  sale.home.costs.truncate(1)
+  sale.offers = [
+    Offer { ..sale.offers[0], price: 462_000, repair_credit: 1500, closing_help: :percent(3) },
+    Offer { ..sale.offers[1], price: 455_000, closing_help: :dollars(5000) },
+  ]
+  sale
 }
 
 // Generated bands are seldom in order, so these are drawn as widths. With so few of those, two

@@ -68,11 +68,11 @@ pub fn better_price(home: Home, offer: Offer) -> BetterPrice? {
   }
 
   // Nothing but the selling costs changes with the price.
-  left = offer.price - home.selling_costs(offer.price, offer.buyer_agent)
+  left = offer.price - home.selling_costs(offer, offer.price)
   var best: BetterPrice? = none
   for jump in jumps_of(home) {
     if jump >= offer.price { break }
-    gain = jump - home.selling_costs(jump, offer.buyer_agent) - left
+    gain = jump - home.selling_costs(offer, jump) - left
     if gain > 0 and gain >= (best?.gain else 0) { best = BetterPrice { price: jump, gain } }
   }
 

@@ -1,7 +1,9 @@
 // What a seller keeps from an offer.
+import json { Json }
 import ./bills { Bill, max_periods }
 import ./costs { Cost }
 import ./days { Closing, Day, Party }
+import ./help { Help }
 import ./loans { Loan }
 import ./money { Amount, Percent, Usd }
 
@@ -23,8 +25,37 @@ pub data Offer {
   closing_day: Day,
   buyer_agent: Percent = 0,
   repair_credit: Amount = 0,
+  closing_help: Help = :dollars(0),
+}
+
+pub Offer is Json {
+  version = 2
+
+  fn upgrade(take old: OfferV1) -> Offer {
+    Offer {
+      id: old.id,
+      buyer: old.buyer,
+      price: old.price,
+      closing_day: old.closing_day,
+      buyer_agent: old.buyer_agent,
+      repair_credit: old.repair_credit,
+      closing_help: :dollars(old.closing_help),
+    }
+  }
+}
+
+// An offer in a link or a saved sheet from before its help could be a percentage.
+data OfferV1 {
+  id: Int,
+  buyer: Text = "",
+  price: Amount,
+  closing_day: Day,
+  buyer_agent: Percent = 0,
+  repair_credit: Amount = 0,
   closing_help: Amount = 0,
 }
+
+pub OfferV1 is Json
 
 pub fn Home.closing(self, offer: Offer) -> Closing {
   Closing { day: offer.closing_day, belongs_to: @closing_day_owner }
@@ -96,13 +127,12 @@ pub fn Home.proceeds(self, offer: Offer) -> Usd {
   spec closing = Closing { day: offer.closing_day, belongs_to: @closing_day_owner }
   claim result.units
     == offer.price.units
-      - @selling_cents(offer.price, offer.buyer_agent)
+      - @selling_cents(offer, offer.price)
       - @loans.sum(loan => loan.due_on(offer.closing_day).units)
       - offer.repair_credit.units
-      - offer.closing_help.units
       + @bills.sum(bill => bill.credit(closing).units)
 
-  offer.price - @selling_costs(offer.price, offer.buyer_agent) - @settlements(offer)
+  offer.price - @selling_costs(offer, offer.price) - @settlements(offer)
 }
 
 // Returns the interest that the lenders send back after closing, which is no part of the proceeds.
@@ -131,15 +161,17 @@ pub fn Home.proceeds_with_refund(self, offer: Offer) -> Usd {
   @proceeds(offer) + @refund(offer)
 }
 
-// Adds up all that can change with the price.
-pub fn Home.selling_costs(self, price: Amount, buyer_agent: Percent) -> Usd {
+// Adds up all that can change with the price, as it would be if the offer were at `price`.
+pub fn Home.selling_costs(self, offer: Offer, price: Amount) -> Usd {
   require @is_in_range()
   claim never panics
-  claim result.units == @selling_cents(price, buyer_agent)
-  claim 0 <= result.units <= @costs.sum(most_of_cost) + money.max_amount.units
+  claim result.units == @selling_cents(offer, price)
+  claim 0 <= result.units <= @costs.sum(most_of_cost) + 2 * money.max_amount.units
 
   proof costs_fit(self, price)
-  @costs.sum(cost => cost.at(price)) + money.percent_of(price, buyer_agent)
+  @costs.sum(cost => cost.at(price))
+    + money.percent_of(price, offer.buyer_agent)
+    + offer.closing_help.at(price)
 }
 
 // Adds up the rest, which is what the seller owes to lenders and to the buyer.
@@ -147,7 +179,7 @@ pub fn Home.settlements(self, offer: Offer) -> Usd {
   require @is_in_range()
   claim never panics
   claim result.units.abs()
-    <= @loans.sum(most_of_loan) + @bills.sum(most_of_bill) + 2 * money.max_amount.units
+    <= @loans.sum(most_of_loan) + @bills.sum(most_of_bill) + money.max_amount.units
 
   closing = @closing(offer)
   proof loans_fit(self, offer.closing_day)
@@ -163,19 +195,21 @@ pub fn Home.settlements(self, offer: Offer) -> Usd {
     bill_credits += bill.credit(closing)
   }
 
-  payoffs + offer.repair_credit + offer.closing_help - bill_credits
+  payoffs + offer.repair_credit - bill_credits
 }
 
 // What the selling costs should come to, in cents.
-pub spec fn Home.selling_cents(self, price: Amount, buyer_agent: Percent) -> Int {
-  @costs.sum(cost => cost.cents_at(price)) + (price.units * buyer_agent.units + 500_000) / 1_000_000
+pub spec fn Home.selling_cents(self, offer: Offer, price: Amount) -> Int {
+  @costs.sum(cost => cost.cents_at(price))
+    + (price.units * offer.buyer_agent.units + 500_000) / 1_000_000
+    + offer.closing_help.cents_at(price)
 }
 
 // The search for a price relies on this.
-pub proof fn selling_costs_never_fall(home: Home, buyer_agent: Percent, low: Amount) {
+pub proof fn selling_costs_never_fall(home: Home, offer: Offer, low: Amount) {
   claim every high: Amount {
     if low <= high {
-      home.selling_cents(low, buyer_agent) <= home.selling_cents(high, buyer_agent)
+      home.selling_cents(offer, low) <= home.selling_cents(offer, high)
     }
   } by {
     // No single cost falls.

@@ -18,7 +18,8 @@ pub data Sale {
   step: Step = :hundred,
 } where 1 <= offers.size <= max_offers
 
-pub Sale is Json
+// A link has to say which version its offers are, just as a saved sheet does.
+pub Sale is Json { is_saved = true }
 
 pub fn Sale.blank(closing_day: Day) -> Sale {
   Sale { offers: [Offer { id: 1, price: 0, closing_day }] }

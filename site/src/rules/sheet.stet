@@ -46,7 +46,7 @@ spec fn Item.cents(self, home: Home, offer: Offer) -> Int {
     :cost(cost) => -cost.cents_at(offer.price)
     :buyer_agent => -((offer.price.units * offer.buyer_agent.units + 500_000) / 1_000_000)
     :repair_credit => -offer.repair_credit.units
-    :closing_help => -offer.closing_help.units
+    :closing_help => -offer.closing_help.cents_at(offer.price)
     :bill(bill) =>
       bill.credit(Closing { day: offer.closing_day, belongs_to: home.closing_day_owner }).units
   }
@@ -83,7 +83,7 @@ pub fn itemize(home: Home, offer: Offer) -> List<Line> {
   lines.append(cost_lines(home.costs, offer.price))
   lines.push(Line { item: :buyer_agent, amount: -buyer_agent })
   lines.push(Line { item: :repair_credit, amount: -offer.repair_credit })
-  lines.push(Line { item: :closing_help, amount: -offer.closing_help })
+  lines.push(Line { item: :closing_help, amount: -offer.closing_help.at(offer.price) })
   lines.append(bill_lines(home.bills, home.closing(offer)))
   lines
 }
@@ -162,7 +162,7 @@ spec fn Section.cents(self, home: Home, offer: Offer) -> Int {
     :commissions =>
       Item.buyer_agent.cents(home, offer) - cents_of_kind(home.costs, :commission, offer.price)
     :fees => -cents_of_kind(home.costs, :fee, offer.price)
-    :credits => -offer.repair_credit.units - offer.closing_help.units
+    :credits => -offer.repair_credit.units - offer.closing_help.cents_at(offer.price)
     :bills => home.bills.sum(bill => bill.credit(home.closing(offer)).units)
   }
 }

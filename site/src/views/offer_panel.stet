@@ -8,6 +8,7 @@ import ../rules/proceeds { Offer }
 import ../rules/sale { max_offers }
 import ../words { offer_name }
 import ./calendar { Calendar }
+import ./help_field { HelpField }
 import ./live_fields { AmountField, DayField, PercentField }
 
 pub view OfferPanel() {
@@ -93,11 +94,7 @@ view Terms(offer: Offer) {
         control: "repair credit",
       )}
     />
-    <AmountField
-      label="Closing cost help"
-      amount={offer.closing_help}
-      on.enter={desk.change_offer(offer.id, it => it.closing_help = value, control: "closing help")}
-    />
+    <HelpField offer={offer}/>
     if desk.offers.size > 1 {
       <button class="ghost small remove" on.click={desk.remove_offer(offer)}>
         "Remove this offer"

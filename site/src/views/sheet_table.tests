@@ -83,16 +83,16 @@ test "a lone offer isn't marked, and its refund can leave it under water" {
 
 test "each offer that ties in the end is marked, even one with no refund" {
   var sale = summer_sale()
-  sale.offers[0].closing_help = 230
-  sale.offers.push(Offer { ..sale.offers[0], id: 3, closing_help: 230.01 })
+  sale.offers[0].closing_help = :dollars(230)
+  sale.offers.push(Offer { ..sale.offers[0], id: 3, closing_help: :dollars(230.01) })
   expect sheet_row(open_with(sale), "With that refund")
     == ["$180,670.00 Most in the end", "$180,670.00 Most in the end", "$180,669.99"]
 }
 
 test "a negative total says who has to bring it, and a total of $0 doesn't" {
   var sale = city_sale()
-  sale.offers[1].closing_help = 168_810.75
-  sale.offers[2].closing_help = 177_232.51
+  sale.offers[1].closing_help = :dollars(168_810.75)
+  sale.offers[2].closing_help = :dollars(177_232.51)
   tab = open_with(sale)
   tab.type("Sale price", "300,000")
   expect sheet_row(tab, "The seller keeps") == [

@@ -277,6 +277,14 @@ test "a miss may never end, and an offer with no suggested price has no warning 
   expect tab.texts(css(".goal .warning p")) == ["Just over $950,000,000, the goal is missed again."]
 }
 
+test "both warnings count help by percentage at the prices that they name" {
+  var sale = Sale { ..city_sale(), goal: 154_000 }
+  for edit offer in sale.offers { offer.closing_help = :percent(3) }
+  tab = open_with(sale)
+  expect jump_warnings(tab) == ["", "$500,000 would leave $1,219.25 more.", ""]
+  expect suggestion(tab) == ["$499,000", city_miss]
+}
+
 test "a reload and a copied link each give the same sheet" {
   var sale = city_sale()
   if each(false, true) {
@@ -297,7 +305,8 @@ test "a reload and a copied link each give the same sheet" {
 // and the goal are drawn from around the limits, which are all whole numbers of `limit_unit`.
 const limit_unit: Usd = 7.50
 type Near = Int where 5 <= it <= 10
-data NearOffer { near: Near, cents_over: u8, buyer_agent: Int where 0 <= it <= 3, credit: u8 }
+type LowRate = Int where 0 <= it <= 3
+data NearOffer { near: Near, cents_over: u8, buyer_agent: LowRate, credit: u8, help: LowRate? }
 type NearOffers = List<NearOffer> where 1 <= it.size <= 3
 type DrawnCharges = List<DrawnBands> where it.size <= 2
 
@@ -317,6 +326,7 @@ fn banded_sale(charges: [Bands], offers: NearOffers, goal_near: Near, maximum: u
       closing_day: july(1),
       buyer_agent: Rate(offers[id].buyer_agent),
       repair_credit: Usd.units(offers[id].credit),
+      closing_help: if offers[id].help is some(rate) { :percent(Rate(rate)) } else { :dollars(0) },
     }),
     step: :dollar,
   }

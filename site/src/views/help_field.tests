@@ -1,0 +1,121 @@
+import codec
+import json
+import test_tabs { BrowserTab, css, open_blank_tab, open_tab }
+import ../reading { kept, open_with, sheet_row }
+import ../rules/helpers { help_sale }
+import ../rules/sale { Sale }
+
+with test_tabs
+
+fn help_row(tab: BrowserTab) -> List<Text> { sheet_row(tab, "Closing cost help") }
+
+fn totals(tab: BrowserTab) -> List<Text> { sheet_row(tab, "The seller keeps") }
+
+fn expect_first_figures(tab: BrowserTab) {
+  expect help_row(tab) == ["−$13,860.00 3%", "−$5,000.00"]
+  expect totals(tab) == ["$123,540.00", "$127,250.00"]
+}
+
+test "a percentage is a credit that's noted under its figure, on screen and in print" {
+  tab = open_with(help_sale())
+  expect_first_figures(tab)
+  expect tab.texts(css(".summary dl > div"))[1..4]
+    == ["Commissions −$23,100.00", "Taxes and fees $0.00", "Credits to the buyer −$15,360.00"]
+  tab.set_printing(true)
+  expect_first_figures(tab)
+  expect tab.is_visible(css(".sheet small", text: "3%"))
+}
+
+test "a reload and a copied link keep each offer's help in its own form" {
+  tab = open_with(help_sale())
+  tab.click("Copy link")
+  link = tab.copied() else panic("nothing was copied")
+  (_, some(fragment)) = link.cut_text("/#") else panic("the link has no fragment")
+  expect_first_figures(open_tab("/#{fragment}", browser: "seller"))
+  tab.reload()
+  expect_first_figures(tab)
+}
+
+test "a percentage follows the price as it's typed or slid" {
+  tab = open_with(help_sale())
+  tab.type(each("Sale price", "Slide the price"), "470000")
+  expect help_row(tab) == ["−$14,100.00 3%", "−$5,000.00"]
+  expect totals(tab) == ["$130,900.00", "$127,250.00"]
+}
+
+test "half a cent of help goes up" {
+  tab = open_with(help_sale())
+  tab.type("Sale price", "462,001")
+  tab.type("Closing cost help", "2.5")
+  expect help_row(tab)[0] == "−$11,550.03 2.5%" and kept(tab) == "$125,850.91"
+}
+
+test "a percentage runs from a blank, which has no note, to the whole price" {
+  tab = open_with(help_sale())
+  tab.type("Closing cost help", "")
+  expect help_row(tab)[0] == "—" and kept(tab) == "$137,400.00"
+  tab.type("Closing cost help", "100")
+  expect help_row(tab)[0] == "−$462,000.00 100%"
+}
+
+test "a percentage that can't be read is put back, with a reason" {
+  tab = open_with(help_sale())
+  tab.type("Closing cost help", each("101", "-1", "−1", "2.12345"))
+  tab.focus("Buyer's name")
+  expect tab.is_visible(
+    "Closing cost help has to be a percentage from 0 to 100, so it was put back."
+  )
+  expect tab.value("Closing cost help") == "3"
+  expect_first_figures(tab)
+}
+
+test "a saved sheet or a link with a percentage outside 0 to 100 is damaged" {
+  (percent, is_damaged) = each(("101", true), ("100.0001", true), ("-1", true), ("100", false))
+  saved = json.encode(help_sale()).replace("3.0000", percent)
+  tab = open_blank_tab()
+  tab.store(:local, "sale", saved)
+  tab.visit("/")
+  expect tab.is_visible("The saved sheet couldn't be read, so this is the example.") == is_damaged
+  seller = open_tab("/#sale={codec.base64_url(saved)}", browser: "seller")
+  expect seller.is_visible("That link is damaged or cut short, so it wasn't opened.") == is_damaged
+}
+
+test "an added offer copies a percentage, which then follows its own price" {
+  tab = open_with(help_sale())
+  tab.click("Add offer")
+  expect tab.value("Closing cost help") == "3" and help_row(tab)[2] == "−$13,860.00 3%"
+  tab.type("Sale price", "470,000")
+  expect help_row(tab) == ["−$13,860.00 3%", "−$5,000.00", "−$14,100.00 3%"]
+}
+
+test "a suggested price counts the help at that price" {
+  tab = open_with(Sale { ..help_sale(), goal: 130_900 })
+  expect tab.texts(css(".goal strong")) == ["$470,000", "$458,900"]
+  tab.click("Use this price for Adams")
+  expect kept(tab) == "$130,900.00"
+}
+
+// People keep their links, so this one is written out, and not made by today's code.
+const old_sale = `{"address":"","home":{"costs":[{"id":1,"name":"Listing agent",`
+  + `"kind":"commission","basis":{"percent":2.5000}}],"loans":[{"id":1,"name":"Mortgage",`
+  + `"payoff":300000.00,"good_through":"2027-07-15","daily_interest":0.00}],"bills":[],`
+  + `"closing_day_owner":"buyer"},"offers":[{"id":1,"buyer":"Adams","price":462000.00,`
+  + `"closing_day":"2027-07-15","buyer_agent":2.5000,"repair_credit":1500.00,`
+  + `"closing_help":13860.00},{"id":2,"buyer":"Baker","price":455000.00,`
+  + `"closing_day":"2027-07-15","buyer_agent":2.5000,"repair_credit":0.00,`
+  + `"closing_help":5000.00}],"goal":0.00,"step":"hundred"}`
+
+test "a link or a saved sheet from before there were percentages opens in dollars" {
+  tab = open_blank_tab()
+  if each(true, false) {
+    tab.visit("/#sale={codec.base64_url(old_sale)}")
+  } else {
+    tab.store(:local, "sale", old_sale)
+    tab.visit("/")
+  }
+
+  expect tab.value("Closing cost help") == "13,860"
+  expect tab.texts(css(".sheet th")) == ["Item", "Adams", "Baker"]
+  expect help_row(tab) == ["−$13,860.00", "−$5,000.00"]
+  expect totals(tab) == ["$123,540.00", "$127,250.00"]
+}
