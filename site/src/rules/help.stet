@@ -26,6 +26,32 @@ pub fn Help.at(self, price: Amount) -> Amount {
   }
 }
 
+pub table Unit | sign: Str {
+  dollars      | "$"
+  percent      | "%"
+}
+
+pub fn Help.unit(self) -> Unit {
+  if self is :dollars(_) { :dollars } else { :percent }
+}
+
+// Returns the help once that unit has been chosen for an offer at this price.
+pub fn Help.in_unit(self, unit: Unit, price: Amount) -> Help {
+  claim if unit == :dollars {
+    result is :dollars(amount) and amount.units == @cents_at(price)
+  }
+
+  claim if unit == :percent {
+    result == if self is :percent(_) { self } else { Help.percent(0) }
+  }
+
+  if unit == @unit() { return self }
+  match unit {
+    :dollars => :dollars(@at(price))
+    :percent => :percent(0)
+  }
+}
+
 expect Help.dollars(5000).at(0) == 5000
 expect Help.percent(3).at(462_000) == 13_860
 expect Help.percent(2.5).at(462_001) == 11_550.03

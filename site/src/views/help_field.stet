@@ -1,6 +1,6 @@
 // An offer's closing cost help, in dollars or as a percentage.
 import ../desk
-import ../rules/help { Help }
+import ../rules/help { Help, Unit }
 import ../rules/proceeds { Offer }
 import ./live_fields { AmountField, PercentField }
 
@@ -11,16 +11,29 @@ pub view HelpField(offer: Offer) {
     desk.change_offer(offer.id, it => it.closing_help = entered, control: "closing help")
   }
 
-  match offer.closing_help {
-    :dollars(amount) => <AmountField
-      label={label}
-      amount={amount}
-      on.enter={enter(:dollars(value))}
-    />
-    :percent(percent) => <PercentField
-      label={label}
-      percent={percent}
-      on.enter={enter(:percent(value))}
-    />
+  fn choose(unit: Unit) {
+    desk.change_offer(offer.id, it => it.closing_help = it.closing_help.in_unit(unit, it.price))
   }
+
+  <div class="help">
+    match offer.closing_help {
+      :dollars(amount) => <AmountField
+        label={label}
+        amount={amount}
+        on.enter={enter(:dollars(value))}
+      />
+      :percent(percent) => <PercentField
+        label={label}
+        percent={percent}
+        on.enter={enter(:percent(value))}
+      />
+    }
+    <div class="segmented" role="group" aria-label="Unit of the closing cost help">
+      for unit in Unit.all {
+        <button aria-pressed={unit == offer.closing_help.unit()} on.click={choose(unit)}>
+          {unit.sign}
+        </button>
+      }
+    </div>
+  </div>
 }

@@ -42,6 +42,7 @@
 
 .price,
 .closing,
+.buyer,
 .remove { grid-column: 1 / -1; }
 
 .price :global(.input),

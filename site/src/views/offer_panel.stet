@@ -69,7 +69,7 @@ view Terms(offer: Offer) {
         on.pick={desk.change_offer(offer.id, it => it.closing_day = value)}
       />
     </div>
-    <label>
+    <label class="buyer">
       "Buyer's name"
       <input
         id="buyer"

@@ -1,0 +1,9 @@
+/* Half a row has no room for both a long figure and the choice. */
+.help {
+  display: grid;
+  grid-column: 1 / -1;
+  grid-template-columns: subgrid;
+  align-items: end;
+}
+
+.segmented button { flex: 1; }
