@@ -74,11 +74,12 @@ pub fn Bands.at(self, price: Amount) -> Usd {
 
   match @reach {
     :slice => Usd.units(@sum_of_slices(price)).div(units_in_100_percent, :half_up)
-    :whole_price => {
-      rate = @lower.first_where(band => price <= band.limit)?.rate else @top_rate
-      money.percent_of(price, rate)
-    }
+    :whole_price => money.percent_of(price, @rate_of(price))
   }
+}
+
+fn Bands.rate_of(self, price: Amount) -> Percent {
+  @lower.first_where(band => price <= band.limit)?.rate else @top_rate
 }
 
 // Returns millionths of a cent, so that the slices aren't rounded one by one.
@@ -114,4 +115,14 @@ pub fn Bands.highest_rate(self) -> Percent {
   claim result == @top_rate or any band in @lower { result == band.rate }
 
   max(@top_rate, @lower.map(band => band.rate).max() else never)
+}
+
+// Returns the lowest rate of any price from `low` through `high`.
+pub fn Bands.lowest_rate(self, low: Amount, high: Amount) -> Percent {
+  var lowest = @rate_of(high)
+  for band in @lower {
+    if low <= band.limit < high { lowest = min(lowest, band.rate) }
+  }
+
+  lowest
 }

@@ -1,6 +1,6 @@
 // Commissions, transfer taxes and fees, which depend on the price and not on the date.
 import ./bands { Bands }
-import ./money { Amount, Percent, Usd, max_amount }
+import ./money { Amount, Percent, Usd, max_amount, stride }
 
 // Many transfer taxes are charged "for each $500 of the price, or any part of $500".
 pub table Bracket | cents: Int {
@@ -124,6 +124,16 @@ pub fn Cost.at_steepest(self) -> Usd {
   }
 
   max(charge, @minimum else 0)
+}
+
+// Returns a sum that it rises by, at least, over any stride from `low` through `high`.
+pub fn Cost.least_rise(self, low: Amount, high: Amount) -> Usd {
+  if @bound_at(low) == :minimum or @bound_at(high) == :maximum { return 0 }
+  match @basis {
+    :flat(_) => 0
+    :percent(_) | :per_bracket(_, _) => @basis.at(stride)
+    :by_bands(bands) => money.percent_of(stride, bands.lowest_rate(low, high))
+  }
 }
 
 test "part of a bracket is charged as a whole one" {

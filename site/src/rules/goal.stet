@@ -1,7 +1,7 @@
 // Works backward from what a seller wants to keep, to the price that gets it.
 import ./bands { Limit }
 import ./jumps
-import ./money { Amount, Usd, max_amount }
+import ./money { Amount, Percent, Usd, max_amount, stride }
 import ./proceeds { Home, Offer }
 
 // A suggested price is a whole number of these.
@@ -42,10 +42,7 @@ pub fn price_for(home: Home, offer: Offer, goal: Amount, step: Step) -> Answer {
     + max_amount.units * offer.buyer_agent.units / 1_000_000
   claim (result is :costs_too_high) == (counted_cents * 100 > max_amount.units * 90)
 
-  counted = home.costs.sum(cost => i128(cost.at_steepest().units))
-    + money.percent_of(max_amount, offer.buyer_agent).units
-  if counted > money.percent_of(max_amount, max_cost_percent).units { return :costs_too_high }
-
+  if is_steep(home, offer) { return :costs_too_high }
   price =
     lowest_price(home, offer, goal + home.settlements(offer), step, 0) else return :out_of_reach
   :price(price)
@@ -134,29 +131,42 @@ pub fn misses_from(
 }
 
 // Finds the lowest price, from `least` up, that leaves `needed` after the selling costs.
-//
-// A higher price can leave less, as when one more dollar starts a new tax bracket, so a binary
-// search could miss it. But costs never fall as the price rises. So a price that's $800 short has
-// to go up by at least $800, and raising it by just its shortfall never jumps over the answer.
 fn lowest_price(home: Home, offer: Offer, needed: Usd, step: Step, least: Amount) -> Amount? {
   require home.is_in_range()
   require needed.units.abs() + home.costs.sum(proceeds.most_of_cost)
     <= proceeds.max_total.units + 3 * max_amount.units
-  claim if result is some(found) {
-    found >= least and is_enough(home, offer, needed, step, found)
+  claim is_lowest(result, home, offer, needed, step, least, max_amount)
+
+  // Help is no commission or fee, so it isn't limited, but a percentage slows a climb just as much.
+  if offer.closing_help is :percent(percent) and is_steep(home, offer, also: percent) {
+    return halve(home, offer, needed, step, least, max_amount)
   }
 
-  claim every other: Amount {
-    if other >= least and is_enough(home, offer, needed, step, other) {
-      result is some(found) and found <= other
-    }
-  }
+  climb(home, offer, needed, step, least, max_amount)
+}
 
-  var price = try Amount.of(round_up(least, step))
-  loop {
-    invariant price >= least and price.units % step.cents == 0
+// Says whether commissions and fees, with `also` of the price, count as over 90% of it.
+fn is_steep(home: Home, offer: Offer, also: Percent = 0) -> Bool {
+  counted = home.costs.sum(cost => i128(cost.at_steepest().units))
+    + money.percent_of(max_amount, offer.buyer_agent).units
+    + money.percent_of(max_amount, also).units
+  counted > money.percent_of(max_amount, max_cost_percent).units
+}
+
+// A higher price can leave less, as when one more dollar starts a new tax bracket, so a binary
+// search could miss it. But costs never fall as the price rises. So a price that's $800 short has
+// to go up by at least $800, and raising it by just its shortfall never jumps over the answer.
+fn climb(home: Home, offer: Offer, needed: Usd, step: Step, low: Amount, high: Amount) -> Amount? {
+  require home.is_in_range()
+  require needed.units.abs() + home.costs.sum(proceeds.most_of_cost)
+    <= proceeds.max_total.units + 4 * max_amount.units
+  claim is_lowest(result, home, offer, needed, step, low, high)
+
+  var price = try Amount.of(round_up(low, step))
+  while price <= high {
+    invariant price >= low and price.units % step.cents == 0
     invariant every other: Amount {
-      if other >= least and is_enough(home, offer, needed, step, other) { price <= other }
+      if other >= low and is_enough(home, offer, needed, step, other) { price <= other }
     }
 
     decreases max_amount.units - price.units
@@ -166,6 +176,33 @@ fn lowest_price(home: Home, offer: Offer, needed: Usd, step: Step, least: Amount
     proof proceeds.selling_costs_never_fall(home, offer, price)
     price = try Amount.of(price + round_up(shortfall, step))
   }
+
+  none
+}
+
+// If the seller keeps almost none of each further dollar, a climb can take a billion turns. So this
+// climbs just the first stride. If that falls short by more than the later strides could gain, then
+// no price is enough, and otherwise it tries each half.
+fn halve(home: Home, offer: Offer, needed: Usd, step: Step, low: Amount, high: Amount) -> Amount? {
+  require home.is_in_range()
+  require needed.units.abs() + home.costs.sum(proceeds.most_of_cost)
+    <= proceeds.max_total.units + 3 * max_amount.units
+  claim is_lowest(result, home, offer, needed, step, low, high)
+
+  if high - low < stride { return climb(home, offer, needed, step, low, high) }
+  gain = most_gain(home, offer, low, high) * ((high - low).units / stride.units)
+  if climb(home, offer, needed - gain, step, low, low + stride) is none { return none }
+  middle = Usd.units((low + high).units / 2)
+  if halve(home, offer, needed, step, low, middle) is some(price) { return price }
+  halve(home, offer, needed, step, middle + 0.01, high)
+}
+
+// No stride from `low` through `high` leaves the seller more than this much better off.
+fn most_gain(home: Home, offer: Offer, low: Amount, high: Amount) -> Usd {
+  rise = home.costs.sum(cost => i128(cost.least_rise(low, high).units))
+    + money.percent_of(stride, offer.buyer_agent).units
+    + (offer.closing_help.at(stride) - offer.closing_help.at(0)).units
+  if rise >= stride.units { 0 } else { stride - Usd.units(Int(rise)) }
 }
 
 fn round_up(amount: Usd, step: Step) -> Usd {
@@ -174,4 +211,24 @@ fn round_up(amount: Usd, step: Step) -> Usd {
 
 spec fn is_enough(home: Home, offer: Offer, needed: Usd, step: Step, price: Amount) -> Bool {
   price.units % step.cents == 0 and price.units - home.selling_cents(offer, price) >= needed.units
+}
+
+// It's the lowest price from `low` through `high` that's enough, or none if there's no such price.
+spec fn is_lowest(
+  answer: Amount?,
+  home: Home,
+  offer: Offer,
+  needed: Usd,
+  step: Step,
+  low: Amount,
+  high: Amount,
+) -> Bool {
+  (if answer is some(found) {
+    low <= found <= high and is_enough(home, offer, needed, step, found)
+  })
+    and every other: Amount {
+      if low <= other <= high and is_enough(home, offer, needed, step, other) {
+        answer is some(found) and found <= other
+      }
+    }
 }

@@ -1,7 +1,6 @@
 import ./bands { Reach }
 import ./costs { Basis, Cost }
 import ./helpers { DrawnBands, bands_from, day, small_home, small_offer, two_bands }
-import ./money { Percent }
 
 fn home_with(bases: [Basis]) -> Home {
   Home { costs: bases.map(basis => Cost { id: 1, name: "Fee", kind: :fee, basis }) }
@@ -96,4 +95,65 @@ test "misses that overlap end together, but one that begins where another ends d
   ])
 
   expect misses_from(home, bare_offer(), 900, :dollar, 900).map(miss => miss.until) == ends
+}
+
+fn offer_with_help(percent: Percent) -> Offer {
+  Offer { ..bare_offer(), buyer_agent: 2.5, closing_help: :percent(percent) }
+}
+
+test "help doesn't count toward the 90%, and a price is found however little each dollar leaves" {
+  home = home_with([:percent(2.5)])
+  expect price_for(home, offer_with_help(90), 1000, :dollar) == :price(20_000)
+  expect price_for(home, offer_with_help(94.9999), 1000, :hundred) == :price(999_995_100)
+  expect price_for(home, offer_with_help(94.9999), 1000.01, :hundred) == :out_of_reach
+}
+
+test "help that takes all that's left gets a prompt answer, even for a goal of a cent" {
+  (basis, percent) = each<(Basis, Percent)>(
+    (:percent(2.5), 95),
+    (:percent(2.5), 100),
+    (:per_bracket(2.50, :five_hundred), 97),
+    (:by_bands(two_bands(2.5, 500_000, 2.5, :whole_price)), 95),
+    (:by_bands(two_bands(2.5, 500_000, 3, :slice)), 95),
+  )
+  expect price_for(home_with([basis]), offer_with_help(percent), 0.01, :dollar) == :out_of_reach
+  expect price_for(home_with([basis]), offer_with_help(percent), 0, :dollar) == :price(0)
+}
+
+test "a maximum or a cheaper slice can bring a goal back in reach, at a very high price" {
+  var home = home_with([:by_bands(two_bands(2.5, 800_000_000, 0, :slice))])
+  if each(false, true) {
+    home.costs[0] = Cost { ..home.costs[0], basis: :percent(2.5), maximum: 20_000_000 }
+  }
+
+  expect price_for(home, offer_with_help(95), 1, :dollar) == :price(800_000_040)
+}
+
+test "a miss that help makes endless gets a prompt answer" {
+  home = home_with([:by_bands(two_bands(0, 1000, 2.5, :whole_price))])
+  expect misses_from(home, offer_with_help(95), 1, :dollar, 40)
+    == [Miss { jump: 1000, until: none }]
+}
+
+type Hundredths = Int where 0 <= it <= 255
+
+test "with steep help, the answer matches trying every price in turn" (
+  goal: u8,
+  drawn: DrawnBands,
+  stamp: u8,
+  bounds: (u8, u8?),
+  spare: Hundredths,
+) {
+  bands = bands_from(drawn, unit: 7500)
+  var home =
+    home_with([:by_bands(bands), :per_bracket(Usd.units(stamp), :thousand), :percent(1.0001)])
+  home.costs[2].minimum = Usd(bounds.0) * 5
+  home.costs[2].maximum = bounds.1.map(more => Usd(bounds.0) * 5 + Usd(more) * 10)
+
+  // Where the bands are at their highest rate, under 3% of each further dollar is left.
+  offer = offer_with_help(96.2 - bands.highest_rate() - money.Rate.units(spare * 100))
+  wanted = Usd(goal) * 10
+  var price: Amount = 0
+  while home.proceeds(Offer { ..offer, price }) < wanted { price += 1000 }
+  expect price_for(home, offer, wanted, :thousand) == :price(price)
 }

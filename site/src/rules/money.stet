@@ -12,6 +12,9 @@ pub type Percent = Rate where 0 <= it <= 100
 
 pub const units_in_100_percent = 1_000_000
 
+// Any percentage of this is a whole number of cents, so rounding repeats at each stride of a price.
+pub const stride: Amount = 10_000
+
 // Returns `part / whole` of the amount, to the nearest cent. Half a cent goes up.
 pub fn share_of(amount: Amount, part: Int, whole: Int) -> Amount {
   require 0 <= part <= whole and whole > 0
