@@ -68,10 +68,7 @@ pub fn change<R: Owned>(make_change: pure fn(edit Sale) -> R, control: Str? = no
 pub fn end_step() { @last_control = none }
 
 pub fn change_offer(id: Int, make_change: pure fn(edit Offer), control: Str? = none) {
-  change(sale => {
-    position = sale.offers.find_where(it => it.id == id) else return
-    make_change(edit sale.offers[position])
-  }, control: control)
+  change(sale => sale.change_offer(id, make_change), control: control)
 }
 
 pub fn add_offer() {

@@ -42,6 +42,15 @@ pub fn Sale.add_offer(edit self, model: Offer) -> Int? {
   id
 }
 
+pub fn Sale.change_offer(edit self, id: Int, make_change: pure fn(edit Offer)) {
+  // What an offer leaves depends on just it and the home, so no other offer's figures can move.
+  claim identical(self, Sale { ..old self, offers: @offers }) and @offers.size == old @offers.size
+  claim every i, other in old @offers { other.id == id or identical(@offers[i], other) }
+
+  position = @offers.find_where(offer => offer.id == id) else return
+  make_change(edit @offers[position])
+}
+
 // The last offer can't be removed.
 pub fn Sale.remove_offer(edit self, id: Int) {
   spec is_removable = old @offers.size > 1 and any offer in old @offers { offer.id == id }

@@ -1,4 +1,5 @@
-import ./helpers { day, largest_loans, small_home, small_offer }
+import ./help { Help }
+import ./helpers { day, help_sale, largest_loans, small_home, small_offer }
 
 fn small_sale() -> Sale { Sale { home: small_home(), offers: [small_offer()] } }
 
@@ -9,6 +10,14 @@ test "a sale has from one to three offers" {
   expect sale.add_offer(small_offer()) is none
   for id in [1, 1, 7, 2] { sale.remove_offer(id) }
   expect sale.offers.map(offer => offer.id) == [2]
+}
+
+test "changing one offer's help leaves the others as they were" (help: Help) {
+  var sale = help_sale()
+  sale.change_offer(2, it => it.closing_help = help)
+  sale.change_offer(3, it => it.closing_help = :dollars(1))
+  expect sale.offers.map(offer => offer.closing_help) == [:percent(3), help]
+  expect sale.home.proceeds(sale.offers[0]) == 123_540
 }
 
 test "saving replaces an entry in its place, or adds a new one at the end" {
