@@ -1,5 +1,5 @@
 // Charges whose rate changes with the price.
-import ./money { Amount, Percent, Usd, max_amount, units_in_100_percent }
+import ./money { Amount, Percent, Usd, max_amount, stride, units_in_100_percent }
 
 pub const min_bands = 2
 pub const max_bands = 10
@@ -119,10 +119,28 @@ pub fn Bands.highest_rate(self) -> Percent {
 
 // Returns the lowest rate of any price from `low` through `high`.
 pub fn Bands.lowest_rate(self, low: Amount, high: Amount) -> Percent {
+  claim every cents in low.units..=high.units { result.units <= @rate_at(cents) }
+
   var lowest = @rate_of(high)
   for band in @lower {
     if low <= band.limit < high { lowest = min(lowest, band.rate) }
   }
 
   lowest
+}
+
+pub proof fn rises_over_stride(bands: Bands, from: Amount, to: Amount, rate: Int) {
+  require to.units == from.units + stride.units
+  require every cents in from.units..=to.units { rate <= bands.rate_at(cents) }
+  claim bands.cents_at(to) >= bands.cents_at(from) + rate
+
+  slice_at_least(bands, from.units, to.units, rate)
+}
+
+proof fn slice_at_least(bands: Bands, start: Int, end: Int, rate: Int) {
+  require 0 <= start <= end
+  require every below in start..end { bands.rate_at(below + 1) >= rate }
+  claim bands.slices_through(end) >= bands.slices_through(start) + (end - start) * rate
+
+  if start < end { slice_at_least(bands, start, end - 1, rate) }
 }

@@ -128,12 +128,32 @@ pub fn Cost.at_steepest(self) -> Usd {
 
 // Returns a sum that it rises by, at least, over any stride from `low` through `high`.
 pub fn Cost.least_rise(self, low: Amount, high: Amount) -> Usd {
+  claim result >= 0
+
   if @bound_at(low) == :minimum or @bound_at(high) == :maximum { return 0 }
   match @basis {
     :flat(_) => 0
     :percent(_) | :per_bracket(_, _) => @basis.at(stride)
     :by_bands(bands) => money.percent_of(stride, bands.lowest_rate(low, high))
   }
+}
+
+pub proof fn rises_over_stride(cost: Cost, low: Amount, high: Amount, from: Amount, to: Amount) {
+  require low <= from and to <= high and to.units == from.units + stride.units
+  claim cost.cents_at(to) >= cost.cents_at(from) + cost.least_rise(low, high).units
+
+  never_falls(cost, from, to)
+  basis_never_falls(cost.basis, low, from)
+  basis_never_falls(cost.basis, from, to)
+  basis_never_falls(cost.basis, to, high)
+  if cost.basis is :by_bands(charge) {
+    bands.rises_over_stride(charge, from, to, charge.lowest_rate(low, high).units)
+  }
+}
+
+proof fn basis_never_falls(basis: Basis, low: Amount, high: Amount) {
+  require low <= high
+  claim basis.cents_at(low) <= basis.cents_at(high)
 }
 
 test "part of a bracket is charged as a whole one" {

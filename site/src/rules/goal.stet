@@ -1,8 +1,11 @@
 // Works backward from what a seller wants to keep, to the price that gets it.
 import ./bands { Limit }
+import ./costs
 import ./jumps
 import ./money { Amount, Percent, Usd, max_amount, stride }
 import ./proceeds { Home, Offer }
+
+part proofs/goal
 
 // A suggested price is a whole number of these.
 pub table Step | cents: Int {
@@ -139,7 +142,7 @@ fn lowest_price(home: Home, offer: Offer, needed: Usd, step: Step, least: Amount
 
   // Help is no commission or fee, so it isn't limited, but a percentage slows a climb just as much.
   if offer.closing_help is :percent(percent) and is_steep(home, offer, also: percent) {
-    return halve(home, offer, needed, step, least, max_amount)
+    return leap(home, offer, needed, step, least)
   }
 
   climb(home, offer, needed, step, least, max_amount)
@@ -181,24 +184,42 @@ fn climb(home: Home, offer: Offer, needed: Usd, step: Step, low: Amount, high: A
 }
 
 // If the seller keeps almost none of each further dollar, a climb can take a billion turns. So this
-// climbs just the first stride. If that falls short by more than the later strides could gain, then
-// no price is enough, and otherwise it tries each half.
-fn halve(home: Home, offer: Offer, needed: Usd, step: Step, low: Amount, high: Amount) -> Amount? {
+// climbs just the first stride of a range. If that falls short by more than the later strides could
+// gain, then it leaps over the whole range, and otherwise it tries one that's half as long.
+fn leap(home: Home, offer: Offer, needed: Usd, step: Step, least: Amount) -> Amount? {
   require home.is_in_range()
   require needed.units.abs() + home.costs.sum(proceeds.most_of_cost)
     <= proceeds.max_total.units + 3 * max_amount.units
-  claim is_lowest(result, home, offer, needed, step, low, high)
+  claim is_lowest(result, home, offer, needed, step, least, max_amount)
 
-  if high - low < stride { return climb(home, offer, needed, step, low, high) }
-  gain = most_gain(home, offer, low, high) * ((high - low).units / stride.units)
-  if climb(home, offer, needed - gain, step, low, low + stride) is none { return none }
-  middle = Usd.units((low + high).units / 2)
-  if halve(home, offer, needed, step, low, middle) is some(price) { return price }
-  halve(home, offer, needed, step, middle + 0.01, high)
+  var low: Amount = least, high: Amount = max_amount
+  loop {
+    invariant least <= low <= high
+    invariant every other: Amount {
+      if other >= least and is_enough(home, offer, needed, step, other) { low <= other }
+    }
+
+    decreases (max_amount.units - low.units, high.units - low.units)
+
+    length = high - low
+    lowered = needed - most_gain(home, offer, low, high) * (length.units / stride.units)
+    match climb(home, offer, lowered, step, low, min(low + stride, high)) {
+      some(price) if length < stride => return price
+      some(_) => high = low + Usd.units(length.units / 2)
+      none => {
+        proof first_stride_decides(home, offer, needed, lowered, step, low, high)
+        low = try Amount.of(high + 0.01)
+        high = min(low + length * 2, max_amount)
+      }
+    }
+  }
 }
 
 // No stride from `low` through `high` leaves the seller more than this much better off.
 fn most_gain(home: Home, offer: Offer, low: Amount, high: Amount) -> Usd {
+  claim 0 <= result <= stride
+  claim result.units >= stride.units - least_rise_cents(home, offer, low, high)
+
   rise = home.costs.sum(cost => i128(cost.least_rise(low, high).units))
     + money.percent_of(stride, offer.buyer_agent).units
     + (offer.closing_help.at(stride) - offer.closing_help.at(0)).units
