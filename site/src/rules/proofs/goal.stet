@@ -22,12 +22,6 @@ proof fn one_stride(home: Home, offer: Offer, low: Amount, high: Amount, from: A
   } by {
     costs.rises_over_stride(cost, low, high, from, to)
   }
-
-  sum_le(
-    home.costs,
-    cost => cost.cents_at(from) + cost.least_rise(low, high).units,
-    cost => cost.cents_at(to),
-  )
 }
 
 // `lowered` is out of reach in the first stride, and each later one gains only so much.
