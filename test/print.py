@@ -104,6 +104,7 @@ def show_sale(tab, fee_count):
     # One offer has to bring money, one is just over the tax's jump, and the goal is missed there.
     prices = [150_000, 426_000, 500_000]
     offers = [{"id": i, "price": it, "closing_day": "2027-04-16"} for i, it in enumerate(prices)]
+    offers[0].update(stet_version=2, closing_help={"percent": 0.001})
     bands = {"lower": [{"rate": 0, "limit": 425_500}], "top_rate": 1, "reach": "whole_price"}
     tax = {"name": "City tax", "kind": "fee", "basis": {"by_bands": bands}, "maximum": 4500}
     costs.append({"id": fee_count, **tax})
@@ -152,6 +153,7 @@ def check_printout(tab, fee_count):
     assert "0% up to $425,500, then 1%, on the whole price; at most $4,500" in text, text
     assert "$425,500 would leave $3,760.00 more." in text and "the seller has to bring this" in text, text
     assert text.count("Just over $425,500, the goal is missed again until $429,") == 3, text
+    assert "Closing cost help −$1.50 0.001% — —" in text, text
     printed = {number for page in pages for number, _ in page}
     missing = [word for number, word in enumerate(words) if number not in printed]
     assert not missing, f"with {fee_count} fees, these aren't printed: {missing}"
