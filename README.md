@@ -40,7 +40,7 @@ Undo.
   rounded to the nearest cent, with half a cent going up, and noted under its figure unless it's 0%.
 - Switching to **$** keeps the help at its present amount, and switching to **%** starts at 0. Each
   switch is one step of Undo, and choosing the form that it already has does nothing.
-- A blank sheet starts in dollars, and an added offer copies its model's help in the same form.
+- A blank sheet starts in dollars. An added offer copies the chosen one's help, in the same form.
 - A percentage follows every price that the page tries, so a suggested price and the warnings about
   jumps count the help at the price that they name.
 - Help is a credit in either form, so it doesn't count toward the 90% limit on commissions and fees.
@@ -97,6 +97,10 @@ These are **proved**, in site/src/rules:
   than the price, before any minimum.
 - No commission, tax or fee is less at a higher price, or outside its minimum and maximum. One of
   those is picked for a column's note just when it changes the rounded charge.
+- Closing cost help in dollars is just that sum, at any price. A percentage is within half a cent of
+  that share of the price, with half a cent going up, and is never more than the price.
+- Switching the help to dollars keeps its amount at the given price. Switching dollars to a
+  percentage gives 0%, and a percentage that's chosen again stays as it is.
 - If any jump below an offer's price leaves more, then the one that leaves the most is picked, or
   the highest of any that tie. That price leaves exactly the gain that's given. Otherwise none is
   picked.
@@ -105,8 +109,9 @@ These are **proved**, in site/src/rules:
 - Each of the summary's subtotals has just its own kind of line, and with the price they add up to
   the proceeds.
 - A suggested price yields at least the goal at closing, without any refund, and no lower price in
-  the chosen step does, whatever the bands. That says nothing of a higher price, which a jump can
-  leave short, and so can a tax by brackets, by a few dollars and with no warning.
+  the chosen step does, whatever the bands and the help. That says nothing of a higher price, which
+  a jump can leave short. With no warning, so can a tax by brackets, by a few dollars, or help that
+  takes nearly all of the price.
 - The jumps that are picked for a suggested price's warning are just those at or above it where one
   cent more misses the goal, each once and lowest first. Each comes with the lowest price in the
   step above it that meets the goal, or with none only if there's none up to $1 billion.
@@ -119,6 +124,8 @@ These are **proved**, in site/src/rules:
 - Saving or removing a loan, a cost or a bill changes no other, and never lists one twice.
   Saving replaces only the version of the line that it's told the person saw.
 - Adding or removing an offer changes no other, and one can be added unless there are three.
+- Changing one offer's help, or any of its other terms, changes no other offer and none of the
+  shared lines, so it can't change what another offer leaves.
 - In a link or a saved sheet that's accepted, no two offers, loans, costs or bills of the same list
   share an id.
 
@@ -133,10 +140,13 @@ say nothing of time or memory. The rest is **only tested**:
   generated sales of up to three offers, tests read back each column, summary and suggested price,
   and the warnings beside those and under each total.
 - What the views work out for themselves: the calendar's gains, the comparison of offers, the mark
-  "Most in the end", the note on a negative total, the headings that are printed, the house's bands,
-  the day that a bill is prepaid through, and the sentence that sums up a long run of bills.
+  "Most in the end", the notes on a negative total and on a percentage of help, the headings that
+  are printed, the house's bands, the day that a bill is prepaid through, and the sentence that sums
+  up a long run of bills.
 - That a sound link or saved sheet is accepted, that an old one has the same figures, that a saved
   line keeps its place, and that the editor passes on the version of a line that it showed.
+- That the choice of **$** or **%** acts on the chosen offer at its latest price, works by keyboard
+  and fits a phone, and that the search for a price is prompt when help takes nearly all of it.
 - That a form says which rule it breaks, and keeps what was typed.
 - That **Print** asks the browser to print, and that no word is lost or covered in a printout of one
   to three pages.
@@ -161,6 +171,8 @@ say nothing of time or memory. The rest is **only tested**:
 - Percentages and bands go by the full price, before any credits.
 - A sheet has few charges by bands. Every charge is worked out at every jump, so with ten
   whole-price bands each, 200 of them take about 0.3 s a key, and 2,000 about 20 s.
+- Help and charges seldom come to just under 100% of the price. At 99.9999%, in steps of $1, five
+  charges take about 0.3 s a key, 200 about 2 s, and 2,000 about 6 s.
 - It knows no local rates. The example's are made up, and income tax is left out.
 
 ## The code
