@@ -69,7 +69,9 @@ Undo.
 
 ## The rules
 
-These are **proved**, in site/src/rules:
+These are **proved**, in site/src/rules.
+
+**Bills**
 
 - Each day of a divided bill belongs to just one side. Days before the closing are the seller's,
   days after it are the buyer's, and you choose who has the closing day.
@@ -78,65 +80,82 @@ These are **proved**, in site/src/rules:
 - The periods of a repeating bill last 1, 3, 6 or 12 calendar months, counted from its first day.
   They have no gap or overlap, and reach the seller's last day.
 - A paid bill credits the seller with just the buyer's part, and an unpaid one credits the buyer
-  with just the seller's parts. Once a prepaid period runs out, the seller owes their parts of the
-  later ones, unless they're marked as paying each new one. A buyer never owes for more than one
-  period.
-- The days that a bill is owed for are those between the closing and the end of what's paid.
-- The bills that are picked for an offer's warning are just the repeating ones before whose first
-  day the buyer has the home, in the sheet's order. Every other repeating bill is divided right up
-  to the day that the home changes hands.
+  with just the seller's parts. A buyer never owes for more than one period.
+- Once a prepaid period runs out, the seller owes their parts of the later ones, unless they're
+  marked as paying each new one.
+- The days owed on a bill are its days between the closing and the end of what's paid.
+- An offer is warned of a repeating bill just when the buyer has the home before that bill starts.
+  The warnings are in the sheet's order. No day before a bill starts is counted, warning or not.
+
+**Loans**
+
 - A loan costs its payoff, plus its daily interest for each day past its good-through date. A delay
   never lowers that, or adds more than the interest on the days that it lasts.
 - A loan's refund is its daily interest for each day after the closing day, through its good-through
   date, up to its payoff. It's the same whoever has the closing day. No loan both charges extra
   interest and refunds some for the same closing.
 - An offer's refund is the sum over the loans, and is never negative or more than their payoffs. The
-  proceeds leave it out, and the proceeds with the refund add just that.
+  proceeds leave it out, and "With that refund" is just the two added together.
+
+**Charges and help**
+
 - By slices, each cent of the price pays just the rate of its own band. On the whole price, every
-  cent pays the rate of the price's band. Either way the sum is rounded once, and is never more
-  than the price, before any minimum.
-- No commission, tax or fee is less at a higher price, or outside its minimum and maximum. One of
-  those is picked for a column's note just when it changes the rounded charge.
+  cent pays the rate of the price's band. Either way the sum is rounded once, and only a minimum can
+  take it above the price.
+- No commission, tax or fee is less at a higher price, or outside its minimum and maximum. A minimum
+  or a maximum is noted just when it changes the rounded charge.
 - Closing cost help in dollars is just that sum, at any price. A percentage is within half a cent of
   that share of the price, with half a cent going up, and is never more than the price.
-- Switching the help to dollars keeps its amount at the given price. Switching dollars to a
-  percentage gives 0%, and a percentage that's chosen again stays as it is.
-- If any jump below an offer's price leaves more, then the one that leaves the most is picked, or
-  the highest of any that tie. That price leaves exactly the gain that's given. Otherwise none is
-  picked.
-- An offer has one line for the price and for each loan, cost, credit and bill, each with its own
+- Switching the help to dollars keeps its present amount. Switching dollars to a percentage gives
+  0%, and choosing a percentage again leaves it as it is.
+
+**The sheet**
+
+- An offer has one line for the price and for each loan, charge, credit and bill, each with its own
   amount, and they add up to its proceeds. Every offer has them in the same order.
 - Each of the summary's subtotals has just its own kind of line, and with the price they add up to
   the proceeds.
+- An offer is warned of a jump just when one below its price would leave more. The warning names the
+  one that leaves the most, or the highest of any that tie, and exactly how much more it leaves.
+
+**Working backward**
+
 - A suggested price yields at least the goal at closing, without any refund, and no lower price in
-  the chosen step does, whatever the bands and the help. That says nothing of a higher price, which
-  a jump can leave short. With no warning, so can a tax by brackets, by a few dollars, or help that
-  takes nearly all of the price.
-- The jumps that are picked for a suggested price's warning are just those at or above it where one
-  cent more misses the goal, each once and lowest first. Each comes with the lowest price in the
-  step above it that meets the goal, or with none only if there's none up to $1 billion.
+  the chosen step does, whatever the bands and the help.
+- A higher price can still miss the goal. Each jump at or above the suggested price gets one warning
+  if a cent more misses it, lowest first, and no other jump does. The warning gives the next price
+  in the step that meets the goal, if there's one up to $1 billion.
+- There's no warning if a higher price misses for another reason. Rounding can cost a few cents, and
+  a tax of $25 for each $1,000 can cost up to $25. Where help and charges take more than all of each
+  further dollar, the miss can be large.
 - No price is suggested if commissions and fees count as over 90% of $1 billion. Otherwise one is
   found whenever there is one up to $1 billion.
 - The price steps are $1, $100 and $1,000, and the tax brackets $100, $500 and $1,000.
-- All of those calculations end with an answer, and never panic, on any sheet that's *in range*.
-  That means that its loans, costs and bills, each at its largest, come to at most $90 quadrillion.
-  Every sheet with up to 2,000 of them is in range.
-- Saving or removing a loan, a cost or a bill changes no other, and never lists one twice.
-  Saving replaces only the version of the line that it's told the person saw.
+
+All of those calculations end with an answer, and never crash, on any sheet that's *in range*. That
+means that its loans, charges and bills, each at its largest, come to at most $90 quadrillion. Every
+sheet with up to 2,000 of them is in range.
+
+**Editing**
+
+- Saving or removing a loan, a charge or a bill changes no other, and never lists one twice.
+- Saving never overwrites a version of the line that the person hasn't seen. That doesn't cover
+  removing a line, or saving one that's no longer on the sheet. So a form that's left open can still
+  change a sheet that has replaced its own (bug 1 in REVIEWS.md).
 - Adding or removing an offer changes no other, and one can be added unless there are three.
 - Changing one offer's help, or any of its other terms, changes no other offer and none of the
-  shared lines, so it can't change what another offer leaves.
-- In a link or a saved sheet that's accepted, no two offers, loans, costs or bills of the same list
-  share an id.
+  shared lines, so it can't change what another offer leaves. That the change itself is made is only
+  tested.
+- A link or a saved sheet that opens never lists the same offer or line twice.
 
 That a sheet is in range is **checked at run time**. A link or a saved sheet that isn't is treated
 as damaged, and the editor refuses a line that would take a sheet out of range. The rules for a
 charge's bands, minimum and maximum are checked in the same places.
 
-The proofs stop at the figures that the rules return. They trust Stet's dates and decimals, and
-say nothing of time or memory. The rest is **only tested**:
+The proofs cover working those things out, and not showing them. They trust Stet's dates and
+decimals, and say nothing of time or memory. The rest is **only tested**:
 
-- All that the page reads, draws, prints, saves, shares and undoes, and that it doesn't panic. For
+- All that the page reads, draws, prints, saves, shares and undoes, and that it doesn't crash. For
   generated sales of up to three offers, tests read back each column, summary and suggested price,
   and the warnings beside those and under each total.
 - What the views work out for themselves: the calendar's gains, the comparison of offers, the mark
@@ -144,7 +163,7 @@ say nothing of time or memory. The rest is **only tested**:
   are printed, the house's bands, the day that a bill is prepaid through, and the sentence that sums
   up a long run of bills.
 - That a sound link or saved sheet is accepted, that an old one has the same figures, that a saved
-  line keeps its place, and that the editor passes on the version of a line that it showed.
+  line keeps its place, and that a form checks its line against the version that it showed.
 - That the choice of **$** or **%** acts on the chosen offer at its latest price, works by keyboard
   and fits a phone, and that the search for a price is prompt when help takes nearly all of it.
 - That a form says which rule it breaks, and keeps what was typed.
