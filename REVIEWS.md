@@ -60,3 +60,63 @@ These may be deliberate, and each could still hurt someone.
 5. **Should Undo keep more?** Two separate moves of the slider are one step, so going from $462,000
    to $483,000 to $504,000 undoes straight to $462,000. An entry that's put back, such as "2k",
    clears Redo though it changed nothing.
+
+## 2027-01-08, a second review, of commit edc5ae9
+
+The code is the same as above, so bugs 1 and 2 stand, and the numbers here go on from that review's.
+This one left the arithmetic alone. Tried on the built page in Chromium:
+
+- An emulated touch screen from 320 to 1,180 px wide, with swipes and double taps. No real phone.
+- The forms: ten bands after removing and adding some, unreadable optional fields, odd names, and
+  changing how a line is charged or how often it comes. Half-typed dates, and an input method.
+- 240 random actions by keyboard, all undone and redone, with the fields checked against the saved
+  sheet at each step.
+- Back and Forward after another tab's change; one link over another; links with a query or stray
+  endings; plain HTTP; blocked storage; four other locales; and high contrast.
+- A printout with very long names and prices near $1 billion, and 20 monthly bills over a century.
+
+Only touch and double clicks showed bugs. The example's figures are those of Jan 8, 2027.
+
+### Bugs, worst first
+
+**3. Scrolling by touch can change the sale price.**
+
+- *Input.* Open the example on a touch screen of 390 by 844 px, where the slider is near the bottom.
+  Put a finger on its track, near the right end, and swipe straight up to scroll.
+- *Right answer.* The page scrolls, and the price stays at $525,000. The person only meant to read
+  on, and a swipe that starts on the calendar changes nothing.
+- *What it did.* The page scrolled, and Okafor's price became $562,000, with no notice. The seller
+  kept $254,879.38 in place of $219,990.60, so the second-best offer became the best. A swipe near
+  the left end gave $488,000. The price is saved at once, and after a reload Undo can't bring the
+  old one back. A bare slider in Chromium moves in the same way.
+
+**4. A double click on "Keep mine" or "Open it" can change the sale price.**
+
+- *Input.* Open the example in a window whose page is 800 by 1,050 px, and change the address.
+  Without scrolling, choose **New**, then **Blank sheet**, and double-click **Keep mine**. It takes
+  a size or a scroll position that puts the slider behind the button.
+- *Right answer.* The sheet stays just as it was, which is what the button promises. A double click
+  does no harm when a calendar day or **Remove this offer** is behind it.
+- *What it did.* Okafor's price went from $525,000 to $535,000, and was saved with no notice. Undo
+  takes it back, if the person sees it. On a touch screen of 820 by 1,180 px, a double tap on
+  **Open it** opened a link's $525,000 offer at $546,000.
+
+**5. On a touch screen, figures break in two, and bug 2 reaches ordinary phones and prices.**
+
+- *Input.* The example, with touch emulation on, since a window that's only narrow doesn't show
+  these. (a) At 390 px, enter a goal of $700,000. (b) At 375 or 360 px, make Okafor's price
+  $1,462,000. (c) At 320 px, change nothing.
+- *Right answer.* Each figure is whole and on one line, for the reason given in bug 2.
+- *What it did.* (a) The suggested $1,034,100 read "$1,034,10", with "0" on the next line, and so
+  did the other two. That happens at 382 to 399, 561 to 587 and 992 to 1,013 px. (b) The total lost
+  its cents. (c) All three totals lost theirs, as in "$219,990…", and the summary's figure broke
+  across two lines.
+
+### For the owner to decide
+
+6. **Should a bill that comes once, and ends before the closing, get a warning?** A new bill's form
+   starts on "Once". Enter the last tax bill that way, as $7,320 for 2026, with a closing on
+   Feb 16, 2027. Nothing says that the seller's 46 days of 2027 are left out, which at that rate
+   come to $922.52.
+7. **Should a link outlast a reload while the page asks about it?** It has already left the address
+   bar, so a reload drops both the question and the shared sheet, and shows the person's own.
