@@ -3,8 +3,9 @@ import json
 import test_tabs { BrowserTab, css, open_blank_tab }
 import ./rules/sale { Sale }
 
-pub fn open_with(sale: Sale) -> BrowserTab {
+pub fn open_with(sale: Sale, has_touch: Bool = false) -> BrowserTab {
   tab = open_blank_tab()
+  if has_touch { tab.add_touch_screen() }
   tab.store(:local, "sale", json.encode(sale))
   tab.visit("/")
   tab

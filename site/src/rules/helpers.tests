@@ -163,6 +163,14 @@ pub fn city_sale() -> Sale {
   }
 }
 
+// With no fees or bills, Adams leaves $198,750.00, Baker $208,250.00 and Clark $193,050.00.
+pub fn plain_sale() -> Sale {
+  var sale = city_sale()
+  sale.home.costs.truncate(1)
+  for i, price in [525_000, 535_000, 519_000] { sale.offers[i].price = Usd(price) }
+  Sale { ..sale, goal: 0 }
+}
+
 // Adams asks for a percentage toward closing costs, and Baker for dollars.
 pub fn help_sale() -> Sale {
   var sale = city_sale()
