@@ -34,6 +34,9 @@ its line has changed since it opened.
 While a field can't be read, the sheet keeps its earlier figure. Each finished entry is one step of
 Undo.
 
+Scrolling never changes the sheet. A finger moves the slider only by dragging sideways, so a tap on
+it does nothing.
+
 ## Closing cost help
 
 - Each offer gives its help in dollars or as a percentage, from 0 to 100, of the full price. That's
@@ -167,6 +170,7 @@ decimals, and say nothing of time or memory. The rest is **only tested**:
 - That the choice of **$** or **%** acts on the chosen offer at its latest price, works by keyboard
   and fits a phone, and that the search for a price is prompt when help takes nearly all of it.
 - That a form says which rule it breaks, and keeps what was typed.
+- That scrolling changes nothing, by wheel or on an emulated touch screen. No real phone was tried.
 - That **Print** asks the browser to print, and that no word is lost or covered in a printout of one
   to three pages.
 

@@ -8,6 +8,7 @@ import ../rules/proceeds { Offer }
 import ../rules/sale { max_offers }
 import ../words { offer_name }
 import ./calendar { Calendar }
+import ./finger { Finger }
 import ./help_field { HelpField }
 import ./live_fields { AmountField, DayField, PercentField }
 
@@ -109,16 +110,20 @@ const notches = 100
 view PriceSlider(price: Amount, on.slide: Amount) {
   var slid_to: Amount? = none
   var slid_from = 0
+  var finger = Finger.lifted
   live center = if @slid_to == price { @slid_from } else { price.to_int(:down) }
   live notch = notch_for(@center)
   live low = max(0, @center / @notch - notches / 2) * @notch
 
   fn slide(to: Int) {
+    // A browser moves its slider to a finger as soon as that lands, even if it goes on to scroll.
+    if @finger is not (:lifted | :dragging) { return }
     amount = Amount.of(Usd(to)) else return
     (@slid_from, @slid_to) = (@center, amount)
     on.slide(amount)
   }
 
+  // A very short swipe counts as a tap, so a finger's press mustn't be passed on as the mouse's.
   <input
     type="range"
     aria-label="Slide the price"
@@ -128,6 +133,11 @@ view PriceSlider(price: Amount, on.slide: Amount) {
     step={@notch}
     value={price.to_int(:down)}
     on.input={slide(value)}
+    on.touchstart={@finger.follow(event.handle)}
+    on.touchmove={@finger.follow(event.handle)}
+    on.touchend={@finger.follow(event.handle)}
+    on.touchcancel={@finger.follow(event.handle)}
+    on.pointerdown={if event.touch { event.prevent_default() }}
   />
 }
 
