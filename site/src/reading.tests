@@ -1,4 +1,5 @@
 // Opens the page on a sale and reads its figures back, for its tests.
+import codec
 import json
 import test_tabs { BrowserTab, css, open_blank_tab }
 import ./rules/sale { Sale }
@@ -10,6 +11,8 @@ pub fn open_with(sale: Sale, has_touch: Bool = false) -> BrowserTab {
   tab.visit("/")
   tab
 }
+
+pub fn link_to(sale: Sale) -> Text { "/#sale={codec.base64_url(json.encode(sale))}" }
 
 // Returns the texts of the sheet's row that has this label, with one for each offer.
 pub fn sheet_row(tab: BrowserTab, label: Str) -> List<Text> {

@@ -1,5 +1,6 @@
-import test_tabs { css, open_tab, role }
-import ../reading { kept, sheet_row }
+import test_tabs { BrowserTab, css, open_tab, role }
+import ../reading { kept, link_to, open_with, sheet_row }
+import ../rules/helpers { equity_sale, plain_sale }
 
 with test_tabs
 
@@ -107,4 +108,71 @@ test "a form that was left open doesn't put an old payoff back" {
   first.type("Name", "First mortgage")
   first.click("Save")
   expect kept(second) == "$187,348.09" and second.is_visible("Edit First mortgage")
+}
+
+const changed = "This line has changed since you opened it. Cancel, and open it again."
+const gone = "This line is no longer on the sheet."
+
+fn open_mortgage() -> BrowserTab {
+  tab = open_with(plain_sale())
+  tab.click("Edit Mortgage")
+  tab.type("Payoff figure", "290,000")
+  tab
+}
+
+fn refusal(tab: BrowserTab, button: Str) -> List<Text> {
+  tab.click(button)
+  tab.texts(css(".editor .alert"))
+}
+
+test "a form that was left open doesn't remove another sheet's loan" {
+  first = open_mortgage()
+  second = open_tab(link_to(equity_sale()))
+  second.click("Open it")
+  expect refusal(first, "Remove") == [changed]
+  expect kept(first) == "$408,750.00" and kept(second) == "$408,750.00"
+}
+
+test "a form that was left open doesn't remove a loan whose payoff has changed" {
+  (first, second) = (open_mortgage(), open_tab("/"))
+  second.click("Edit Mortgage")
+  second.type("Payoff figure", "250,000")
+  second.click("Save")
+  expect refusal(first, "Remove") == [changed] and kept(first) == "$248,750.00"
+}
+
+test "a form that was left open doesn't put its loan on a blank sheet" {
+  (first, second) = (open_mortgage(), open_tab("/"))
+  for button in ["New", "Blank sheet", "Open it"] { second.click(button) }
+  second.type("Sale price", "400,000")
+  expect refusal(first, each("Save", "Remove")) == [gone]
+  expect first.value("Payoff figure") == "290,000" and kept(first) == "$400,000.00"
+}
+
+test "a form doesn't bring back a loan that another tab has removed" {
+  (first, second) = (open_mortgage(), open_tab("/"))
+  second.click("Edit Mortgage")
+  second.click("Remove")
+  expect refusal(first, each("Save", "Remove")) == [gone] and kept(first) == "$498,750.00"
+}
+
+test "a form is refused once its own tab has opened a sheet without its loan" {
+  var other = plain_sale()
+  other.home.loans.clear()
+  tab = open_mortgage()
+  tab.visit(link_to(other))
+  tab.click("Open it")
+  expect refusal(tab, each("Save", "Remove")) == [gone] and kept(tab) == "$498,750.00"
+
+  // The refusal has left Undo alone.
+  tab.click("Cancel")
+  tab.click("Undo that")
+  expect kept(tab) == "$198,750.00" and tab.is_disabled("Undo")
+}
+
+test "a change elsewhere on the sheet doesn't stop a form" {
+  (first, second) = (open_mortgage(), open_tab("/"))
+  second.type("Sale price", "530,000")
+  first.click("Save")
+  expect not first.is_visible(role(:dialog)) and kept(first) == "$213,500.00"
 }

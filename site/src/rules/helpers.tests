@@ -171,6 +171,13 @@ pub fn plain_sale() -> Sale {
   Sale { ..sale, goal: 0 }
 }
 
+// Another home's sheet, whose loan has the same id as the plain sale's Mortgage.
+pub fn equity_sale() -> Sale {
+  var sale = plain_sale()
+  sale.home.loans[0] = Loan { ..sale.home.loans[0], name: "Equity line", payoff: 90_000 }
+  sale
+}
+
 // Adams asks for a percentage toward closing costs, and Baker for dollars.
 pub fn help_sale() -> Sale {
   var sale = city_sale()
