@@ -1,6 +1,8 @@
+import json
 import test_tabs { BrowserTab, css, open_tab, role }
 import ../reading { kept, link_to, open_with, sheet_row }
-import ../rules/helpers { equity_sale, plain_sale }
+import ../rules/helpers { equity_sale, plain_sale, small_home, small_offer }
+import ../rules/sale { Sale }
 
 with test_tabs
 
@@ -175,4 +177,50 @@ test "a change elsewhere on the sheet doesn't stop a form" {
   second.type("Sale price", "530,000")
   first.click("Save")
   expect not first.is_visible(role(:dialog)) and kept(first) == "$213,500.00"
+}
+
+type Meanwhile = line_changes | line_goes | others_change
+
+test "any line's form acts just when that line is as it was, even in a tab that wasn't told" {
+  set_time_limit(3m)
+  (name, meanwhile) = (each("Mortgage", "Agent", "Dues"), each(Meanwhile.all))
+  (button, is_heard) = (each("Save", "Remove"), each(true, false))
+  var sale = Sale { home: small_home(), offers: [small_offer()] }
+  tab = open_with(sale)
+  tab.click("Edit {name}")
+  tab.type("Name", "Typed")
+
+  is_touched = meanwhile != :others_change
+  if (name == "Mortgage") == is_touched { sale.home.loans[0].daily_interest += 0.01 }
+  if (name == "Agent") == is_touched { sale.home.costs[1].maximum = 50_000 }
+  if (name == "Dues") == is_touched { sale.home.bills[1].payment = :unpaid }
+  if meanwhile == :line_goes {
+    sale.home.loans.retain(loan => loan.name != name)
+    sale.home.costs.retain(cost => cost.name != name)
+    sale.home.bills.retain(bill => bill.name != name)
+  }
+
+  tab.store(:local, "sale", json.encode(sale), is_heard: is_heard)
+  if is_touched {
+    expect refusal(tab, button) == [if meanwhile == :line_goes { gone } else { changed }]
+    expect tab.value("Name") == "Typed" and tab.stored(:local, "sale") == json.encode(sale)
+    tab.click("Cancel")
+    expect tab.is_disabled("Undo") and not tab.is_visible("Undo that")
+  } else {
+    tab.click(button)
+    expect not tab.is_visible(role(:dialog)) and not tab.is_visible("Edit {name}")
+    expect tab.is_visible("Edit Typed") == (button == "Save")
+    tab.click("Undo")
+    expect tab.stored(:local, "sale") == json.encode(sale)
+  }
+}
+
+test "a form for a new line adds it to whichever sheet is showing" {
+  first = open_with(plain_sale())
+  first.click("Add a tax or fee")
+  first.type("Name", "Survey")
+  first.type("Amount", "400")
+  open_tab(link_to(equity_sale())).click("Open it")
+  first.click("Save")
+  expect kept(first) == "$408,350.00"
 }

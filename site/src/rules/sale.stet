@@ -128,6 +128,9 @@ pub fn Sale.save(edit self, entry: Entry, seen: Entry? = none) -> SaveOutcome {
     if has_entry(old @home, other) and seen != other { has_entry(@home, other) }
   }
 
+  // Nor does a form change anything once the line that it showed has changed or gone.
+  claim if seen is some(line) and not has_entry(old @home, line) { identical(self, old self) }
+
   claim if result is :out_of_date {
     old @version_of(entry) is some(other)
       and has_entry(old @home, other)
@@ -160,6 +163,11 @@ pub fn Sale.save(edit self, entry: Entry, seen: Entry? = none) -> SaveOutcome {
 
 pub fn Sale.remove(edit self, entry: Entry) {
   claim if old @home.is_in_range() { @home.is_in_range() }
+
+  // Nobody removes a line that they haven't seen just as it is.
+  claim every other: Entry {
+    if has_entry(old @home, other) and other != entry { has_entry(@home, other) }
+  }
 
   // Just that line goes.
   claim every other: Entry {
