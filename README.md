@@ -28,8 +28,11 @@ replaced is gone after a reload, and one that can't be read is set aside in stor
 offers no way to it. To keep several, keep their links. A link has no checksum, so one that's cut
 short is refused, but one with a changed character can open with a changed figure.
 
-Every tab shows the same sheet. A change in one clears Undo in the others, and a form isn't saved if
-its line has changed since it opened.
+Every tab shows the same sheet, and a change in one clears Undo in the others. A form's **Save** and
+**Remove** act only if its line is still on the sheet, just as it was when the form opened. Otherwise
+the form says why and keeps what was typed, and the sheet and Undo are left alone. A form for a new
+line has no line to check, so it adds to whichever sheet is showing, even one that has replaced its
+own.
 
 While a field can't be read, the sheet keeps its earlier figure. Each finished entry is one step of
 Undo.
@@ -142,9 +145,9 @@ sheet with up to 2,000 of them is in range.
 **Editing**
 
 - Saving or removing a loan, a charge or a bill changes no other, and never lists one twice.
-- Saving never overwrites a version of the line that the person hasn't seen. That doesn't cover
-  removing a line, or saving one that's no longer on the sheet. So a form that's left open can still
-  change a sheet that has replaced its own (bug 1 in REVIEWS.md).
+- Saving or removing a line that has changed or gone since it was seen leaves the sheet as it is, and
+  the refusal says which. Nothing else on the sheet stops either, unless saving would take it out of
+  range. That a form passes on the line as it showed it is only tested.
 - Adding or removing an offer changes no other, and one can be added unless there are three.
 - Changing one offer's help, or any of its other terms, changes no other offer and none of the
   shared lines, so it can't change what another offer leaves. That the change itself is made is only
@@ -165,8 +168,8 @@ decimals, and say nothing of time or memory. The rest is **only tested**:
   "Most in the end", the notes on a negative total and on a percentage of help, the headings that
   are printed, the house's bands, the day that a bill is prepaid through, and the sentence that sums
   up a long run of bills.
-- That a sound link or saved sheet is accepted, that an old one has the same figures, that a saved
-  line keeps its place, and that a form checks its line against the version that it showed.
+- That a sound link or saved sheet is accepted, that an old one has the same figures, and that a
+  saved line keeps its place.
 - That the choice of **$** or **%** acts on the chosen offer at its latest price, works by keyboard
   and fits a phone, and that the search for a price is prompt when help takes nearly all of it.
 - That a form says which rule it breaks, and keeps what was typed.

@@ -7,7 +7,7 @@ import widgets/toasts
 import ./example { example_sale }
 import ./rules/days { Day }
 import ./rules/proceeds { Offer }
-import ./rules/sale { Entry, Sale }
+import ./rules/sale { Entry, Outcome, Sale }
 import ./words
 
 var opened_on = today()
@@ -82,9 +82,10 @@ pub fn remove_offer(removed: Offer) {
   offer_undo("Removed {words.offer_name(removed)}.")
 }
 
-pub fn remove_entry(entry: Entry) {
-  change(sale => sale.remove(entry))
-  offer_undo("Removed {entry.name()}.")
+pub fn remove_entry(entry: Entry) -> Outcome {
+  outcome = change(sale => sale.remove(entry))
+  if outcome is :saved { offer_undo("Removed {entry.name()}.") }
+  outcome
 }
 
 pub fn start_blank() {

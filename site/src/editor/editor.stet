@@ -4,7 +4,7 @@ import ../desk
 import ../rules/bills { Bill }
 import ../rules/costs { Cost, Kind }
 import ../rules/loans { Loan }
-import ../rules/sale { Entry }
+import ../rules/sale { Entry, Outcome }
 import ../rules/sheet { Item, Section }
 import ./bill_form { BillForm }
 import ./cost_form { CostForm }
@@ -25,20 +25,22 @@ pub fn new_id() -> Int { Random.below(1 << 50) }
 
 pub fn save(entry: Entry) {
   seen = @subject?.entry()
-  match desk.change(sale => sale.save(entry, seen: seen)) {
+  finish(desk.change(sale => sale.save(entry, seen: seen)))
+}
+
+pub fn remove(entry: Entry) { finish(desk.remove_entry(entry)) }
+
+fn finish(outcome: Outcome) {
+  match outcome {
     :saved => return close()
     :too_large => @problem = "That would make the sheet too large to add up."
     :out_of_date =>
       @problem = "This line has changed since you opened it. Cancel, and open it again."
+    :gone => @problem = "This line is no longer on the sheet."
   }
 
   // A form with many bands is longer than a phone's screen.
   Window.scroll_into_view("sheet-problem")
-}
-
-pub fn remove(entry: Entry) {
-  desk.remove_entry(entry)
-  close()
 }
 
 // The other lines are an offer's terms, which have their own fields.

@@ -6,6 +6,9 @@ import ../rules/sale { Sale }
 
 with test_tabs
 
+const changed = "This line has changed since you opened it. Cancel, and open it again."
+const gone = "This line is no longer on the sheet."
+
 test "saving a line as it is changes nothing" {
   tab = open_tab("/")
   for name in [
@@ -83,7 +86,9 @@ test "a line that's saved after another tab has replaced it doesn't overwrite th
   second.type("Payoff figure", "9000")
   second.click("Save")
   first.click("Save")
-  expect first.is_visible("Edit Solar loan") and first.is_visible("Edit Mortgage")
+  expect first.is_visible(gone)
+  first.click("Cancel")
+  expect first.is_visible("Edit Solar loan") and not first.is_visible("Edit Mortgage")
 }
 
 test "a double click on Save adds a line once" {
@@ -104,16 +109,13 @@ test "a form that was left open doesn't put an old payoff back" {
   first.type("Name", "First mortgage")
   first.click("Save")
   expect kept(second) == "$187,348.09" and first.value("Name") == "First mortgage"
-  expect first.is_visible("This line has changed since you opened it. Cancel, and open it again.")
+  expect first.is_visible(changed)
   first.click("Cancel")
   first.click("Edit Mortgage")
   first.type("Name", "First mortgage")
   first.click("Save")
   expect kept(second) == "$187,348.09" and second.is_visible("Edit First mortgage")
 }
-
-const changed = "This line has changed since you opened it. Cancel, and open it again."
-const gone = "This line is no longer on the sheet."
 
 fn open_mortgage() -> BrowserTab {
   tab = open_with(plain_sale())

@@ -91,6 +91,10 @@ spec fn is_same_line(a: Entry, b: Entry) -> Bool {
   }
 }
 
+spec fn has_version(home: Home, entry: Entry) -> Bool {
+  any other: Entry { has_entry(home, other) and is_same_line(other, entry) }
+}
+
 // No line is on the sheet twice.
 spec fn has_no_repeats(home: Home) -> Bool {
   (every i, cost in home.costs {
@@ -113,11 +117,12 @@ pub fn Sale.version_of(self, entry: Entry) -> Entry? {
   }
 }
 
-pub type SaveOutcome = saved | too_large | out_of_date
+// What came of saving or removing a line.
+pub type Outcome = saved | too_large | out_of_date | gone
 
-// Replaces the line that has this entry's id, or adds it if there's none. `seen` is that line as it
-// was when the person began to edit it.
-pub fn Sale.save(edit self, entry: Entry, seen: Entry? = none) -> SaveOutcome {
+// Replaces the line that has this entry's id. `seen` is that line as it was when the person began
+// to edit it, or none if it's being added.
+pub fn Sale.save(edit self, entry: Entry, seen: Entry? = none) -> Outcome {
   claim if result is :saved { @home.is_in_range() } else { identical(self, old self) }
   claim if old (@home.costs.size + @home.loans.size + @home.bills.size) < 2000 {
     result is not :too_large
@@ -138,6 +143,8 @@ pub fn Sale.save(edit self, entry: Entry, seen: Entry? = none) -> SaveOutcome {
       and seen != other
   }
 
+  claim (result is :gone) == (seen is not none and not has_version(old @home, entry))
+
   // The entry is on the sheet just once, and nothing else changes.
   claim if result is :saved { has_entry(@home, entry) }
   claim if has_no_repeats(old @home) { has_no_repeats(@home) }
@@ -148,7 +155,8 @@ pub fn Sale.save(edit self, entry: Entry, seen: Entry? = none) -> SaveOutcome {
   claim identical(self, Sale { ..old self, home: @home })
     and @home.closing_day_owner == old @home.closing_day_owner
 
-  if @version_of(entry) is some(latest) and seen != latest { return :out_of_date }
+  latest = @version_of(entry)
+  if latest != seen { return refusal(latest) }
   var home = @home
   match entry {
     :cost(cost) => put(edit home.costs, cost, it => it.id)
@@ -161,7 +169,12 @@ pub fn Sale.save(edit self, entry: Entry, seen: Entry? = none) -> SaveOutcome {
   :saved
 }
 
-pub fn Sale.remove(edit self, entry: Entry) {
+// `entry` is the line as the person saw it.
+pub fn Sale.remove(edit self, entry: Entry) -> Outcome {
+  claim if result is not :saved { identical(self, old self) }
+  claim (result is :gone) == not has_version(old @home, entry)
+  claim if has_no_repeats(old @home) { (result is :saved) == has_entry(old @home, entry) }
+  claim result is not :too_large
   claim if old @home.is_in_range() { @home.is_in_range() }
 
   // Nobody removes a line that they haven't seen just as it is.
@@ -170,19 +183,30 @@ pub fn Sale.remove(edit self, entry: Entry) {
   }
 
   // Just that line goes.
-  claim every other: Entry {
-    has_entry(@home, other) == (has_entry(old @home, other) and not is_same_line(other, entry))
+  claim if result is :saved {
+    every other: Entry {
+      has_entry(@home, other) == (has_entry(old @home, other) and other != entry)
+    }
   }
 
   claim if has_no_repeats(old @home) { has_no_repeats(@home) }
   claim identical(self, Sale { ..old self, home: @home })
     and @home.closing_day_owner == old @home.closing_day_owner
 
+  latest = @version_of(entry)
+  if latest != entry { return refusal(latest) }
   match entry {
-    :cost(cost) => @home.costs.retain(other => other.id != cost.id)
-    :loan(loan) => @home.loans.retain(other => other.id != loan.id)
-    :bill(bill) => @home.bills.retain(other => other.id != bill.id)
+    :cost(cost) => @home.costs.retain(other => other != cost)
+    :loan(loan) => @home.loans.retain(other => other != loan)
+    :bill(bill) => @home.bills.retain(other => other != bill)
   }
+
+  :saved
+}
+
+// `latest` is the sheet's version of a line, and isn't the one that was seen.
+fn refusal(latest: Entry?) -> Outcome {
+  if latest is none { :gone } else { :out_of_date }
 }
 
 fn put<T: Owned>(edit items: List<T>, take item: T, id_of: fn(T) -> Int) {
