@@ -1,18 +1,10 @@
 #!/usr/bin/env python3
 """Prints the built site in SITE to a PDF, since a page test isn't split into sheets of paper."""
 import base64
-import contextlib
-import functools
-import http.server
 import itertools
-import json
-import os
 import re
-import shutil
-import subprocess
-import tempfile
-import threading
-import time
+
+from chromium import open_site
 
 # A PDF lists the place of each link in plain text. So this makes a link of every word that's drawn,
 # and returns the words in the order of their links' numbers.
@@ -34,70 +26,6 @@ LINK_EVERY_WORD = r"""{
 }"""
 
 
-class Tab:
-    """A tab in Chromium, driven by the DevTools protocol over a pipe."""
-
-    def __init__(self, browser):
-        self.browser, self.unread, self.session = browser, b"", {}
-        target = self.call("Target.createTarget", url="about:blank")
-        self.session = self.call("Target.attachToTarget", flatten=True, **target)
-
-    def call(self, method, **params):
-        request = {"id": 1, "method": method, "params": params, **self.session}
-        self.browser.stdin.write(json.dumps(request).encode() + b"\0")
-        self.browser.stdin.flush()
-        while True:
-            while b"\0" not in self.unread:
-                more = self.browser.stdout.read1()
-                assert more, "Chromium stopped"
-                self.unread += more
-            message, self.unread = self.unread.split(b"\0", 1)
-            reply = json.loads(message)
-            if "id" in reply:
-                assert "result" in reply, reply
-                return reply["result"]
-
-    def run(self, script):
-        answer = self.call("Runtime.evaluate", expression=script, returnByValue=True)
-        assert "exceptionDetails" not in answer, answer
-        return answer["result"].get("value")
-
-    def wait_for(self, condition):
-        deadline = time.monotonic() + 60
-        while not self.run(condition):
-            assert time.monotonic() < deadline, f"never true: {condition}"
-            time.sleep(0.05)
-
-
-class QuietHandler(http.server.SimpleHTTPRequestHandler):
-    def log_message(self, *_):
-        pass
-
-
-@contextlib.contextmanager
-def open_site():
-    handler = functools.partial(QuietHandler, directory=os.environ["SITE"])
-    server = http.server.ThreadingHTTPServer(("127.0.0.1", 0), handler)
-    threading.Thread(target=server.serve_forever, daemon=True).start()
-    chromium = os.environ.get("CHROME") or os.environ.get("CHROME_PATH") or shutil.which("chromium")
-    assert chromium, "put Chromium on PATH, or set CHROME_PATH"
-    with tempfile.TemporaryDirectory(ignore_cleanup_errors=True) as profile:
-        flags = ["--headless", "--remote-debugging-pipe", f"--user-data-dir={profile}"]
-        if os.geteuid() == 0:
-            flags.append("--no-sandbox")  # Chromium has none for root.
-
-        # The protocol is spoken on descriptors 3 and 4.
-        command = ["sh", "-c", 'exec "$@" 3<&0 4>&1 >/dev/null 2>&1', "sh", chromium, *flags]
-        with subprocess.Popen(command, stdin=subprocess.PIPE, stdout=subprocess.PIPE) as browser:
-            try:
-                tab = Tab(browser)
-                tab.call("Page.navigate", url="http://%s:%d/" % server.server_address)
-                tab.wait_for("!!document.querySelector('.is-total')")
-                yield tab
-            finally:
-                browser.terminate()
-
-
 def show_sale(tab, fee_count):
     costs = [{"id": i, "name": "Fee", "kind": "fee", "basis": {"flat": 1}} for i in range(fee_count)]
 
@@ -117,10 +45,7 @@ def show_sale(tab, fee_count):
         "loans": [{"id": 1, "name": "Mortgage", **loan}],
         "bills": [{"id": 1, "name": "Property tax", "payment": "unpaid", **bill}],
     }
-    sale = json.dumps({"home": home, "offers": offers, "goal": 225_000})
-    tab.run(f"localStorage.sale = {json.dumps(sale)}; window.is_old = true")
-    tab.call("Page.reload")
-    tab.wait_for("!window.is_old && !!document.querySelector('.is-total')")
+    tab.show({"home": home, "offers": offers, "goal": 225_000})
 
 
 def print_pages(tab):
