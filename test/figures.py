@@ -30,7 +30,10 @@ MEASURE = r"""(() => {
   // A line's box is a little taller than its digits.
   const touch = (a, b) => Math.min(a.right, b.right) - Math.max(a.left, b.left) > -2
     && Math.min(a.bottom, b.bottom) - Math.max(a.top, b.top) > Math.min(a.height, b.height) / 4
-  const least_size = element => element.closest(".day") ? 10.5 : 12
+
+  // On a screen that's 12 px, or nearly 11 in the calendar.
+  const rem = parseFloat(getComputedStyle(document.documentElement).fontSize)
+  const least_size = element => rem * (element.closest(".day") ? 0.675 : 0.75)
   return figures.map(it => [it.text,
     it.lines.length > 1 ? "is broken"
     : spills(it) ? "is cut"
@@ -38,6 +41,19 @@ MEASURE = r"""(() => {
     : figures.some(other => other != it && touch(it.box, other.box)) ? "touches another"
     : null])
 })()"""
+
+# Returns what's in each field or list that has too little room for its amount.
+CUT_FIELDS = r"""[...(document.querySelector("dialog") ?? document).querySelectorAll("input, select")]
+  .filter(it => it.previousElementSibling?.innerText == "$" || it.selectedOptions?.[0].text.includes("$"))
+  .filter(it => {
+    if (!it.selectedOptions) return it.scrollWidth > it.clientWidth
+    const style = getComputedStyle(it), pen = new OffscreenCanvas(1, 1).getContext("2d")
+    pen.font = `${style.fontSize} ${style.fontFamily}`
+    const room = it.clientWidth - parseFloat(style.paddingLeft) - parseFloat(style.paddingRight)
+    const wraps = style.whiteSpace == "normal" && it.scrollHeight <= it.clientHeight
+    return !wraps && pen.measureText(it.selectedOptions[0].text).width > room
+  })
+  .map(it => it.selectedOptions?.[0].text ?? it.value)"""
 
 IS_SIDE_BY_SIDE = """new Set(
   [...document.querySelectorAll(".is-total td + td")].map(it => it.getBoundingClientRect().top)
@@ -68,6 +84,7 @@ def check(tab, width, has_touch, is_side_by_side=False):
     where = f"at {width} px {'with' if has_touch else 'without'} touch"
     figures = tab.run(MEASURE)
     faults = [f"{text} {fault}" for text, fault in figures if fault]
+    faults += [f"a field cuts {text}" for text in tab.run(CUT_FIELDS)]
     assert not faults, f"{where}, {'; '.join(faults)}"
     assert not tab.run(SCROLLS_SIDEWAYS), f"{where}, something scrolls sideways"
     assert not is_side_by_side or tab.run(IS_SIDE_BY_SIDE), f"{where}, the offers are stacked"
@@ -94,6 +111,76 @@ def check_prices_over_a_million(tab):
                 assert wanted <= set(figures) and figures.count(total) == 3, figures
 
 
+def full_sale(digits, offer_count):
+    """Has every kind of figure, note and warning, and amounts of up to that many digits."""
+    most = 10**digits - 0.01
+    sale = sale_of([most, 0.01, round(most * 0.81, 2)][:offer_count], round(most * 0.6, 2), most)
+    part = round(most / 11, 2)
+    sale["offers"][-1].update(repair_credit=part, closing_help=part)
+    sale["home"]["loans"][0].update(good_through="2027-07-20", daily_interest=round(most / 1e3, 2))
+    bands = {"lower": [{"rate": 0, "limit": most - 1}], "top_rate": 12.3456, "reach": "whole_price"}
+    tax = {"name": "City tax", "kind": "fee", "basis": {"by_bands": bands}, "maximum": most}
+    sale["home"]["costs"].append({"id": 2, **tax})
+    bill = {"amount": part, "term": {"repeats": "yearly"}, "payment": "prepaid"}
+    sale["home"]["bills"] = [
+        {"id": 1, "name": "Dues", "first_day": "2027-07-01", **bill},
+        {"id": 2, "name": "W" * 60, "first_day": "2027-08-01", **bill},
+    ]
+    sale["goal"] = round(most * 0.4, 2)
+    return sale
+
+
+# These are closest where there's least room, and on each side of each change of layout.
+WIDTHS = [320, 340, 360, 375, 390, 430, 500, 577, 600, 660, 680, 700, 800, 991, 992, 1100, 1150, 1400]
+
+
+def check_everywhere(tab, sale, widths=WIDTHS, is_side_by_side=False):
+    tab.show(sale)
+    for has_touch in [True, False]:
+        for width in widths:
+            assert check(tab, width, has_touch, is_side_by_side)
+
+
+def check_every_size(tab):
+    for digits in range(6, 10):
+        for offer_count in [2, 3]:
+            check_everywhere(tab, full_sale(digits, offer_count), is_side_by_side=digits == 6)
+
+    # The totals are as far apart as any under $1 million can be.
+    sale = sale_of([999_999.99] * 3, payoff=0)
+    sale["offers"][0].update(price=0, repair_credit=999_999.99)
+    check_everywhere(tab, sale, is_side_by_side=True)
+
+    # A century's interest, on loans that are each as large as they can be.
+    sale = full_sale(9, 3)
+    loan = {"name": "Loan", "payoff": 1e9, "good_through": "2000-01-01", "daily_interest": 1e9}
+    sale["home"]["loans"] = [{"id": i, **loan} for i in range(30)]
+    sale["offers"][0]["closing_day"] = "2099-12-15"
+    check_everywhere(tab, sale)
+    tab.call("Emulation.setEmulatedMedia", media="print")
+    check(tab, 720, has_touch=False, is_side_by_side=True)
+    tab.call("Emulation.setEmulatedMedia", media="")
+
+
+def check_fields(tab):
+    most = 999_999_999.99
+    sale = full_sale(9, 3)
+    sale["goal"] = most
+    sale["offers"][0].update(repair_credit=most, closing_help=most, buyer_agent=12.3456)
+    stamps = {"name": "Stamps", "kind": "fee", "basis": {"per_bracket": [1, "thousand"]}}
+    sale["home"]["costs"].append({"id": 3, "minimum": most, "maximum": most, **stamps})
+    check_everywhere(tab, sale)
+    for name in ["Mortgage", "City tax", "Stamps", "Dues"]:
+        tab.show(sale)
+        tab.run(f"document.querySelector('[aria-label=\"Edit {name}\"]').click()")
+        tab.wait_for("!!document.querySelector('dialog') && !document.getAnimations().length")
+        for has_touch in [True, False]:
+            for width in WIDTHS[:8]:
+                check(tab, width, has_touch)
+
+
 with open_site() as tab:
     check_goal_over_a_million(tab)
     check_prices_over_a_million(tab)
+    check_every_size(tab)
+    check_fields(tab)
