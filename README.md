@@ -9,7 +9,7 @@ only been tried in Chromium.
     stet run --watch    # serves the page, and needs Node 22.15 or later
     stet prove          # proves the rules
     stet test           # runs the tests
-    stet test --scripts # also prints the site to PDFs, and needs Python 3.10 or later
+    stet test --scripts # also measures figures and prints PDFs, and needs Python 3.10 or later
     stet release        # writes the site to site/dist
 
 ## Using it
@@ -39,6 +39,10 @@ Undo.
 
 Scrolling never changes the sheet. A finger moves the slider only by dragging sideways, so a tap on
 it does nothing.
+
+From 320 px wide, each dollar figure is whole and on one line with its sign. The sheet's figures
+shrink to fit their columns, down to 12 px, so three offers stay side by side while theirs are under
+$1 million. If larger ones don't fit, each offer gets a line of its own under every item.
 
 ## Closing cost help
 
@@ -173,6 +177,8 @@ decimals, and say nothing of time or memory. The rest is **only tested**:
 - That the choice of **$** or **%** acts on the chosen offer at its latest price, works by keyboard
   and fits a phone, and that the search for a price is prompt when help takes nearly all of it.
 - That a form says which rule it breaks, and keeps what was typed.
+- That every dollar figure can be read whole, in fields too, at 18 widths from 320 to 1,400 px, with
+  touch and without. Only the Liberation fonts were tried.
 - That scrolling changes nothing, by wheel or on an emulated touch screen. No real phone was tried.
 - That **Print** asks the browser to print, and that no word is lost or covered in a printout of one
   to three pages.

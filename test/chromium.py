@@ -31,6 +31,8 @@ class Tab:
             message, self.unread = self.unread.split(b"\0", 1)
             reply = json.loads(message)
             if "id" in reply:
+                if "navigated" in reply.get("error", {}).get("message", ""):
+                    return self.call(method, **params)  # It went to a page that was being replaced.
                 assert "result" in reply, reply
                 return reply["result"]
 

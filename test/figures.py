@@ -44,6 +44,7 @@ MEASURE = r"""(() => {
 
 # Returns what's in each field or list that has too little room for its amount.
 CUT_FIELDS = r"""[...(document.querySelector("dialog") ?? document).querySelectorAll("input, select")]
+  .filter(it => it.checkVisibility())
   .filter(it => it.previousElementSibling?.innerText == "$" || it.selectedOptions?.[0].text.includes("$"))
   .filter(it => {
     if (!it.selectedOptions) return it.scrollWidth > it.clientWidth
@@ -116,6 +117,7 @@ def full_sale(digits, offer_count):
     most = 10**digits - 0.01
     sale = sale_of([most, 0.01, round(most * 0.81, 2)][:offer_count], round(most * 0.6, 2), most)
     part = round(most / 11, 2)
+    sale["offers"][0]["buyer"] = "W" * 30
     sale["offers"][-1].update(repair_credit=part, closing_help=part)
     sale["home"]["loans"][0].update(good_through="2027-07-20", daily_interest=round(most / 1e3, 2))
     bands = {"lower": [{"rate": 0, "limit": most - 1}], "top_rate": 12.3456, "reach": "whole_price"}

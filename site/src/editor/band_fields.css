@@ -13,3 +13,9 @@
 
 /* A field's message goes under the whole band, where it has room. */
 .band > :global(.field-error) { grid-column: 1 / -1; order: 1; }
+
+/* On a phone, a limit needs a line of its own. */
+@media (max-width: 26rem) {
+  .band { grid-template-columns: minmax(0, 1fr) auto; }
+  .band > :global(:nth-child(2 of label)), .rest { grid-column: 1; order: 1; }
+}

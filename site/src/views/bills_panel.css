@@ -17,7 +17,7 @@ h3,
 }
 
 h3 { font-size: 1.05em; }
-p, small { margin: 0; color: var(--muted-foreground); }
+p, small { margin: 0; color: var(--muted-foreground); overflow-wrap: anywhere; }
 
 .strip { display: grid; gap: 0.3rem; }
 .shares { font-size: 0.9em; }

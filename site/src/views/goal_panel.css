@@ -1,28 +1,32 @@
 .choices {
   display: grid;
-  grid-template-columns: 10rem 6.5rem;
+  grid-template-columns: minmax(0, 10rem) 6.5rem;
   align-items: start;
   gap: 0.75rem;
 }
 
 ul {
-  display: grid;
-  grid-template-columns: repeat(auto-fit, minmax(10rem, 1fr));
+  display: flex;
+  flex-wrap: wrap;
   gap: 0.75rem;
   margin: 0;
   padding: 0;
 }
 
+/* A card is never narrower than its figures. */
 li {
-  display: grid;
-  align-content: start;
-  justify-items: start;
+  display: flex;
+  flex: 1 10rem;
+  flex-direction: column;
+  align-items: start;
+  max-width: 100%;
   margin: 0;
   padding: 0.75rem 1rem;
   border-radius: 0.625rem;
   background: var(--desk);
-  overflow-wrap: anywhere;
 }
+
+b { overflow-wrap: anywhere; }
 
 strong {
   font-family: var(--font-heading);

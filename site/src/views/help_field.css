@@ -7,3 +7,7 @@
 }
 
 .segmented button { flex: 1; }
+
+@media (max-width: 23.4rem) {
+  .help { grid-template-columns: minmax(0, 1fr) 6.25rem; column-gap: 0.75rem; }
+}

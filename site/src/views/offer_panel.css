@@ -3,14 +3,17 @@
   padding: 0.5rem 1.125rem 0.75rem;
 }
 
+/* A tab is never narrower than its figure, so this wraps if there's no room for them all. */
 .tab-row {
   display: flex;
+  flex-wrap: wrap;
   align-items: center;
   gap: 0.25rem;
 }
 
 .tab-row :global([role="tablist"]) {
-  flex: 1;
+  flex: auto;
+  flex-wrap: wrap;
   gap: 0;
   min-width: 0;
 }
@@ -19,14 +22,14 @@
   flex: 1;
   flex-direction: column;
   gap: 0;
-  min-width: 0;
+  min-width: min-content;
   height: auto;
   padding: 0.5rem 0.25rem;
 }
 
-.tab-row b,
-.tab-row small {
-  max-width: 100%;
+.tab-row b {
+  contain: inline-size;
+  align-self: stretch;
   overflow: hidden;
   text-overflow: ellipsis;
 }
@@ -54,3 +57,8 @@
 input[type="range"] { width: 100%; margin: 0.5rem 0 0; }
 
 .remove { color: var(--muted-foreground); }
+
+@media (max-width: 23.4rem) {
+  .tab-row small { font-size: 0.75rem; }
+  .terms { grid-template-columns: minmax(0, 1fr); }
+}

@@ -85,21 +85,38 @@ button.label :global(svg) {
   text-decoration: none;
 }
 
-@media screen {
-  .sheet { container: sheet / inline-size; }
+/* A query can't read a variable, but its `em` is the container's font size. So in those below, 1em
+   is how wide a row's figures are together, at a font size of 1rem. */
+.room {
+  container: sheet / inline-size;
+  font-size: calc(var(--offers) * var(--figure-width) * 1rem);
 }
 
-/* The column of the offer that's being edited is tinted. */
-@container sheet (width >= 38rem) {
-  .sheet :global(tr > :last-child) { padding-inline-end: 0.75rem; }
+/* The table takes back the size of the text around it. */
+@property --text-size { syntax: "<length>"; inherits: true; initial-value: 16px; }
+.sheet { --text-size: 1em; }
+.room > :global(*) { font-size: var(--text-size); }
 
-  [data-chosen="0"] :global(tr > :nth-child(2)),
-  [data-chosen="1"] :global(tr > :nth-child(3)),
-  [data-chosen="2"] :global(tr > :nth-child(4)) { background: var(--desk); }
+.sheet :global(:is(.is-price, .is-line, .is-total, .is-later) td + td > span) { white-space: nowrap; }
+
+/* The column of the offer that's being edited is tinted. */
+@media screen {
+  @container sheet (width >= max(38rem, 1.15em + 14rem)) {
+    .sheet :global(tr > :last-child) { padding-inline-end: 0.75rem; }
+
+    [data-chosen="0"] :global(tr > :nth-child(2)),
+    [data-chosen="1"] :global(tr > :nth-child(3)),
+    [data-chosen="2"] :global(tr > :nth-child(4)) { background: var(--desk); }
+  }
+}
+
+@media (max-width: 24rem) {
+  .sheet { padding-inline: 0.5rem; }
+  .sheet :global(tr > *) { box-shadow: none; }
 }
 
 /* With less room, each label goes above its figures, so that three offers still fit side by side. */
-@container sheet (width < 38rem) {
+@container sheet (width < max(38rem, 1.15em + 14rem)) {
   .sheet :global(:is(table, thead, tbody)) { display: block; min-width: 0; }
   .sheet :global(tr) { display: flex; flex-wrap: wrap; height: auto; }
 
@@ -107,14 +124,42 @@ button.label :global(svg) {
     flex: 1;
     min-width: 0;
     height: auto;
-    padding-inline: 0.2rem;
+    padding-inline: 0.125rem;
+    overflow: visible;
     white-space: normal;
   }
 
   .sheet :global(tr > td:first-child) { flex-basis: 100%; padding-bottom: 0; }
-  .sheet :global(td + td) { padding-block: 0 0.5rem; }
+
+  /* The figures shrink to fit their columns. */
+  .sheet .room :global(td + td) {
+    padding-block: 0 0.5rem;
+    font-size: min(1em, (100cqi / var(--offers) - 0.25rem) / var(--figure-width));
+  }
+
   .sheet :global(:is(th:first-child, .is-heading td + td)) { display: none; }
-  .sheet :global(.is-total td + td) { padding-top: 0; border: 0; font-size: 1em; }
+  .sheet :global(.is-total td + td) { border: 0; }
   .sheet :global(tr:not(.is-later) + .is-later td + td) { border: 0; }
   .sheet :global(td:first-child small) { display: inline; margin-inline-start: 0.4rem; }
+}
+
+/* If that would take them under 0.75rem, each has a line of its own, after its offer's name. */
+@container sheet (width < calc(0.75em + 0.75rem)) {
+  .sheet :global(thead) { display: none; }
+
+  .sheet .room :global(td + td) {
+    flex-basis: 100%;
+    padding-bottom: 0.2rem;
+    font-size: min(1em, 100cqi / var(--figure-width));
+  }
+
+  .sheet :global(td + td::before) {
+    content: attr(data-label);
+    float: left;
+    padding-inline: 0.75rem;
+    color: var(--muted-foreground);
+    font-weight: 400;
+    text-align: start;
+    overflow-wrap: anywhere;
+  }
 }

@@ -30,7 +30,12 @@ pub view SheetTable() {
   live one_page = data_table.Query { page_size: @rows.size }
   live table = data_table.table(@rows, row => row.id, @columns, @one_page)
 
-  <section class="panel sheet" data-chosen={@chosen_position}>
+  <section
+    class="panel sheet"
+    data-chosen={@chosen_position}
+    style.--offers={desk.offers.size}
+    style.--figure-width={figure_width(@rows)}
+  >
     <header>
       <hgroup>
         <h2>"The proceeds sheet"</h2>
@@ -39,18 +44,20 @@ pub view SheetTable() {
         </p>
       </hgroup>
     </header>
-    <data_table.Table table={@table} label="Proceeds sheet" cards={false}>
-      view row(index, row) {
-        <data_table.TableRow
-          table={@table}
-          index={index}
-          row={row}
-          cell={SheetCell}
-          class="is-{row.record.style.name}"
-          class.screen-only={not row.record.is_printed}
-        />
-      }
-    </data_table.Table>
+    <div class="room">
+      <data_table.Table table={@table} label="Proceeds sheet" cards={false}>
+        view row(index, row) {
+          <data_table.TableRow
+            table={@table}
+            index={index}
+            row={row}
+            cell={SheetCell}
+            class="is-{row.record.style.name}"
+            class.screen-only={not row.record.is_printed}
+          />
+        }
+      </data_table.Table>
+    </div>
   </section>
 }
 
@@ -79,6 +86,16 @@ view SheetCell(row: Row, field: Text) {
   }
   if not cell.note.is_empty() { " " <small>{cell.note}</small> }
   <Warning sentences={cell.warnings}/>
+}
+
+// The ems that each offer's column needs for the widest figure in any of them.
+fn figure_width(rows: [Row]) -> F64 {
+  var width = 0.0
+  for row in rows {
+    for cell in row.cells[1..] { width = max(width, figures.widest(cell.text)) }
+  }
+
+  width
 }
 
 fn sheet_rows(home: Home, offers: [Offer]) -> List<Row> {

@@ -29,10 +29,12 @@ polygon[data-part] { fill: var(--part); }
 
 .figures { display: grid; flex: 1; gap: 0.5rem; min-width: 0; }
 
+h2 { container-type: inline-size; }
+
 strong {
   display: block;
   color: var(--gain);
-  font-size: clamp(2.2rem, 5vw, 3.6rem);
+  font-size: min(clamp(2.2rem, 5vw, 3.6rem), 100cqi / var(--figure-width));
   letter-spacing: -0.02em;
   line-height: 1.1;
 }
@@ -43,8 +45,9 @@ dl { display: block; margin: 0; }
 
 dl > div {
   display: flex;
+  flex-wrap: wrap;
   align-items: center;
-  gap: 0.6rem;
+  gap: 0 0.6rem;
   padding-block: 0.2rem;
   border-top: 1px solid var(--border);
 }
@@ -59,12 +62,14 @@ dl > div::before {
 }
 
 dt { flex: 1; color: inherit; }
-dd { margin: 0; white-space: nowrap; }
+dd { margin: 0 0 0 auto; white-space: nowrap; }
 
 @media screen and (max-width: 36rem) {
-  .summary { display: grid; grid-template-columns: 6rem minmax(0, 1fr); gap: 0.75rem; }
-  svg { width: 100%; }
+  .summary { flex-wrap: wrap; gap: 0.75rem; }
+  svg { width: 6rem; }
   .figures { display: contents; }
-  h2 { font-size: 1.15rem; overflow-wrap: anywhere; }
-  p, dl { grid-column: 1 / -1; }
+  .figures > :global(*) { flex: 1 100%; }
+
+  /* A long figure goes under the house, where it needn't shrink so far. */
+  .figures > h2 { flex-basis: calc(var(--figure-width) * 1.25rem); font-size: 1.15rem; }
 }

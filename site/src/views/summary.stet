@@ -15,6 +15,7 @@ pub view Summary(home: Home, offer: Offer) {
   <section
     class="panel summary screen-only"
     class.short={@kept < 0}
+    style.--figure-width={figures.widest(dollars(@kept.abs()))}
     aria-label="Where the price goes"
   >
     <House subtotals={@subtotals} kept={@kept}/>
