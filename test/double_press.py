@@ -1,0 +1,143 @@
+#!/usr/bin/env python3
+"""Checks that a double click or tap on whatever closes something does just what a single one does.
+
+It's a script since it moves each kind of control behind each button, and sets each press's time.
+"""
+import json
+import time
+
+from chromium import open_site
+
+LOAN = {"id": 1, "name": "Mortgage", "payoff": 300_000, "good_through": "2027-07-15"}
+SALE = {
+    "home": {"loans": [{**LOAN, "daily_interest": 0}]},
+    "offers": [{"id": 1, "price": 525_000, "closing_day": "2027-07-15"}],
+}
+
+# Each button that closes something comes after those that bring it up.
+CLOSERS = [
+    ["New", "New"],
+    ["New", "Blank sheet"],
+    ["New", "Blank sheet", "Keep mine"],
+    ["New", "Example sale", "Open it"],
+    ["Edit Mortgage", "Save"],
+    ["Edit Mortgage", "Cancel"],
+    ["Edit Mortgage", "Remove"],
+    ["Edit Mortgage", "Remove", "Undo that"],
+    ["Edit Mortgage", "Remove", "Dismiss"],
+]
+SLIDER = "[type=range]"
+CONTROLS = [SLIDER, ".price .input input", ".goal select", "#day-9"]
+
+STATE = """[
+  localStorage.sale,
+  document.querySelector("[aria-label=Undo]").disabled,
+  document.activeElement.matches("input, select, .day") && document.activeElement.ariaLabel,
+  [...document.querySelectorAll(":open, [role=menu], .toast")].map(it => it.innerText),
+  `${getSelection()}`,
+]"""
+
+
+def button(name):
+    return f"""[...document.querySelectorAll("button")]
+      .find(it => (it.ariaLabel ?? it.innerText) == {json.dumps(name)})"""
+
+
+def settle(tab):
+    drawn = "new Promise(done => requestAnimationFrame(() => requestAnimationFrame(done)))"
+    tab.call("Runtime.evaluate", expression=drawn, awaitPromise=True)
+    tab.run("document.getAnimations().forEach(it => it.finish())")
+
+
+def place_of(tab, element):
+    """Returns a point that's well to the left of its middle, where a slider's handle isn't."""
+    box = tab.run(f"{element}.getBoundingClientRect().toJSON()")
+    return box["x"] + box["width"] / 4, box["y"] + box["height"] / 2
+
+
+def press(tab, x, y, by_touch, at, count=1):
+    for is_down in [True, False]:
+        if by_touch:
+            kind, points = ("touchStart", [{"x": x, "y": y}]) if is_down else ("touchEnd", [])
+            tab.call("Input.dispatchTouchEvent", type=kind, touchPoints=points, timestamp=at)
+        else:
+            mouse = {"x": x, "y": y, "button": "left", "clickCount": count, "timestamp": at}
+            kind = "mousePressed" if is_down else "mouseReleased"
+            tab.call("Input.dispatchMouseEvent", type=kind, **mouse)
+    settle(tab)
+
+
+def bring_up(tab, steps, behind):
+    """Returns a point on the last step's button, which then has that control behind it."""
+    tab.show(SALE)
+    tab.run("document.querySelector('.page').style.overflow = 'clip'")
+    for name in steps[:-1]:
+        tab.run(f"{button(name)}.click()")
+        settle(tab)
+    x, y = place_of(tab, button(steps[-1]))
+    if steps[-1] != "New":
+        left, top = place_of(tab, f"document.querySelector('{behind}')")
+        tab.run(f"document.querySelector('main').style.translate = '{x - left}px {y - top}px'")
+    settle(tab)
+    return x, y
+
+
+def state_after(tab, steps, behind, by_touch, gaps):
+    x, y = bring_up(tab, steps, behind)
+    start = time.time() - 2
+    for i, gap in enumerate([0, *gaps]):
+        # A finger never lands in quite the same place twice.
+        press(tab, x + i * (6 if by_touch else 1), y, by_touch, start + gap, count=i + 1)
+    return tab.run(STATE)
+
+
+def check_closers(tab, by_touch):
+    tab.call("Emulation.setTouchEmulationEnabled", enabled=by_touch)
+    for steps in CLOSERS:
+        single = state_after(tab, steps, SLIDER, by_touch, gaps=[])
+        assert steps[-1] == "New" or tab.run(f"!{button(steps[-1])}"), f"{steps[-1]} closed nothing"
+        for behind in CONTROLS:
+            double = state_after(tab, steps, behind, by_touch, gaps=[0.15])
+            assert double == single, f"{steps[-1]} over {behind}, {by_touch=}: {double} != {single}"
+
+
+def check_slow_and_separate_clicks(tab):
+    steps = ["New", "Blank sheet", "Keep mine"]
+    single = state_after(tab, steps, SLIDER, False, gaps=[])
+
+    # A person can set their computer to count slower clicks as double.
+    for gaps in [[0.8], [0.15, 0.3], [0.4, 0.8]]:
+        assert state_after(tab, steps, SLIDER, False, gaps) == single, gaps
+
+    for distance, gap in [(0, 1), (100, 0.15)]:
+        x, y = bring_up(tab, steps, SLIDER)
+        start = time.time() - 2
+        press(tab, x, y, False, start)
+        press(tab, x + distance, y, False, start + gap)
+        assert tab.run(STATE)[0] != single[0], f"a click {distance} px and {gap} s away did nothing"
+
+
+def check_browser_menu(tab):
+    """The page sees no click in a select's own menu. A key that's never let go stands in for one."""
+    for is_by_key in [False, True]:
+        tab.show(SALE)
+        press(tab, *place_of(tab, "document.querySelector('.goal select')"), False, time.time())
+        tab.wait_for("!!document.querySelector(':open')")
+        slider = place_of(tab, f"document.querySelector('{SLIDER}')")
+        start = time.time()
+        for key, code in [("ArrowDown", 40), ("Enter", 13)]:
+            for kind in ["rawKeyDown", "keyUp"] if is_by_key else ["rawKeyDown"]:
+                tab.call("Input.dispatchKeyEvent", type=kind, key=key, windowsVirtualKeyCode=code)
+        tab.wait_for("localStorage.sale.includes('thousand') && !document.querySelector(':open')")
+        saved = tab.run("localStorage.sale")
+        press(tab, *slider, False, start + 0.15)
+        assert (tab.run("localStorage.sale") != saved) == is_by_key, f"{is_by_key=}"
+
+
+with open_site() as tab:
+    screen = {"width": 1200, "height": 1000, "deviceScaleFactor": 1, "mobile": False}
+    tab.call("Emulation.setDeviceMetricsOverride", **screen)
+    check_closers(tab, by_touch=True)
+    check_closers(tab, by_touch=False)
+    check_slow_and_separate_clicks(tab)
+    check_browser_menu(tab)
