@@ -86,10 +86,10 @@ button.label :global(svg) {
 }
 
 /* A query can't read a variable, but its `em` is the container's font size. So in those below, 1em
-   is how wide a row's figures are together, at a font size of 1rem. */
+   is how wide a row's figures and their gaps are, at a font size of 1rem. */
 .room {
   container: sheet / inline-size;
-  font-size: calc(var(--offers) * var(--figure-width) * 1rem);
+  font-size: calc(var(--offers) * (var(--figure-width) + 1 / 3) * 1rem);
 }
 
 /* The table takes back the size of the text around it. */
@@ -101,7 +101,7 @@ button.label :global(svg) {
 
 /* The column of the offer that's being edited is tinted. */
 @media screen {
-  @container sheet (width >= max(38rem, 1.15em + 14rem)) {
+  @container sheet (width >= 38rem) and (width >= 1.76em) {
     .sheet :global(tr > :last-child) { padding-inline-end: 0.75rem; }
 
     [data-chosen="0"] :global(tr > :nth-child(2)),
@@ -116,7 +116,7 @@ button.label :global(svg) {
 }
 
 /* With less room, each label goes above its figures, so that three offers still fit side by side. */
-@container sheet (width < max(38rem, 1.15em + 14rem)) {
+@container sheet (width < 38rem) or (width < 1.76em) {
   .sheet :global(:is(table, thead, tbody)) { display: block; min-width: 0; }
   .sheet :global(tr) { display: flex; flex-wrap: wrap; height: auto; }
 
@@ -144,7 +144,7 @@ button.label :global(svg) {
 }
 
 /* If that would take them under 0.75rem, each has a line of its own, after its offer's name. */
-@container sheet (width < calc(0.75em + 0.75rem)) {
+@container sheet (width < 0.75em) {
   .sheet :global(thead) { display: none; }
 
   .sheet .room :global(td + td) {
