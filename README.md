@@ -9,7 +9,7 @@ only been tried in Chromium.
     stet run --watch    # serves the page, and needs Node 22.15 or later
     stet prove          # proves the rules
     stet test           # runs the tests
-    stet test --scripts # also measures figures and prints PDFs, and needs Python 3.10 or later
+    stet test --scripts # also tries the built site in Chromium, and needs Python 3.10 or later
     stet release        # writes the site to site/dist
 
 ## Using it
@@ -38,7 +38,9 @@ While a field can't be read, the sheet keeps its earlier figure. Each finished e
 Undo.
 
 Scrolling never changes the sheet. A finger moves the slider only by dragging sideways, so a tap on
-it does nothing.
+it does nothing. A double click or tap on anything that closes a question, a form, a menu or a toast
+does just what a single one does. The second press is dropped if it's in the same place, and comes
+within half a second or the device counts it as a double.
 
 From 320 px wide, each dollar figure is whole and on one line with its sign. The sheet's figures
 shrink to fit their columns, down to 12 px, so three offers stay side by side while theirs are under
@@ -179,7 +181,9 @@ decimals, and say nothing of time or memory. The rest is **only tested**:
 - That a form says which rule it breaks, and keeps what was typed.
 - That every dollar figure can be read whole, in fields too, at 18 widths from 320 to 1,400 px, with
   touch and without. Only the Liberation fonts were tried.
-- That scrolling changes nothing, by wheel or on an emulated touch screen. No real phone was tried.
+- That scrolling changes nothing, and nor does the second press of a double that closes something.
+  The touch screen was emulated, and a key stood in for a click in a select's own menu. No real phone
+  was tried, and nor was a date's own menu.
 - That **Print** asks the browser to print, and that no word is lost or covered in a printout of one
   to three pages.
 
@@ -214,6 +218,7 @@ decimals, and say nothing of time or memory. The rest is **only tested**:
 | rules/ | The arithmetic and its claims, with no vars or views |
 | rules/proofs/ | Lemmas that those claims rest on |
 | desk.stet, sharing.stet | The saved sale, Undo and links |
+| double_press.stet | Dropping the rest of a double click that has closed something |
 | views/, editor/ | The panels, and the dialogs |
 | figures.stet, words.stet, house.stet | Number formats, wording, and the house's geometry |
 

@@ -4,7 +4,6 @@
 It's a script since it moves each kind of control behind each button, and sets each press's time.
 """
 import json
-import time
 
 from chromium import open_site
 
@@ -55,13 +54,15 @@ def place_of(tab, element):
     return box["x"] + box["width"] / 4, box["y"] + box["height"] / 2
 
 
-def press(tab, x, y, by_touch, at, count=1):
+def press(tab, x, y, by_touch=False, after=0, count=1):
+    """The page's clock moves only by `after` seconds, so that a slow machine can't part two presses."""
+    tab.run(f"{{ const now = performance.now() + {after * 1000}; performance.now = () => now }}")
     for is_down in [True, False]:
         if by_touch:
             kind, points = ("touchStart", [{"x": x, "y": y}]) if is_down else ("touchEnd", [])
-            tab.call("Input.dispatchTouchEvent", type=kind, touchPoints=points, timestamp=at)
+            tab.call("Input.dispatchTouchEvent", type=kind, touchPoints=points)
         else:
-            mouse = {"x": x, "y": y, "button": "left", "clickCount": count, "timestamp": at}
+            mouse = {"x": x, "y": y, "button": "left", "clickCount": count}
             kind = "mousePressed" if is_down else "mouseReleased"
             tab.call("Input.dispatchMouseEvent", type=kind, **mouse)
     settle(tab)
@@ -84,10 +85,9 @@ def bring_up(tab, steps, behind):
 
 def state_after(tab, steps, behind, by_touch, gaps):
     x, y = bring_up(tab, steps, behind)
-    start = time.time() - 2
     for i, gap in enumerate([0, *gaps]):
         # A finger never lands in quite the same place twice.
-        press(tab, x + i * (6 if by_touch else 1), y, by_touch, start + gap, count=i + 1)
+        press(tab, x + i * (6 if by_touch else 1), y, by_touch, after=gap, count=i + 1)
     return tab.run(STATE)
 
 
@@ -106,31 +106,30 @@ def check_slow_and_separate_clicks(tab):
     single = state_after(tab, steps, SLIDER, False, gaps=[])
 
     # A person can set their computer to count slower clicks as double.
-    for gaps in [[0.8], [0.15, 0.3], [0.4, 0.8]]:
+    for gaps in [[0.8], [0.15, 0.15], [0.8, 0.8]]:
         assert state_after(tab, steps, SLIDER, False, gaps) == single, gaps
 
-    for distance, gap in [(0, 1), (100, 0.15)]:
+    # Without that count, a second click is dropped only if it's both near and soon.
+    for distance, gap, is_dropped in [(6, 0.15, True), (0, 1, False), (100, 0.15, False)]:
         x, y = bring_up(tab, steps, SLIDER)
-        start = time.time() - 2
-        press(tab, x, y, False, start)
-        press(tab, x + distance, y, False, start + gap)
-        assert tab.run(STATE)[0] != single[0], f"a click {distance} px and {gap} s away did nothing"
+        press(tab, x, y)
+        press(tab, x + distance, y, after=gap)
+        assert (tab.run(STATE)[0] == single[0]) == is_dropped, f"{distance} px and {gap} s away"
 
 
 def check_browser_menu(tab):
     """The page sees no click in a select's own menu. A key that's never let go stands in for one."""
     for is_by_key in [False, True]:
         tab.show(SALE)
-        press(tab, *place_of(tab, "document.querySelector('.goal select')"), False, time.time())
+        press(tab, *place_of(tab, "document.querySelector('.goal select')"))
         tab.wait_for("!!document.querySelector(':open')")
         slider = place_of(tab, f"document.querySelector('{SLIDER}')")
-        start = time.time()
         for key, code in [("ArrowDown", 40), ("Enter", 13)]:
             for kind in ["rawKeyDown", "keyUp"] if is_by_key else ["rawKeyDown"]:
                 tab.call("Input.dispatchKeyEvent", type=kind, key=key, windowsVirtualKeyCode=code)
         tab.wait_for("localStorage.sale.includes('thousand') && !document.querySelector(':open')")
         saved = tab.run("localStorage.sale")
-        press(tab, *slider, False, start + 0.15)
+        press(tab, *slider, after=0.15)
         assert (tab.run("localStorage.sale") != saved) == is_by_key, f"{is_by_key=}"
 
 

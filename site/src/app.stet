@@ -1,6 +1,7 @@
 // A home seller's proceeds sheet.
 import widgets/toasts
 import ./desk
+import ./double_press
 import ./editor/editor { Editor }
 import ./views/bills_panel { BillsPanel }
 import ./views/goal_panel { GoalPanel }
@@ -11,7 +12,12 @@ import ./views/sheet_table { SheetTable }
 import ./views/summary { Summary }
 
 view Page() {
-  <div class="page" on.focusout={desk.end_step()} on.keydown.enter={desk.end_step()}>
+  <div
+    class="page"
+    on.mount={double_press.listen()}
+    on.focusout={desk.end_step()}
+    on.keydown.enter={desk.end_step()}
+  >
     <Masthead/>
     if desk.is_unreadable {
       <p class="alert warning" role="alert">
