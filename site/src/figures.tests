@@ -37,3 +37,28 @@ test "three digits are read only after a comma that has thousands before it" (
   cents = TypedAmount.read("{thousands},{rest.zero_pad(3)}")?.amount.units
   expect cents == if thousands > 0 { some(100 * (1000 * thousands + rest)) } else { none }
 }
+
+type WholeDollars = Int where 0 <= it <= 999_999_999
+
+// Bit n of `marks` puts a comma before the last n digits.
+test "an amount with commas is read just when they're where the page would write them" (
+  whole: WholeDollars,
+  marks: u16,
+  has_cents: Bool,
+) {
+  (plain, cents) = ("{whole}", if has_cents { ".50" } else { "" })
+
+  // Few drawn marks are nearly right, so also try the right ones with each slip.
+  for bits in [Int(marks)] + List.filled_by(10, slip => 0b1_001_000 ^ (1 << slip)) {
+    var typed = ""
+    for i, digit in plain.bytes {
+      if i > 0 and (bits >> (plain.size - i)) & 1 == 1 { typed.add(",") }
+      typed.push(digit)
+    }
+
+    if bits & 1 == 1 { typed.add(",") }
+    is_sound = typed == plain or typed == whole.with_commas()
+    amount = TypedAmount.read(typed + cents)?.amount
+    expect amount == if is_sound { Usd.read(plain + cents) } else { none }
+  }
+}

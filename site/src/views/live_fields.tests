@@ -11,7 +11,7 @@ test "while any field can't be read, the sheet that's drawn and saved is as it w
   for field in [
     "Sale price", "Buyer's agent", "Repair credit", "Closing cost help", "Seller's goal",
   ] {
-    for text in ["45k", "2,5", "1.2.3", "7 500", "-4", "99999999999"] {
+    for text in ["45k", "2,5", "1.2.3", "7 500", "-4", "99999999999", "4100,000"] {
       tab.type(field, text)
       expect tab.value(field) == text and tab.stored(:local, "sale") == saved
       expect tab.texts(css(".sheet tr, .goal li")) == drawn
