@@ -190,6 +190,8 @@ decimals, and say nothing of time or memory. The rest is **only tested**:
 ## What it assumes
 
 - Amounts are US dollars and cents, up to a billion each, so "268.450" is refused as a likely slip.
+  So are "12,50" and "4100,000": with commas, there are one to three digits before the first, and
+  three after each.
 - Dates run from 2000 to 2099. If the device's clock is outside those years, the dates that the page
   suggests are at the nearer end.
 - Bills are divided by real calendar days, and not by 30-day months. The seller's part is rounded

@@ -65,11 +65,12 @@ pub fn percentage(percent: Percent) -> Text { "{TypedPercent { percent }}%" }
 
 fn is_plain_number(text: Str) -> Bool { text.bytes.all(byte => byte is '0'..='9' | '.') }
 
-// Someone who types "12,50" may mean 12.50, and by "12.500" they may mean 12,500. So a comma can
-// only stand between thousands, and a point only before cents.
+// By "12,50" someone may mean 12.50, by "12.500" 12,500, and by "4100,000" 410,000. So an amount
+// has a comma between each of its thousands or none at all, and a point only before cents.
 fn has_sound_marks(number: Str) -> Bool {
   (whole, fraction) = number.cut('.')
   if fraction is some(cents) and (cents.size > 2 or cents.has(',')) { return false }
   if not whole.has(',') { return true }
-  whole[0] is '1'..='9' and whole.split(',').list()[1..].all(group => group.size == 3)
+  groups = whole.split(',').list()
+  whole[0] is '1'..='9' and groups[0].size <= 3 and groups[1..].all(group => group.size == 3)
 }
