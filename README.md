@@ -26,16 +26,18 @@ It opens on a made-up sale. Change that, or choose **New**, then **Blank sheet**
 The browser saves one sheet, and the page asks before **New** or a link replaces it. One that's been
 replaced is gone after a reload, and one that can't be read is set aside in storage, where the page
 offers no way to it. To keep several, keep their links. A link has no checksum, so one that's cut
-short is refused, but one with a changed character can open with a changed figure.
+short is refused, but one with a changed character can open with a changed figure. A link leaves the
+address bar as soon as it's read, so a reload while the page asks about it drops the shared sheet.
 
 Every tab shows the same sheet, and a change in one clears Undo in the others. A form's **Save** and
-**Remove** act only if its line is still on the sheet, just as it was when the form opened. Otherwise
-the form says why and keeps what was typed, and the sheet and Undo are left alone. A form for a new
-line has no line to check, so it adds to whichever sheet is showing, even one that has replaced its
-own.
+**Remove** act only if its line is still on the sheet, just as it was when the form opened.
+Otherwise the form says why and keeps what was typed, and the sheet and Undo are left alone. A form
+for a new line has no line to check, so it adds to whichever sheet is showing, even one that has
+replaced its own.
 
 While a field can't be read, the sheet keeps its earlier figure. Each finished entry is one step of
-Undo.
+Undo, but moves of the slider that follow one another are one step together. An entry that's put
+back, such as "2k", can still clear Redo.
 
 Scrolling never changes the sheet. A finger moves the slider only by dragging sideways, so a tap on
 it does nothing. A double click or tap on anything that closes a question, a form, a menu or a toast
@@ -75,7 +77,8 @@ $1 million. If larger ones don't fit, each offer gets a line of its own under ev
 - A suggested price warns of each jump at or above it where one cent more misses the goal, and gives
   the next price in the step that meets it, if there's one up to $1 billion.
 - No price is suggested if commissions and fees count as over 90% of $1 billion. There, a charge by
-  bands counts at its highest rate on the whole price. Minimums count, and maximums don't.
+  bands counts at its highest rate on the whole price. Minimums count, and maximums don't. So one
+  steep band, however narrow, stops every suggestion.
 - A negative total is noted "the seller has to bring this", and a heading with no lines isn't
   printed.
 
@@ -151,9 +154,9 @@ sheet with up to 2,000 of them is in range.
 **Editing**
 
 - Saving or removing a loan, a charge or a bill changes no other, and never lists one twice.
-- Saving or removing a line that has changed or gone since it was seen leaves the sheet as it is, and
-  the refusal says which. Nothing else on the sheet stops either, unless saving would take it out of
-  range. That a form passes on the line as it showed it is only tested.
+- Saving or removing a line that has changed or gone since it was seen leaves the sheet as it is,
+  and the refusal says which. Nothing else on the sheet stops either, unless saving would take it
+  out of range. That a form passes on the line as it showed it is only tested.
 - Adding or removing an offer changes no other, and one can be added unless there are three.
 - Changing one offer's help, or any of its other terms, changes no other offer and none of the
   shared lines, so it can't change what another offer leaves. That the change itself is made is only
@@ -182,8 +185,8 @@ decimals, and say nothing of time or memory. The rest is **only tested**:
 - That every dollar figure can be read whole, in fields too, at 18 widths from 320 to 1,400 px, with
   touch and without. Only the Liberation fonts were tried.
 - That scrolling changes nothing, and nor does the second press of a double that closes something.
-  The touch screen was emulated, and a key stood in for a click in a select's own menu. No real phone
-  was tried, and nor was a date's own menu.
+  The touch screen was emulated, and a key stood in for a click in a select's own menu. No real
+  phone was tried, and nor was a date's own menu.
 - That **Print** asks the browser to print, and that no word is lost or covered in a printout of one
   to three pages.
 
@@ -198,6 +201,9 @@ decimals, and say nothing of time or memory. The rest is **only tested**:
   to the nearest cent, with half a cent going up, and the buyer has the rest.
 - The buyer has the closing day, unless you give it to the seller.
 - A repeating bill is carried forward to the closing at the same amount.
+- **A bill that comes once isn't carried past its last day, and gets no warning.** A new bill's form
+  starts on "Once". If last year's tax is entered that way, the seller's days of this year are left
+  out, so enter it as a bill that comes every year.
 - A bill is never carried backward, since the page can't know an earlier one's amount, or whether
   it's paid. If the buyer has a day before a repeating bill starts, the offer's summary and its
   suggested price warn, as in "Not counted: any Property tax before Jul 1, 2027." Otherwise there's

@@ -1,5 +1,8 @@
 # Reviews
 
+Bugs 1 to 5 below have been fixed, and question 4 with them. The owner has settled the other
+questions as the page works, and README.md gives those limits.
+
 ## 2027-01-08, of commit 8a058b4
 
 Tried on the built page in Chromium, with real keys and clicks:
