@@ -9,7 +9,7 @@ const soon = 500ms
 const mouse_reach = 10.0
 const finger_reach = 40.0
 
-// `shown` has what was pressed, and each dialog and menu that was open then.
+// `shown` has each dialog and menu that was open then, and any toast that was pressed.
 data Press {
   place: browser.PointerEvent?,
   time: MonotonicTime,
@@ -37,7 +37,7 @@ fn begin(event: browser.PointerEvent) {
   @closer = if @latest?.has_closed() == true { @latest } else { none }
   @is_dropping = false
   var shown = document.query_selector_all("dialog[open], [role=menu]")
-  if event.target_element is some(pressed) { shown.push(pressed) }
+  if event.target_element?.closest(".toast") is some(toast) { shown.push(toast) }
   @latest = Press { place: event, time: Clock.monotonic(), shown }
   if @closer is some(closer) and Clock.monotonic() - closer.time < soon { drop_if_near(event) }
 }
