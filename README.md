@@ -154,9 +154,9 @@ sheet with up to 2,000 of them is in range.
 **Editing**
 
 - Saving or removing a loan, a charge or a bill changes no other, and never lists one twice.
-- Saving or removing a line that has changed or gone since it was seen leaves the sheet as it is,
-  and the refusal says which. Nothing else on the sheet stops either, unless saving would take it
-  out of range. That a form passes on the line as it showed it is only tested.
+- Saving or removing a line that has changed or gone since it was seen leaves the sheet as it is. On
+  a sheet of under 2,000 lines, nothing else stops either. That a form passes on the line as it
+  showed it, and gives the right reason, is only tested.
 - Adding or removing an offer changes no other, and one can be added unless there are three.
 - Changing one offer's help, or any of its other terms, changes no other offer and none of the
   shared lines, so it can't change what another offer leaves. That the change itself is made is only
