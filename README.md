@@ -40,9 +40,12 @@ Undo, but moves of the slider that follow one another are one step together. An 
 back, such as "2k", can still clear Redo.
 
 Scrolling never changes the sheet. A finger moves the slider only by dragging sideways, so a tap on
-it does nothing. A double click or tap on anything that closes a question, a form, a menu or a toast
-does just what a single one does. The second press is dropped if it's in the same place, and comes
-within half a second or the device counts it as a double.
+it does nothing. A swipe that starts sideways on the slider counts as a drag, so it moves the price
+and doesn't scroll. Undo takes that back.
+
+A double click or tap on anything that closes a question, a form, a menu or a toast does just what a
+single one does. The second press is dropped if it's in the same place, and comes within half a
+second or the device counts it as a double.
 
 From 320 px wide, each dollar figure is whole and on one line with its sign. The sheet's figures
 shrink to fit their columns, down to 12 px, so three offers stay side by side while theirs are under
