@@ -1,5 +1,6 @@
-import test_tabs { open_tab }
-import ./reading { kept }
+import test_tabs { css, open_tab }
+import ./reading { kept, link_to, open_with }
+import ./rules/helpers { plain_sale }
 
 with test_tabs
 
@@ -32,6 +33,13 @@ test "a link asks before it replaces someone's work" {
   seller.visit(link)
   seller.click("Open it")
   expect kept(seller) == "$242,471.47"
+}
+
+test "a link to the very sheet that's saved just leaves the address bar" {
+  tab = open_with(plain_sale())
+  tab.visit(link_to(plain_sale()))
+  expect tab.count(css("dialog, .toast")) == 0 and tab.is_disabled("Undo")
+  expect tab.address() == "/" and kept(tab) == "$198,750.00"
 }
 
 test "a link that's cut short is refused" {

@@ -1,5 +1,6 @@
 import test_tabs { css, open_tab }
-import ../reading { kept, sheet_row }
+import ../reading { kept, open_with, sheet_row }
+import ../rules/helpers { plain_sale }
 
 with test_tabs
 
@@ -21,6 +22,24 @@ test "a bill that comes once credits the buyer until it's marked as paid" {
   tab.click("Save")
   expect sheet_row(tab, "Water")
     == ["+$50.00 buyer owes 5 days", "—", "+$190.00 buyer owes 19 days"]
+}
+
+test "last year's tax is carried to the closing only if it comes every year" {
+  tab = open_with(plain_sale())
+  tab.click("Add a bill")
+  tab.type("Name", "Property tax")
+  tab.type("Amount of one bill", "3,650")
+  tab.type("First day it covers", "2026-01-01")
+  tab.type("Last day it covers", "2026-12-31")
+  tab.click("Save")
+  expect sheet_row(tab, "Property tax")[0] == "−$3,650.00 seller owes 365 days"
+  expect kept(tab) == "$195,100.00" and tab.count(css(".warning")) == 0
+
+  tab.click("Edit Property tax")
+  tab.type("It comes", "Every year")
+  tab.click("Save")
+  expect sheet_row(tab, "Property tax")[0] == "−$5,600.00 seller owes 560 days"
+  expect kept(tab) == "$193,150.00"
 }
 
 test "a seller who keeps paying the dues is still owed at a late closing" {

@@ -160,6 +160,52 @@ test "a form doesn't bring back a loan that another tab has removed" {
   expect refusal(first, each("Save", "Remove")) == [gone] and kept(first) == "$498,750.00"
 }
 
+test "a mistake in a form is named until anything in it is changed" {
+  tab = open_with(plain_sale())
+  tab.click("Edit Listing agent")
+  tab.type("Minimum", "9,000")
+  tab.type("Maximum", "8,000")
+  expect refusal(tab, "Save") == ["The minimum can't be more than the maximum."]
+  tab.type("Name", "Broker")
+  expect tab.count(css(".editor .alert")) == 0
+  tab.click("Cancel")
+
+  tab.click("Add a bill")
+  tab.type("Name", "Water")
+  tab.type("Amount of one bill", "200")
+  tab.type("First day it covers", "2027-07-02")
+  tab.type("Last day it covers", "2027-07-01")
+  expect refusal(tab, "Save") == ["The last day can't come before the first."]
+  tab.type("Name", "Sewer")
+  expect tab.count(css(".editor .alert")) == 0
+}
+
+test "the sheet's refusal stays while its form is changed, and goes with that form" {
+  (first, second) = (open_mortgage(), open_tab("/"))
+  second.click("Edit Mortgage")
+  second.click("Remove")
+  expect refusal(first, "Save") == [gone]
+  first.type("Name", "First mortgage")
+  expect first.texts(css(".editor .alert")) == [gone]
+  first.click("Cancel")
+  first.click("Edit Listing agent")
+  expect first.is_visible(role(:dialog)) and first.count(css(".editor .alert")) == 0
+}
+
+test "a form can show both a mistake and a refusal, and the next form shows neither" {
+  (first, second) = (open_with(plain_sale()), open_tab("/"))
+  first.click("Edit Listing agent")
+  first.type("Minimum", "9,000")
+  first.type("Maximum", "8,000")
+  first.click("Save")
+  second.click("Edit Listing agent")
+  second.click("Remove")
+  expect refusal(first, "Remove") == [gone, "The minimum can't be more than the maximum."]
+  first.click("Cancel")
+  first.click("Add a commission")
+  expect first.is_visible(role(:dialog)) and first.count(css(".editor .alert")) == 0
+}
+
 test "a form is refused once its own tab has opened a sheet without its loan" {
   var other = plain_sale()
   other.home.loans.clear()

@@ -2,7 +2,7 @@ import test_tabs { css, open_tab }
 import ../reading { kept, open_with, sheet_row }
 import ../rules/bills { Cycle, Payment }
 import ../rules/days { Party }
-import ../rules/helpers { day, small_home }
+import ../rules/helpers { day, plain_sale, small_home }
 import ../rules/proceeds { Home, Offer }
 import ../rules/sale { Sale }
 
@@ -55,6 +55,26 @@ test "a closing that's far off, or before a bill starts, is explained" {
     "HOA dues The buyer owes the seller $540.00",
     "The closing comes before this bill starts. Any earlier bill isn't counted.",
   ]
+}
+
+test "four bills each get a strip, and of five the middle three are summed up" {
+  tab = open_with(plain_sale())
+  tab.click("Add a bill")
+  tab.type("Name", "Dues")
+  tab.type("Amount of one bill", "310")
+  tab.type("It comes", "Every month")
+  tab.type("First day it covers", "2027-04-01")
+  tab.click("Save")
+  expect sheet_row(tab, "Dues")[0] == "−$1,070.00 seller owes 105 days"
+  expect tab.count(css(".strip")) == 4 and tab.count(css("article p")) == 0
+
+  tab.click("Edit Dues")
+  tab.type("First day it covers", "2027-03-01")
+  tab.click("Save")
+  expect sheet_row(tab, "Dues")[0] == "−$1,380.00 seller owes 136 days"
+  expect tab.count(css(".strip")) == 2
+  expect tab.texts(css(".strip + p:has(+ .strip)"))
+    == ["The next 3 bills are all the seller's. The seller owes the buyer $930.00 for those."]
 }
 
 test "a bill that starts on the buyer's first day gets no warning" {

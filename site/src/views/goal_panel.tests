@@ -1,4 +1,6 @@
 import test_tabs { css, open_tab }
+import ../reading { open_with }
+import ../rules/helpers { plain_sale }
 
 with test_tabs
 
@@ -12,6 +14,18 @@ test "each offer gets its own price, and using one yields what it promised" {
   tab.click("Use this price for Lindqvist")
   expect tab.texts(css(".summary strong")) == ["$225,092.36"]
   expect tab.value("Sale price") == "546,500" and tab.is_disabled("Use this price for Lindqvist")
+}
+
+test "a suggested price is compared with its offer, and can be used unless it's the same" {
+  tab = open_with(plain_sale())
+  tab.type("Seller's goal", "198,750")
+  expect tab.texts(css(".goal li")) == [
+    "Adams $525,000 leaves $198,750.00 just what's offered Use this price",
+    "Baker $525,000 leaves $198,750.00 $10,000 below the offer Use this price",
+    "Clark $525,000 leaves $198,750.00 $6,000 above the offer Use this price",
+  ]
+  expect ["Adams", "Baker", "Clark"].map(buyer => tab.is_disabled("Use this price for {buyer}"))
+    == [true, false, false]
 }
 
 test "the prices follow the goal and the step" {

@@ -1,5 +1,8 @@
-import test_tabs { css, open_tab, role }
-import ../reading { kept, sheet_row }
+import json
+import test_tabs { css, open_tab, role, wait }
+import ../reading { kept, open_with, sheet_row }
+import ../rules/helpers { plain_sale }
+import ../rules/sale { Sale }
 
 with test_tabs
 
@@ -21,6 +24,33 @@ test "the slider moves the price, and its range follows a typed one" {
   tab.type("Sale price", "900000")
   expect tab.attribute("Slide the price", "min") == "850000"
   expect tab.value("Slide the price") == "900000"
+}
+
+test "the slider's notch and range suit the price that was typed" {
+  (typed, after_each_key) = each<(Text, List<Text>)>(
+    ("150,000", ["150,500", "175,000", "125,000"]),
+    ("2,500,000", ["2,510,000", "3,000,000", "2,000,000"]),
+    ("", ["10,000", "1,000,000", ""]),
+  )
+
+  tab = open_with(plain_sale())
+  _ = tab.bounding_box("Slide the price")  // This moves the test to a real browser.
+  tab.type("Sale price", typed)
+  for i, key in ["right", "end", "home"] {
+    tab.press_in("Slide the price", key)
+    expect tab.value("Sale price") == after_each_key[i]
+  }
+}
+
+test "moves of the slider that follow one another are one step of Undo, even after a pause" {
+  tab = open_with(plain_sale())
+  _ = tab.bounding_box("Slide the price")  // This moves the test to a real browser.
+  tab.press_in("Slide the price", "right")
+  wait(2s)
+  tab.press_in("Slide the price", "right")
+  expect tab.value("Sale price") == "527,000" and kept(tab) == "$200,650.00"
+  tab.click("Undo")
+  expect tab.value("Sale price") == "525,000" and tab.is_disabled("Undo")
 }
 
 test "a later closing turns the prepaid dues around" {
@@ -74,6 +104,14 @@ test "there are from one to three offers, and a new one starts from the chosen o
   tab.click("Add offer")
   expect tab.texts(css(".sheet th")) == ["Item", "Reyes", "Chen", "Offer 2"]
   expect sheet_row(tab, "The seller keeps") == ["$220,120.13", "$220,120.13", "$220,120.13"]
+}
+
+test "if another tab has added the third offer unheard, Add offer goes to that one" {
+  sale = plain_sale()
+  tab = open_with(Sale { ..sale, offers: sale.offers[..2] })
+  tab.store(:local, "sale", json.encode(sale), is_heard: false)
+  tab.click("Add offer")
+  expect tab.count(role(:tab)) == 3 and tab.value("Buyer's name") == "Clark"
 }
 
 test "two tabs keep each other's changes" {

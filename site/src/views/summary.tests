@@ -1,4 +1,6 @@
 import test_tabs { BrowserTab, css, open_tab }
+import ../reading { open_with }
+import ../rules/helpers { plain_sale }
 
 with test_tabs
 
@@ -42,4 +44,19 @@ test "a seller who's under water is told what to bring" {
   tab.type("Sale price", "250000")
   expect tab.texts(css(".summary h2")) == ["The seller has to bring $40,410.53"]
   expect tab.count(css("polygon[data-part=kept]")) == 0
+}
+
+test "the summary says when an offer falls short, and a blank sheet says how to begin" {
+  tab = open_with(plain_sale())
+  tab.type("Sale price", "300,000")
+  expect tab.texts(css(".summary h2, .summary p")) == [
+    "The seller has to bring $15,000.00",
+    "Adams, at $300,000 on Jul 15, 2027, doesn't cover what the seller owes.",
+  ]
+
+  for button in ["New", "Blank sheet", "Open it"] { tab.click(button) }
+  expect tab.texts(css(".summary p, .bills > p")) == [
+    "Enter a sale price, and add the loans, fees and bills on the sheet below.",
+    "Add a bill to the sheet, such as property tax, to see it divided by the day.",
+  ]
 }
