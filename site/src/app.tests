@@ -124,7 +124,7 @@ type Offers = List<Offer> where 1 <= it.size <= 3
 type FewEntries = List<Entry> where it.size <= 4
 
 // The small home has a line of every kind, and the entries add odd ones.
-fn sale_of(offers: Offers, entries: FewEntries, owner: Party) -> Sale {
+fn small_sale_with(offers: Offers, entries: FewEntries, owner: Party) -> Sale {
   var sale = Sale {
     home: Home { ..small_home(), closing_day_owner: owner },
     offers: List.filled_by(offers.size, i => Offer { ..offers[i], id: i + 1 }),
@@ -143,7 +143,7 @@ test "each offer's column, tab and summary show its proved figures" (
   owner: Party,
 ) {
   set_time_limit(5m)
-  sale = sale_of(offers, entries, owner)
+  sale = small_sale_with(offers, entries, owner)
   tab = open_with(sale)
   has_refund = sale.offers.any(offer => sale.home.refund(offer) > 0)
   for i, offer in sale.offers {
@@ -175,7 +175,7 @@ test "each suggested price that's drawn puts at least the goal on the sheet" (
   step: Step,
 ) {
   set_time_limit(5m)
-  sale = Sale { ..sale_of(offers, entries, owner), goal: wanted, step }
+  sale = Sale { ..small_sale_with(offers, entries, owner), goal: wanted, step }
   tab = open_with(sale)
   for i, offer in sale.offers {
     suggestion = ".goal li:nth-child({i + 1})"

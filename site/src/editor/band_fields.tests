@@ -2,7 +2,8 @@ import codec
 import json
 import test_tabs { BrowserTab, css, open_tab, role }
 import ../reading { open_with, sheet_row, terms_of }
-import ../rules/helpers { city_sale, ten_bands }
+import ../rules/helpers { city_sale, plain_sale, ten_bands }
+import ../rules/sale { Sale }
 
 with test_tabs
 
@@ -19,9 +20,7 @@ fn enter_agent_bands(tab: BrowserTab) {
 }
 
 test "a tax by bands is added, and its form opens as it was saved" {
-  var sale = city_sale()
-  sale.home.costs.truncate(1)
-  tab = open_with(sale)
+  tab = open_with(Sale { ..city_sale(), home: plain_sale().home })
   tab.click("Add a tax or fee")
   tab.type("Name", "City tax")
   tab.type("Charged as", "By price bands")

@@ -1,3 +1,4 @@
+// The sales, and parts of sales, that tests start from.
 import time
 import ./bands { Band, Bands, Limit, Reach }
 import ./bills { Bill }
@@ -133,17 +134,13 @@ pub fn ten_bands() -> Bands {
   Bands { lower, top_rate: 10.0625, reach: :whole_price }
 }
 
-// The city's tax jumps just above Adams's price, so Baker offers more and leaves less.
-pub fn city_sale() -> Sale {
+// With no fees or bills, Adams leaves $198,750.00, Baker $208,250.00 and Clark $193,050.00.
+pub fn plain_sale() -> Sale {
   closing_day = day("2027-07-15")
-  offer = Offer { id: 1, buyer: "Adams", price: 500_000, closing_day, buyer_agent: 2.5 }
-  tax = two_bands(1, 500_000, 1.425, :whole_price)
+  offer = Offer { id: 1, buyer: "Adams", price: 525_000, closing_day, buyer_agent: 2.5 }
   Sale {
     home: Home {
-      costs: [
-        Cost { id: 1, name: "Listing agent", kind: :commission, basis: :percent(2.5) },
-        Cost { id: 2, name: "City tax", kind: :fee, basis: :by_bands(tax) },
-      ],
+      costs: [Cost { id: 1, name: "Listing agent", kind: :commission, basis: :percent(2.5) }],
       loans: [
         Loan {
           id: 1,
@@ -156,19 +153,19 @@ pub fn city_sale() -> Sale {
     },
     offers: [
       offer,
-      Offer { ..offer, id: 2, buyer: "Baker", price: 501_000 },
-      Offer { ..offer, id: 3, buyer: "Clark", price: 510_000 },
+      Offer { ..offer, id: 2, buyer: "Baker", price: 535_000 },
+      Offer { ..offer, id: 3, buyer: "Clark", price: 519_000 },
     ],
-    goal: 169_000,
   }
 }
 
-// With no fees or bills, Adams leaves $198,750.00, Baker $208,250.00 and Clark $193,050.00.
-pub fn plain_sale() -> Sale {
-  var sale = city_sale()
-  sale.home.costs.truncate(1)
-  for i, price in [525_000, 535_000, 519_000] { sale.offers[i].price = Usd(price) }
-  Sale { ..sale, goal: 0 }
+// The city's tax jumps just above Adams's price, so Baker offers more and leaves less.
+pub fn city_sale() -> Sale {
+  var sale = Sale { ..plain_sale(), goal: 169_000 }
+  tax = two_bands(1, 500_000, 1.425, :whole_price)
+  sale.home.costs.push(Cost { id: 2, name: "City tax", kind: :fee, basis: :by_bands(tax) })
+  for i, price in [500_000, 501_000, 510_000] { sale.offers[i].price = Usd(price) }
+  sale
 }
 
 // Another home's sheet, whose loan has the same id as the plain sale's Mortgage.
@@ -180,8 +177,7 @@ pub fn equity_sale() -> Sale {
 
 // Adams asks for a percentage toward closing costs, and Baker for dollars.
 pub fn help_sale() -> Sale {
-  var sale = city_sale()
-  sale.home.costs.truncate(1)
+  var sale = Sale { ..plain_sale(), goal: 169_000 }
   sale.offers = [
     Offer { ..sale.offers[0], price: 462_000, repair_credit: 1500, closing_help: :percent(3) },
     Offer { ..sale.offers[1], price: 455_000, closing_help: :dollars(5000) },

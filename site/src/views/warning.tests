@@ -113,7 +113,7 @@ type DrawnOffers = List<DrawnOffer> where 1 <= it.size <= 3
 fn july(number: JulyDay) -> Day { day("2027-07-0{number}") }
 
 // The ids run backward, so that they don't give the sheet's order.
-fn sale_of(bills: DrawnBills, offers: DrawnOffers, owner: Party) -> Sale {
+fn july_sale(bills: DrawnBills, offers: DrawnOffers, owner: Party) -> Sale {
   Sale {
     home: Home {
       bills: List.filled_by(bills.size, i => Bill {
@@ -153,7 +153,7 @@ test "every summary and suggested price names just the repeating bills that star
   owner: Party,
 ) {
   set_time_limit(5m)
-  tab = open_with(sale_of(bills, offers, owner))
+  tab = open_with(july_sale(bills, offers, owner))
   for i, offer in offers {
     expected = expected_warnings(bills, offer, owner)
     has_price = tab.is_visible(css(".goal li:nth-child({i + 1}) strong"))
