@@ -1,6 +1,6 @@
 // A page test's clock starts on March 1, 2027.
 import test_tabs { css, open_tab }
-import ./reading { open_with, sheet_row }
+import ./page_helpers { open_with, sheet_row, total_cells, total_figures }
 import ./rules/costs { Cost }
 import ./rules/days { Party }
 import ./rules/goal { Step }
@@ -117,7 +117,7 @@ test "the figures that are drawn add up to the total, for any sale" (
   tab = open_with(sale)
   lines = tab.texts(css(".is-price td + td > span, .is-line td + td > span")).map(read_figure)
   expect lines[0] == offer.price
-  expect tab.texts(css(".is-total td + td > span")).map(read_figure) == [lines.sum()]
+  expect total_figures(tab).map(read_figure) == [lines.sum()]
 }
 
 type Offers = List<Offer> where 1 <= it.size <= 3
@@ -184,7 +184,7 @@ test "each suggested price that's drawn puts at least the goal on the sheet" (
       expect drawn == [price]
       if price != offer.price { tab.click(css("{suggestion} button")) }
       expect read_figure(tab.texts(css(".is-price td + td"))[i]) == price
-      expect read_figure(tab.texts(css(".is-total td + td > span"))[i]) >= wanted
+      expect read_figure(total_figures(tab)[i]) >= wanted
     } else {
       expect drawn.is_empty() and tab.is_visible(css("{suggestion} .danger"))
     }
@@ -210,7 +210,7 @@ test "offers that tie both keep the most, even if the seller has to bring money"
     low,
   ]
   tab = open_with(Sale { home: small_home(), offers })
-  expect sheet_row(tab, "The seller keeps")
+  expect total_cells(tab)
     == ["−$10,220.01", "−$10,220.00", "−$10,220.00"].map(it => "{it} the seller has to bring this")
   expect sheet_row(tab, "Compared") == ["$0.01 less", "Keeps the most", "Keeps the most"]
 }

@@ -1,7 +1,6 @@
 import clock { FakeClock }
-import codec
-import test_tabs { BrowserTab, open_blank_tab, open_tab, role }
-import ./reading { kept }
+import test_tabs { BrowserTab, open_tab, role }
+import ./page_helpers { kept, link_to_json, open_with_json }
 
 with test_tabs
 
@@ -93,7 +92,7 @@ type Replacer = blank | example | link
 fn start_replacing(tab: BrowserTab, replacer: Replacer) {
   if replacer == :link {
     shared = `{"offers":[{"id":1,"price":1,"closing_day":"2027-03-22"}]}`
-    tab.visit("/#sale={codec.base64_url(shared)}")
+    tab.visit(link_to_json(shared))
   } else {
     tab.click("New")
     tab.click(if replacer == :blank { "Blank sheet" } else { "Example sale" })
@@ -162,9 +161,7 @@ test "whatever comes next, a change that this tab wasn't told of survives every 
 }
 
 test "a saved sheet that can't be read is reported" {
-  tab = open_blank_tab()
-  tab.store(:local, "sale", `{"offers":[]}`)
-  tab.visit("/")
+  tab = open_with_json(`{"offers":[]}`)
   expect tab.is_visible("The saved sheet couldn't be read, so this is the example.")
 }
 

@@ -1,5 +1,5 @@
 import test_tabs { BrowserTab, wait }
-import ./reading { kept, link_to, open_with }
+import ./page_helpers { kept, link_to, open_with }
 import ./rules/helpers { equity_sale, plain_sale }
 
 with test_tabs

@@ -1,6 +1,6 @@
 // Scrolling never changes the sheet.
 import test_tabs { BrowserTab, becomes_true }
-import ./reading { open_with }
+import ./page_helpers { open_with }
 import ./rules/helpers { plain_sale }
 
 with test_tabs

@@ -1,18 +1,14 @@
 import test_tabs { css, open_tab }
-import ./reading { kept, link_to, open_with }
+import ./page_helpers { copied_link, kept, link_to, link_to_json, open_with }
 import ./rules/helpers { plain_sale }
 
 with test_tabs
 
-// Returns the part of a link that follows its host.
 fn link_from_agent() -> Text {
   agent = open_tab("/", browser: "agent")
   agent.type("Sale price", "550000")
   agent.type("Address of the home", "7 Peña Way #2")
-  agent.click("Copy link")
-  link = agent.copied() else panic("nothing was copied")
-  (_, some(fragment)) = link.cut_text("/#") else panic("the link has no fragment")
-  "/#{fragment}"
+  copied_link(agent)
 }
 
 test "a link opens the same sheet elsewhere, and a reload keeps later changes" {
@@ -51,7 +47,7 @@ test "a link that's cut short is refused" {
 // People keep their links, so this one is written out, and not made by today's code.
 test "a link from the first version still opens" {
   saved = `{"offers":[{"id":1,"price":300000.00,"closing_day":"2027-03-22","buyer_agent":2.5}]}`
-  expect kept(open_tab("/#sale={codec.base64_url(saved)}")) == "$292,500.00"
+  expect kept(open_tab(link_to_json(saved))) == "$292,500.00"
 }
 
 test "a link from before there were bands, minimums and maximums has the same figures" {
@@ -59,5 +55,5 @@ test "a link from before there were bands, minimums and maximums has the same fi
     + `{"id":1,"name":"Agent","kind":"commission","basis":{"percent":3.0000}},`
     + `{"id":2,"name":"Stamps","kind":"fee","basis":{"per_bracket":[5.00,"five_hundred"]}},`
     + `{"id":3,"name":"Title","kind":"fee","basis":{"flat":900.00}}]}}`
-  expect kept(open_tab("/#sale={codec.base64_url(saved)}")) == "$287,095.01"
+  expect kept(open_tab(link_to_json(saved))) == "$287,095.01"
 }

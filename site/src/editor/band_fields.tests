@@ -1,7 +1,6 @@
-import codec
 import json
 import test_tabs { BrowserTab, css, open_tab, role }
-import ../reading { open_with, sheet_row, terms_of }
+import ../page_helpers { link_to_json, open_with, refusal, sheet_row, terms_of }
 import ../rules/helpers { city_sale, plain_sale, ten_bands }
 import ../rules/sale { Sale }
 
@@ -66,13 +65,11 @@ test "a commission's rate can fall by slices" {
   expect tab.texts(css(".goal strong")) == ["$506,100", "$506,100", "$506,100"]
 }
 
-// Saves a form that breaks a rule, and returns what it says is wrong.
-fn refusal(tab: BrowserTab) -> List<Text> {
-  before = tab.stored(:local, "sale")
-  tab.click("Save")
-  expect tab.stored(:local, "sale") == before
+// Returns why the form isn't saved. It has to keep the rates that `enter_agent_bands` typed.
+fn try_saving_agent_bands(tab: BrowserTab) -> List<Text> {
+  reasons = refusal(tab, "Save")
   expect tab.value("Band 1 rate") == "7" and tab.value("Band 2 rate") == "2.5"
-  tab.texts(css(".editor .alert"))
+  reasons
 }
 
 test "bands that break a rule are refused, and what was typed is kept" {
@@ -81,13 +78,15 @@ test "bands that break a rule are refused, and what was typed is kept" {
   tab.click("Save")
   tab.click("Edit Listing agent")
   tab.click("One rate on the whole price")
-  expect refusal(tab) == ["On the whole price, a rate can't be lower than the one before."]
+  expect try_saving_agent_bands(tab)
+    == ["On the whole price, a rate can't be lower than the one before."]
   expect tab.is_checked("One rate on the whole price")
 
   tab.click("Each rate on its own slice")
   for limit in ["0", "1,000,000,000", ""] {
     tab.type("Band 1 limit", limit)
-    expect refusal(tab) == ["Band 1 needs a limit that's above $0 and below $1 billion."]
+    expect try_saving_agent_bands(tab)
+      == ["Band 1 needs a limit that's above $0 and below $1 billion."]
     expect tab.value("Band 1 limit") == limit
   }
 
@@ -96,12 +95,13 @@ test "bands that break a rule are refused, and what was typed is kept" {
   tab.type("Band 3 rate", "2")
   for limit in ["100,000", "99,999.99"] {
     tab.type("Band 2 limit", limit)
-    expect refusal(tab) == ["Each limit has to be higher than the one before."]
+    expect try_saving_agent_bands(tab) == ["Each limit has to be higher than the one before."]
   }
 
   for rate in ["101", ""] {
     tab.type("Band 3 rate", rate)
-    expect refusal(tab).is_empty() and tab.count(css(".band:last-of-type .field-error")) == 1
+    expect try_saving_agent_bands(tab).is_empty()
+      and tab.count(css(".band:last-of-type .field-error")) == 1
   }
 }
 
@@ -144,7 +144,7 @@ test "a link whose bands break a rule is damaged" {
   )
 
   expect saved.contains(band)
-  tab = open_tab("/#sale={codec.base64_url(saved.replace(band, lower))}")
+  tab = open_tab(link_to_json(saved.replace(band, lower)))
   expect tab.is_visible("Edit City tax") == is_sound
   expect tab.is_visible("That link is damaged or cut short, so it wasn't opened.") != is_sound
 }

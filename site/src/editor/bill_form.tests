@@ -1,5 +1,5 @@
 import test_tabs { css, open_tab }
-import ../reading { kept, open_with, sheet_row }
+import ../page_helpers { kept, open_with, sheet_row }
 import ../rules/helpers { plain_sale }
 
 with test_tabs

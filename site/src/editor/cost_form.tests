@@ -1,7 +1,6 @@
-import codec
 import json
 import test_tabs { BrowserTab, css, open_tab }
-import ../reading { open_with, sheet_row, terms_of }
+import ../page_helpers { link_to_json, open_with, refusal, sheet_row, terms_of, total_figures }
 import ../rules/helpers { city_sale }
 
 with test_tabs
@@ -16,7 +15,7 @@ test "a minimum and a maximum are in the terms, and noted just where they change
   tab = open_with(city_sale())
   set_field(tab, "Listing agent", "Minimum", "12,525")
   set_field(tab, "City tax", "Maximum", "7200")
-  expect tab.texts(css(".is-total td + td > span")) == ["$169,975.00", "$168,810.75", "$177,300.00"]
+  expect total_figures(tab) == ["$169,975.00", "$168,810.75", "$177,300.00"]
   expect sheet_row(tab, "Listing agent")
     == ["−$12,525.00 the minimum", "−$12,525.00", "−$12,750.00"]
   expect sheet_row(tab, "City tax") == ["−$5,000.00", "−$7,139.25", "−$7,200.00 the maximum"]
@@ -50,8 +49,7 @@ test "a minimum that's over the maximum is refused, and what was typed is kept" 
   tab.type("Band 1 rate", "7")
   tab.type("Band 1 limit", "100,000")
   tab.type("Band 2 rate", "2.5")
-  tab.click("Save")
-  expect tab.texts(css(".editor .alert")) == ["The minimum can't be more than the maximum."]
+  expect refusal(tab, "Save") == ["The minimum can't be more than the maximum."]
   expect tab.value("Minimum") == "9,000" and tab.value("Maximum") == "8,000"
   expect tab.value("Band 1 limit") == "100,000"
   expect tab.stored(:local, "sale") == json.encode(city_sale())
@@ -82,7 +80,7 @@ test "a link or a saved sheet whose minimum or maximum breaks a rule is damaged"
     + `"home":{"costs":[{"id":1,"name":"Fee","kind":"fee","basis":`
     + terms
     + `}]}}`
-  tab = open_tab("/#sale={codec.base64_url(saved)}")
+  tab = open_tab(link_to_json(saved))
   expect tab.is_visible("Edit Fee") == is_sound
   tab.store(:local, "sale", saved)
   tab.reload()

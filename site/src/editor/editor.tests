@@ -1,6 +1,6 @@
 import json
 import test_tabs { BrowserTab, css, open_tab, role }
-import ../reading { kept, link_to, open_with, sheet_row }
+import ../page_helpers { kept, link_to, open_with, refusal, sheet_row }
 import ../rules/helpers { equity_sale, plain_sale, small_home, small_offer }
 import ../rules/sale { Sale }
 
@@ -122,11 +122,6 @@ fn open_mortgage() -> BrowserTab {
   tab.click("Edit Mortgage")
   tab.type("Payoff figure", "290,000")
   tab
-}
-
-fn refusal(tab: BrowserTab, button: Str) -> List<Text> {
-  tab.click(button)
-  tab.texts(css(".editor .alert"))
 }
 
 test "a form that was left open doesn't remove another sheet's loan" {

@@ -1,5 +1,5 @@
 import test_tabs { css, open_tab }
-import ../reading { kept }
+import ../page_helpers { kept }
 
 with test_tabs
 

@@ -1,7 +1,8 @@
-import codec
 import json
-import test_tabs { BrowserTab, css, open_blank_tab, open_tab }
-import ../reading { kept, open_with, sheet_row }
+import test_tabs { BrowserTab, css, open_tab }
+import ../page_helpers {
+  copied_link, kept, link_to_json, open_with, open_with_json, sheet_row, total_cells,
+}
 import ../rules/helpers { day, help_sale }
 import ../rules/sale { Sale }
 
@@ -9,13 +10,11 @@ with test_tabs
 
 fn help_row(tab: BrowserTab) -> List<Text> { sheet_row(tab, "Closing cost help") }
 
-fn totals(tab: BrowserTab) -> List<Text> { sheet_row(tab, "The seller keeps") }
-
 fn chosen_unit(tab: BrowserTab) -> Text { tab.texts(css(".help [aria-pressed=true]")).join(" ") }
 
 fn expect_first_figures(tab: BrowserTab) {
   expect help_row(tab) == ["−$13,860.00 3%", "−$5,000.00"]
-  expect totals(tab) == ["$123,540.00", "$127,250.00"]
+  expect total_cells(tab) == ["$123,540.00", "$127,250.00"]
 }
 
 test "a percentage is a credit that's noted under its figure, on screen and in print" {
@@ -30,11 +29,9 @@ test "a percentage is a credit that's noted under its figure, on screen and in p
 
 test "a reload and a copied link keep each offer's help in its own form" {
   tab = open_with(help_sale())
-  tab.click("Copy link")
-  link = tab.copied() else panic("nothing was copied")
-  (_, some(fragment)) = link.cut_text("/#") else panic("the link has no fragment")
+  link = copied_link(tab)
   tab.reload()
-  for opened in [tab, open_tab("/#{fragment}", browser: "seller")] {
+  for opened in [tab, open_tab(link, browser: "seller")] {
     expect_first_figures(opened)
     expect chosen_unit(opened) == "%"
     opened.click("Baker $127,250.00")
@@ -46,7 +43,7 @@ test "a percentage follows the price as it's typed or slid" {
   tab = open_with(help_sale())
   tab.type(each("Sale price", "Slide the price"), "470000")
   expect help_row(tab) == ["−$14,100.00 3%", "−$5,000.00"]
-  expect totals(tab) == ["$130,900.00", "$127,250.00"]
+  expect total_cells(tab) == ["$130,900.00", "$127,250.00"]
 }
 
 test "half a cent of help goes up" {
@@ -78,11 +75,9 @@ test "a percentage that can't be read is put back, with a reason" {
 test "a saved sheet or a link with a percentage outside 0 to 100 is damaged" {
   (percent, is_damaged) = each(("101", true), ("100.0001", true), ("-1", true), ("100", false))
   saved = json.encode(help_sale()).replace("3.0000", percent)
-  tab = open_blank_tab()
-  tab.store(:local, "sale", saved)
-  tab.visit("/")
+  tab = open_with_json(saved)
   expect tab.is_visible("The saved sheet couldn't be read, so this is the example.") == is_damaged
-  seller = open_tab("/#sale={codec.base64_url(saved)}", browser: "seller")
+  seller = open_tab(link_to_json(saved), browser: "seller")
   expect seller.is_visible("That link is damaged or cut short, so it wasn't opened.") == is_damaged
 }
 
@@ -113,18 +108,11 @@ const old_sale = `{"address":"","home":{"costs":[{"id":1,"name":"Listing agent",
   + `"closing_help":5000.00}],"goal":0.00,"step":"hundred"}`
 
 test "a link or a saved sheet from before there were percentages opens in dollars" {
-  tab = open_blank_tab()
-  if each(true, false) {
-    tab.visit("/#sale={codec.base64_url(old_sale)}")
-  } else {
-    tab.store(:local, "sale", old_sale)
-    tab.visit("/")
-  }
-
+  tab = if each(true, false) { open_tab(link_to_json(old_sale)) } else { open_with_json(old_sale) }
   expect chosen_unit(tab) == "$" and tab.value("Closing cost help") == "13,860"
   expect tab.texts(css(".sheet th")) == ["Item", "Adams", "Baker"]
   expect help_row(tab) == ["−$13,860.00", "−$5,000.00"]
-  expect totals(tab) == ["$123,540.00", "$127,250.00"]
+  expect total_cells(tab) == ["$123,540.00", "$127,250.00"]
 }
 
 test "switching to dollars keeps the amount, which then stays put" {
@@ -146,9 +134,10 @@ test "switching to a percentage starts at 0" {
   tab.click("Baker $127,250.00")
   tab.click("%")
   expect chosen_unit(tab) == "%" and tab.value("Closing cost help") == ""
-  expect help_row(tab)[1] == "—" and totals(tab) == ["$123,540.00", "$132,250.00"]
+  expect help_row(tab)[1] == "—" and total_cells(tab) == ["$123,540.00", "$132,250.00"]
   tab.type("Closing cost help", "1.75")
-  expect help_row(tab)[1] == "−$7,962.50 1.75%" and totals(tab) == ["$123,540.00", "$124,287.50"]
+  expect help_row(tab)[1] == "−$7,962.50 1.75%"
+    and total_cells(tab) == ["$123,540.00", "$124,287.50"]
 }
 
 test "a blank sheet starts in dollars, and each switch is a step of Undo, even at 0" {

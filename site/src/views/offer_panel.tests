@@ -1,6 +1,6 @@
 import json
 import test_tabs { css, open_tab, role, wait }
-import ../reading { kept, open_with, sheet_row }
+import ../page_helpers { kept, open_with, sheet_row, total_cells }
 import ../rules/helpers { plain_sale }
 import ../rules/sale { Sale }
 
@@ -103,7 +103,7 @@ test "there are from one to three offers, and a new one starts from the chosen o
   tab.type("Buyer's name", "Chen")
   tab.click("Add offer")
   expect tab.texts(css(".sheet th")) == ["Item", "Reyes", "Chen", "Offer 2"]
-  expect sheet_row(tab, "The seller keeps") == ["$220,120.13", "$220,120.13", "$220,120.13"]
+  expect total_cells(tab) == ["$220,120.13", "$220,120.13", "$220,120.13"]
 }
 
 test "if another tab has added the third offer unheard, Add offer goes to that one" {

@@ -1,5 +1,5 @@
 import test_tabs { BrowserTab, css }
-import ../reading { kept, open_with, sheet_row }
+import ../page_helpers { kept, open_with, sheet_row, total_cells }
 import ../rules/costs { Cost }
 import ../rules/helpers { city_sale, day, summer_sale, ten_bands }
 import ../rules/loans { Loan }
@@ -50,7 +50,7 @@ test "a small loan refunds no more than its payoff" {
   })
 
   tab = open_with(sale)
-  expect sheet_row(tab, "The seller keeps") == ["$179,500.00", "$180,170.00"]
+  expect total_cells(tab) == ["$179,500.00", "$180,170.00"]
   expect sheet_row(tab, "Interest refunded later") == ["$1,400.00", "$300.00"]
   expect sheet_row(tab, "With that refund") == ["$180,900.00 Most in the end", "$180,470.00"]
   expect tab.texts(css(".goal strong")) == ["$400,600", "$400,900"]
@@ -95,7 +95,7 @@ test "a negative total says who has to bring it, and a total of $0 doesn't" {
   sale.offers[2].closing_help = :dollars(177_232.51)
   tab = open_with(sale)
   tab.type("Sale price", "300,000")
-  expect sheet_row(tab, "The seller keeps") == [
+  expect total_cells(tab) == [
     "−$18,000.00 the seller has to bring this",
     "$0.00 $500,000 would leave $1,189.25 more.",
     "−$0.01 the seller has to bring this",

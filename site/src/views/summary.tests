@@ -1,5 +1,5 @@
 import test_tabs { BrowserTab, css, open_tab }
-import ../reading { open_with }
+import ../page_helpers { open_with }
 import ../rules/helpers { plain_sale }
 
 with test_tabs

@@ -1,6 +1,6 @@
 import test_tabs { BrowserTab, css, open_tab }
 import ../figures { dollars, short_dollars }
-import ../reading { kept, open_with, sheet_row }
+import ../page_helpers { copied_link, kept, open_with, sheet_row, total_cells, total_figures }
 import ../rules/bands { Bands }
 import ../rules/bills { Bill, Cycle, Payment }
 import ../rules/costs { Cost }
@@ -24,7 +24,7 @@ fn price_warnings(tab: BrowserTab, position: Int) -> List<Text> {
 
 test "an offer that closes before the tax year is warned, in its summary and with its price" {
   tab = open_with(summer_sale())
-  expect sheet_row(tab, "The seller keeps") == ["$180,000.00", "$180,670.00"]
+  expect total_cells(tab) == ["$180,000.00", "$180,670.00"]
   expect tab.texts(css(".goal strong")) == ["$400,000", "$400,300"]
   expect summary_warnings(tab) == [tax_warning]
   expect price_warnings(tab, 0) == [tax_warning] and price_warnings(tab, 1).is_empty()
@@ -41,7 +41,7 @@ test "starting the tax a year earlier counts it, and ends the warning" {
   tab.type("First day it covers", "2026-07-01")
   tab.click("Save")
   expect tab.count(css(".warning")) == 0
-  expect sheet_row(tab, "The seller keeps") == ["$173,000.88", "$173,350.00"]
+  expect total_cells(tab) == ["$173,000.88", "$173,350.00"]
   expect tab.texts(css(".goal strong")) == ["$407,400", "$408,000"]
 }
 
@@ -82,7 +82,7 @@ test "each repeating bill gets a sentence, and one that comes once gets none" {
   expect price_warnings(tab, 0) == [tax_warning, dues_warning]
   tab.click("Baker $180,670.00")
   expect summary_warnings(tab) == [dues_warning] and price_warnings(tab, 1) == [dues_warning]
-  expect sheet_row(tab, "The seller keeps") == ["$180,000.00", "$180,670.00"]
+  expect total_cells(tab) == ["$180,000.00", "$180,670.00"]
   expect sheet_row(tab, "Assessment")
     == ["— earlier bill not counted", "— earlier bill not counted"]
 }
@@ -176,11 +176,9 @@ fn jump_warnings(tab: BrowserTab) -> List<Text> {
   warnings
 }
 
-fn totals(tab: BrowserTab) -> List<Text> { tab.texts(css(".is-total td + td > span")) }
-
 test "an offer just over a jump is told what the jump would leave" {
   tab = open_with(city_sale())
-  expect totals(tab) == ["$170,000.00", "$168,810.75", "$177,232.50"]
+  expect total_figures(tab) == ["$170,000.00", "$168,810.75", "$177,232.50"]
   expect jump_warnings(tab) == ["", "$500,000 would leave $1,189.25 more.", ""]
 
   tab.click("Adams $170,000.00")
@@ -216,7 +214,7 @@ fn county_sale() -> Sale {
 
 test "of two jumps, just the one that leaves the most is named" {
   tab = open_with(county_sale())
-  expect totals(tab)[2] == "$172,132.50"
+  expect total_figures(tab)[2] == "$172,132.50"
   expect jump_warnings(tab)[2] == "$505,000 would leave $421.25 more."
   tab.click("Clark $172,132.50")
   tab.type("Sale price", "506,000")
@@ -293,10 +291,7 @@ test "a reload and a copied link each give the same sheet" {
 
   tab = open_with(sale)
   before = tab.texts(css("main"))
-  tab.click("Copy link")
-  link = tab.copied() else panic("nothing was copied")
-  (_, some(fragment)) = link.cut_text("/#") else panic("the link has no fragment")
-  expect open_tab("/#{fragment}", browser: "seller").texts(css("main")) == before
+  expect open_tab(copied_link(tab), browser: "seller").texts(css("main")) == before
   tab.reload()
   expect tab.texts(css("main")) == before and suggestion(tab)[1] == city_miss
 }
