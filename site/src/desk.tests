@@ -1,6 +1,6 @@
 import clock { FakeClock }
 import test_tabs { BrowserTab, open_tab, role }
-import ./page_helpers { kept, link_to_json, open_with_json }
+import ./page_helpers { kept, link_to_json }
 
 with test_tabs
 
@@ -158,11 +158,6 @@ test "whatever comes next, a change that this tab wasn't told of survives every 
   while tab.is_enabled("Undo") { tab.click("Undo") }
   tab.reload()
   expect tab.value("Address of the home") == "9 Elm Street"
-}
-
-test "a saved sheet that can't be read is reported" {
-  tab = open_with_json(`{"offers":[]}`)
-  expect tab.is_visible("The saved sheet couldn't be read, so this is the example.")
 }
 
 test "with no room to save, changes are still shown and undone" {

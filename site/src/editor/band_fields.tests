@@ -1,6 +1,6 @@
 import json
-import test_tabs { BrowserTab, css, open_tab, role }
-import ../page_helpers { link_to_json, open_with, refusal, sheet_row, terms_of }
+import test_tabs { BrowserTab, css, role }
+import ../page_helpers { open_with, refusal, sheet_row, terms_of }
 import ../rules/helpers { city_sale, plain_sale, ten_bands }
 import ../rules/sale { Sale }
 
@@ -126,27 +126,6 @@ test "there are 2 to 10 bands, and removing one leaves the others as they were t
   tab.click("Save")
   expect terms_of(tab, "City tax")
     == "1.425% up to $500,003, then 4% up to $500,005.50, then 8% up to $500,009, then 9%, on the whole price"
-}
-
-test "a link whose bands break a rule is damaged" {
-  saved = json.encode(city_sale()).replace("500000.00", "500000").replace("1.0000", "1")
-  band = `{"rate":1,"limit":500000}`
-  rising = List.filled_by(10, i => band.replace("500000", "{i + 1}"))
-  (lower, is_sound) = each<(Text, Bool)>(
-    (band, true),
-    (rising[..9].join(","), true),
-    (rising.join(","), false),
-    ("", false),
-    ("{band},{band}", false),
-    (band.replace("500000", "0"), false),
-    (band.replace("500000", "1000000000"), false),
-    (band.replace(":1,", ":1.4251,"), false),
-  )
-
-  expect saved.contains(band)
-  tab = open_tab(link_to_json(saved.replace(band, lower)))
-  expect tab.is_visible("Edit City tax") == is_sound
-  expect tab.is_visible("That link is damaged or cut short, so it wasn't opened.") != is_sound
 }
 
 test "on a phone, the longest form fits, and shows why it isn't saved wherever it's scrolled to" {

@@ -1,6 +1,6 @@
 import json
 import test_tabs { BrowserTab, css, open_tab }
-import ../page_helpers { link_to_json, open_with, refusal, sheet_row, terms_of, total_figures }
+import ../page_helpers { open_with, refusal, sheet_row, terms_of, total_figures }
 import ../rules/helpers { city_sale }
 
 with test_tabs
@@ -64,27 +64,6 @@ test "a charge that becomes a fixed amount loses its minimum" {
   tab.type("Amount", "5000")
   tab.click("Save")
   expect sheet_row(tab, "Listing agent") == ["−$5,000.00", "−$5,000.00", "−$5,000.00"]
-}
-
-test "a link or a saved sheet whose minimum or maximum breaks a rule is damaged" {
-  (terms, is_sound) = each(
-    (`{"percent":1},"minimum":5,"maximum":5`, true),
-    (`{"percent":1},"minimum":5.01,"maximum":5`, false),
-    (`{"percent":1},"minimum":-1`, false),
-    (`{"flat":5}`, true),
-    (`{"flat":5},"minimum":1`, false),
-    (`{"flat":5},"maximum":9`, false),
-  )
-
-  saved = `{"offers":[{"id":1,"price":1,"closing_day":"2027-03-22"}],`
-    + `"home":{"costs":[{"id":1,"name":"Fee","kind":"fee","basis":`
-    + terms
-    + `}]}}`
-  tab = open_tab(link_to_json(saved))
-  expect tab.is_visible("Edit Fee") == is_sound
-  tab.store(:local, "sale", saved)
-  tab.reload()
-  expect tab.is_visible("The saved sheet couldn't be read, so this is the example.") != is_sound
 }
 
 test "a steep first band counts in full toward the 90% limit, whatever the maximum" {

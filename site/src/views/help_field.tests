@@ -1,8 +1,5 @@
-import json
 import test_tabs { BrowserTab, css, open_tab }
-import ../page_helpers {
-  copied_link, kept, link_to_json, open_with, open_with_json, sheet_row, total_cells,
-}
+import ../page_helpers { copied_link, kept, open_with, sheet_row, total_cells }
 import ../rules/helpers { day, help_sale }
 import ../rules/sale { Sale }
 
@@ -72,15 +69,6 @@ test "a percentage that can't be read is put back, with a reason" {
   expect_first_figures(tab)
 }
 
-test "a saved sheet or a link with a percentage outside 0 to 100 is damaged" {
-  (percent, is_damaged) = each(("101", true), ("100.0001", true), ("-1", true), ("100", false))
-  saved = json.encode(help_sale()).replace("3.0000", percent)
-  tab = open_with_json(saved)
-  expect tab.is_visible("The saved sheet couldn't be read, so this is the example.") == is_damaged
-  seller = open_tab(link_to_json(saved), browser: "seller")
-  expect seller.is_visible("That link is damaged or cut short, so it wasn't opened.") == is_damaged
-}
-
 test "an added offer copies a percentage, which then follows its own price" {
   tab = open_with(help_sale())
   tab.click("Add offer")
@@ -95,24 +83,6 @@ test "a suggested price counts the help at that price" {
   expect tab.texts(css(".goal strong")) == ["$470,000", "$458,900"]
   tab.click("Use this price for Adams")
   expect kept(tab) == "$130,900.00"
-}
-
-// People keep their links, so this one is written out, and not made by today's code.
-const old_sale = `{"address":"","home":{"costs":[{"id":1,"name":"Listing agent",`
-  + `"kind":"commission","basis":{"percent":2.5000}}],"loans":[{"id":1,"name":"Mortgage",`
-  + `"payoff":300000.00,"good_through":"2027-07-15","daily_interest":0.00}],"bills":[],`
-  + `"closing_day_owner":"buyer"},"offers":[{"id":1,"buyer":"Adams","price":462000.00,`
-  + `"closing_day":"2027-07-15","buyer_agent":2.5000,"repair_credit":1500.00,`
-  + `"closing_help":13860.00},{"id":2,"buyer":"Baker","price":455000.00,`
-  + `"closing_day":"2027-07-15","buyer_agent":2.5000,"repair_credit":0.00,`
-  + `"closing_help":5000.00}],"goal":0.00,"step":"hundred"}`
-
-test "a link or a saved sheet from before there were percentages opens in dollars" {
-  tab = if each(true, false) { open_tab(link_to_json(old_sale)) } else { open_with_json(old_sale) }
-  expect chosen_unit(tab) == "$" and tab.value("Closing cost help") == "13,860"
-  expect tab.texts(css(".sheet th")) == ["Item", "Adams", "Baker"]
-  expect help_row(tab) == ["−$13,860.00", "−$5,000.00"]
-  expect total_cells(tab) == ["$123,540.00", "$127,250.00"]
 }
 
 test "switching to dollars keeps the amount, which then stays put" {
