@@ -61,3 +61,10 @@ pub fn refusal(tab: BrowserTab, button: Str) -> List<Text> {
   expect tab.stored(:local, "sale") == before
   tab.texts(css(".editor .alert"))
 }
+
+pub fn summary_warnings(tab: BrowserTab) -> List<Text> { tab.texts(css(".summary .warning p")) }
+
+// Returns the warnings beside an offer's suggested price. The first offer is at position 0.
+pub fn price_warnings(tab: BrowserTab, position: Int) -> List<Text> {
+  tab.texts(css(".goal li:nth-child({position + 1}) .warning p"))
+}

@@ -1,6 +1,6 @@
 import test_tabs { css, open_tab }
-import ./page_helpers { copied_link, kept, link_to, open_with }
-import ./rules/helpers { plain_sale }
+import ./page_helpers { copied_link, kept, link_to, open_with, price_warnings }
+import ./rules/helpers { city_sale, plain_sale }
 
 with test_tabs
 
@@ -36,4 +36,23 @@ test "a link to the very sheet that's saved just leaves the address bar" {
   tab.visit(link_to(plain_sale()))
   expect tab.count(css("dialog, .toast")) == 0 and tab.is_disabled("Undo")
   expect tab.address() == "/" and kept(tab) == "$198,750.00"
+}
+
+test "a reload and a copied link each give the same sheet" {
+  var sale = city_sale()
+  if each(false, true) {
+    (sale.home.costs[0].minimum, sale.home.costs[1].maximum) = (12_525, 7200)
+  }
+
+  tab = open_with(sale)
+  before = tab.texts(css("main"))
+  expect open_tab(copied_link(tab), browser: "seller").texts(css("main")) == before
+  tab.reload()
+  expect tab.texts(css("main")) == before
+  for position in 0..3 {
+    expect price_warnings(tab, position)
+      == ["Just over $500,000, the goal is missed again until $501,300."]
+  }
+
+  expect tab.texts(css(".goal strong")) == List.filled(3, "$499,000")
 }

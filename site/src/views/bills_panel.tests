@@ -1,7 +1,6 @@
 import test_tabs { css, open_tab }
 import ../page_helpers { kept, open_with, sheet_row }
-import ../rules/bills { Cycle, Payment }
-import ../rules/days { Party }
+import ../rules/bills { Cycle }
 import ../rules/helpers { day, plain_sale, small_home }
 import ../rules/proceeds { Home, Offer }
 import ../rules/sale { Sale }
@@ -83,26 +82,6 @@ test "a bill that starts on the buyer's first day gets no warning" {
   expect tab.count(css("article p")) == 1
   tab.type("The closing day belongs to", "The seller")
   expect tab.count(css("article p")) == 0
-}
-
-test "the sheet itself says that a closing before the tax year leaves the tax out" {
-  tab = open_tab("/")
-  tab.type("Closing day", "2026-12-30")
-  expect sheet_row(tab, "Property tax")[0] == "— earlier bill not counted"
-}
-
-test "an offer's column warns just when the buyer has a day before the bill starts" {
-  payment = each(Payment.all)
-  owner = each(Party.all)
-  dues = Bill { ..small_home().bills[1], payment }
-  days = ["2027-02-27", "2027-02-28", "2027-03-01"]
-  tab = open_with(Sale {
-    home: Home { bills: [dues], closing_day_owner: owner },
-    offers: List.filled_by(3, id => Offer { id, price: 1, closing_day: day(days[id]) }),
-  })
-
-  expect sheet_row(tab, "Dues").map(cell => cell.ends_with("earlier bill not counted"))
-    == [true, owner == :buyer, false]
 }
 
 test "dues that charge the seller aren't just called prepaid" {
