@@ -11,6 +11,24 @@ fn set_field(tab: BrowserTab, line: Str, field: Str, text: Str) {
   tab.click("Save")
 }
 
+test "a cost is added to its own section, and can change how it's charged" {
+  tab = open_tab("/")
+  tab.click("Add a commission")
+  tab.type("Name", "Referral")
+  tab.type("Percentage", "1")
+  tab.click("Save")
+  expect tab.texts(css("[data-part=commissions] dd")) == ["−$32,812.50"]
+  tab.click("Edit Referral")
+  tab.type("Charged as", "So much for each $100, $500 or $1,000")
+  tab.type("For each", "$100 of the price, or part of it")
+  tab.type("Amount", "101")
+  tab.click("Save")
+  expect tab.is_visible("That would come to more than the price.")
+  tab.type("Amount", ".70")
+  tab.click("Save")
+  expect sheet_row(tab, "Referral") == ["−$3,675.00", "−$3,745.00", "−$3,633.00"]
+}
+
 test "a minimum and a maximum are in the terms, and noted just where they change a charge" {
   tab = open_with(city_sale())
   set_field(tab, "Listing agent", "Minimum", "12,525")
@@ -64,22 +82,4 @@ test "a charge that becomes a fixed amount loses its minimum" {
   tab.type("Amount", "5000")
   tab.click("Save")
   expect sheet_row(tab, "Listing agent") == ["−$5,000.00", "−$5,000.00", "−$5,000.00"]
-}
-
-test "a steep first band counts in full toward the 90% limit, whatever the maximum" {
-  tab = open_with(city_sale())
-  tab.click("Edit City tax")
-  tab.click("Each rate on its own slice")
-  tab.type("Band 1 rate", "85")
-  tab.type("Band 1 limit", "1,000")
-  tab.type("Band 2 rate", "1")
-  tab.type("Maximum", "9,000")
-  tab.click("Save")
-  expect sheet_row(tab, "City tax")[0] == "−$5,840.00"
-  expect tab.texts(css(".goal strong")) == ["$499,900", "$499,900", "$499,900"]
-
-  set_field(tab, "City tax", "Band 1 rate", "86")
-  expect sheet_row(tab, "City tax")[0] == "−$5,850.00" and tab.count(css(".goal strong")) == 0
-  expect tab.texts(css(".goal .danger"))
-    == List.filled(3, "Commissions and fees take over 90% of the price. Check their rates.")
 }

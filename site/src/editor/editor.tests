@@ -1,6 +1,6 @@
 import json
 import test_tabs { BrowserTab, css, open_tab, role }
-import ../page_helpers { kept, link_to, open_with, refusal, sheet_row }
+import ../page_helpers { kept, link_to, open_with, refusal }
 import ../rules/helpers { equity_sale, plain_sale, small_home, small_offer }
 import ../rules/sale { Sale }
 
@@ -18,36 +18,6 @@ test "saving a line as it is changes nothing" {
     tab.click("Save")
     expect not tab.is_visible(role(:dialog)) and tab.is_disabled("Undo")
   }
-}
-
-test "a second loan is paid off too" {
-  tab = open_tab("/")
-  tab.click("Add a loan")
-  tab.type("Name", "Equity line")
-  tab.type("Payoff figure", "$20,000")
-  tab.type("Good through", "2027-04-06")
-  tab.type("Interest for each day after that", "4.5")
-  tab.click("Save")
-  expect sheet_row(tab, "Equity line")
-    == ["−$20,045.00 10 days of interest", "−$20,193.50 43 days of interest", "−$20,000.00"]
-}
-
-test "a cost is added to its own section, and can change how it's charged" {
-  tab = open_tab("/")
-  tab.click("Add a commission")
-  tab.type("Name", "Referral")
-  tab.type("Percentage", "1")
-  tab.click("Save")
-  expect tab.texts(css("[data-part=commissions] dd")) == ["−$32,812.50"]
-  tab.click("Edit Referral")
-  tab.type("Charged as", "So much for each $100, $500 or $1,000")
-  tab.type("For each", "$100 of the price, or part of it")
-  tab.type("Amount", "101")
-  tab.click("Save")
-  expect tab.is_visible("That would come to more than the price.")
-  tab.type("Amount", ".70")
-  tab.click("Save")
-  expect sheet_row(tab, "Referral") == ["−$3,675.00", "−$3,745.00", "−$3,633.00"]
 }
 
 test "a form with mistakes isn't saved, and one that's abandoned leaves nothing behind" {

@@ -1,6 +1,6 @@
 import test_tabs { css, open_tab }
-import ../page_helpers { open_with }
-import ../rules/helpers { plain_sale }
+import ../page_helpers { open_with, sheet_row }
+import ../rules/helpers { city_sale, plain_sale }
 
 with test_tabs
 
@@ -53,4 +53,24 @@ test "when there's no price, the page says why" {
     "Okafor Commissions and fees take over 90% of the price. Check their rates.",
     "Lindqvist No price up to $1,000,000,000 gets there.",
   ]
+}
+
+test "a steep first band counts in full toward the 90% limit, whatever the maximum" {
+  tab = open_with(city_sale())
+  tab.click("Edit City tax")
+  tab.click("Each rate on its own slice")
+  tab.type("Band 1 rate", "85")
+  tab.type("Band 1 limit", "1,000")
+  tab.type("Band 2 rate", "1")
+  tab.type("Maximum", "9,000")
+  tab.click("Save")
+  expect sheet_row(tab, "City tax")[0] == "−$5,840.00"
+  expect tab.texts(css(".goal strong")) == ["$499,900", "$499,900", "$499,900"]
+
+  tab.click("Edit City tax")
+  tab.type("Band 1 rate", "86")
+  tab.click("Save")
+  expect sheet_row(tab, "City tax")[0] == "−$5,850.00" and tab.count(css(".goal strong")) == 0
+  expect tab.texts(css(".goal .danger"))
+    == List.filled(3, "Commissions and fees take over 90% of the price. Check their rates.")
 }

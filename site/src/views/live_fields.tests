@@ -4,6 +4,35 @@ import ../rules/helpers { plain_sale }
 
 with test_tabs
 
+test "an entry that can't be read is put back, with a reason" {
+  tab = open_tab("/")
+  for (field, text) in [
+    ("Sale price", "450k"), ("Buyer's agent", "250"), ("Closing day", "1999-01-01"),
+  ] {
+    before = tab.value(field)
+    tab.type(field, text)
+    tab.focus("Buyer's name")
+    expect tab.value(field) == before and kept(tab) == "$218,897.97"
+  }
+
+  expect tab.count(css(".toast"), showing: "so it was put back") == 3
+}
+
+test "putting an entry back doesn't move the calendar from under a click" {
+  tab = open_tab("/")
+  before = tab.bounding_box(css(".calendar"))
+  tab.type("Sale price", "450k")
+  tab.press("enter")
+  expect tab.bounding_box(css(".calendar")) == before
+}
+
+test "a reload doesn't keep the start of an entry that can't be read" {
+  tab = open_tab("/")
+  tab.type("Sale price", "450k")
+  tab.reload()
+  expect tab.value("Sale price") == "525,000"
+}
+
 test "while any field can't be read, the sheet that's drawn and saved is as it was" {
   tab = open_tab("/")
   tab.type("Address of the home", "9 Elm Street")
@@ -17,6 +46,19 @@ test "while any field can't be read, the sheet that's drawn and saved is as it w
       expect tab.texts(css(".sheet tr, .goal li")) == drawn
     }
   }
+}
+
+test "a zero is only a placeholder, so that it can't end up in what's typed" {
+  tab = open_tab("/")
+  expect tab.value("Closing cost help") == ""
+}
+
+test "a date can be typed a digit at a time" {
+  tab = open_tab("/")
+  _ = tab.bounding_box("Closing day")  // This moves the test to a real browser.
+  tab.focus("Closing day")
+  for digit in "05102028".chars { tab.press("{digit}") }
+  expect sheet_row(tab, "Closing day")[0] == "May 10, 2028"
 }
 
 test "a day that doesn't exist leaves the closing where it was" {

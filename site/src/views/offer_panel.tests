@@ -71,27 +71,6 @@ test "each term goes to its own line, and a blank one is zero" {
   expect sheet_row(tab, "Closing cost help") == ["—", "−$250.50", "—"]
 }
 
-test "an entry that can't be read is put back, with a reason" {
-  tab = open_tab("/")
-  for (field, text) in [
-    ("Sale price", "450k"), ("Buyer's agent", "250"), ("Closing day", "1999-01-01"),
-  ] {
-    before = tab.value(field)
-    tab.type(field, text)
-    tab.focus("Buyer's name")
-    expect tab.value(field) == before and kept(tab) == "$218,897.97"
-  }
-
-  expect tab.count(css(".toast"), showing: "so it was put back") == 3
-}
-
-test "a reload doesn't keep the start of an entry that can't be read" {
-  tab = open_tab("/")
-  tab.type("Sale price", "450k")
-  tab.reload()
-  expect tab.value("Sale price") == "525,000"
-}
-
 test "there are from one to three offers, and a new one starts from the chosen one's terms" {
   tab = open_tab("/")
   expect not tab.is_visible("Add offer")
@@ -130,25 +109,4 @@ test "a double click removes just one offer" {
   tab.type("Closing day", "2027-05-10")
   tab.double_click("Remove this offer")
   expect tab.count(role(:tab)) == 2
-}
-
-test "a date can be typed a digit at a time" {
-  tab = open_tab("/")
-  _ = tab.bounding_box("Closing day")  // This moves the test to a real browser.
-  tab.focus("Closing day")
-  for digit in "05102028".chars { tab.press("{digit}") }
-  expect sheet_row(tab, "Closing day")[0] == "May 10, 2028"
-}
-
-test "a zero is only a placeholder, so that it can't end up in what's typed" {
-  tab = open_tab("/")
-  expect tab.value("Closing cost help") == ""
-}
-
-test "putting an entry back doesn't move the calendar from under a click" {
-  tab = open_tab("/")
-  before = tab.bounding_box(css(".calendar"))
-  tab.type("Sale price", "450k")
-  tab.press("enter")
-  expect tab.bounding_box(css(".calendar")) == before
 }
