@@ -11,6 +11,12 @@ import threading
 import time
 
 
+def button(name):
+    """Returns a script whose value is the button with that label or text."""
+    return f"""[...document.querySelectorAll("button")]
+      .find(it => (it.ariaLabel ?? it.innerText) == {json.dumps(name)})"""
+
+
 class Tab:
     """A tab in Chromium, driven by the DevTools protocol over a pipe."""
 
@@ -46,6 +52,21 @@ class Tab:
         while not self.run(condition):
             assert time.monotonic() < deadline, f"never true: {condition}"
             time.sleep(0.05)
+
+    def resize(self, width, height, is_phone=False):
+        screen = {"width": width, "height": height, "deviceScaleFactor": 1, "mobile": is_phone}
+        self.call("Emulation.setDeviceMetricsOverride", **screen)
+
+    def set_touch(self, has_touch):
+        self.call("Emulation.setTouchEmulationEnabled", enabled=has_touch)
+        self.wait_for(f"matchMedia('(pointer: coarse)').matches == {json.dumps(has_touch)}")
+
+    def set_printing(self, is_printing):
+        self.call("Emulation.setEmulatedMedia", media="print" if is_printing else "")
+
+    def click(self, name):
+        """Clicks a button from a script, so no pointer is involved."""
+        self.run(f"{button(name)}.click()")
 
     def show(self, sale):
         self.run(f"localStorage.sale = {json.dumps(json.dumps(sale))}; window.is_old = true")

@@ -3,9 +3,7 @@
 
 It's a script since it moves each kind of control behind each button, and sets each press's time.
 """
-import json
-
-from chromium import open_site
+from chromium import button, open_site
 
 LOAN = {"id": 1, "name": "Mortgage", "payoff": 300_000, "good_through": "2027-07-15"}
 SALE = {
@@ -35,11 +33,6 @@ STATE = """[
   [...document.querySelectorAll(":open, [role=menu], .toast")].map(it => it.innerText),
   `${getSelection()}`,
 ]"""
-
-
-def button(name):
-    return f"""[...document.querySelectorAll("button")]
-      .find(it => (it.ariaLabel ?? it.innerText) == {json.dumps(name)})"""
 
 
 def settle(tab):
@@ -73,7 +66,7 @@ def bring_up(tab, steps, behind):
     tab.show(SALE)
     tab.run("document.querySelector('.page').style.overflow = 'clip'")
     for name in steps[:-1]:
-        tab.run(f"{button(name)}.click()")
+        tab.click(name)
         settle(tab)
     x, y = place_of(tab, button(steps[-1]))
     if steps[-1] != "New":
@@ -92,7 +85,7 @@ def state_after(tab, steps, behind, by_touch, gaps):
 
 
 def check_closers(tab, by_touch):
-    tab.call("Emulation.setTouchEmulationEnabled", enabled=by_touch)
+    tab.set_touch(by_touch)
     for steps in CLOSERS:
         single = state_after(tab, steps, SLIDER, by_touch, gaps=[])
         assert steps[-1] == "New" or tab.run(f"!{button(steps[-1])}"), f"{steps[-1]} closed nothing"
@@ -134,8 +127,7 @@ def check_browser_menu(tab):
 
 
 with open_site() as tab:
-    screen = {"width": 1200, "height": 1000, "deviceScaleFactor": 1, "mobile": False}
-    tab.call("Emulation.setDeviceMetricsOverride", **screen)
+    tab.resize(1200, 1000)
     check_closers(tab, by_touch=True)
     check_closers(tab, by_touch=False)
     check_slow_and_separate_clicks(tab)

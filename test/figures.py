@@ -66,7 +66,7 @@ SCROLLS_SIDEWAYS = """[...document.querySelectorAll("html, dialog, .controls, .d
 DAY = "2027-07-15"
 
 
-def sale_of(prices=(525_000, 535_000, 519_000), payoff=300_000, goal=0):
+def plain_sale(prices=(525_000, 535_000, 519_000), payoff=300_000, goal=0):
     agent = {"id": 1, "name": "Listing agent", "kind": "commission", "basis": {"percent": 2.5}}
     loan = {"id": 1, "name": "Mortgage", "payoff": payoff, "good_through": DAY, "daily_interest": 0}
     offers = [
@@ -78,10 +78,8 @@ def sale_of(prices=(525_000, 535_000, 519_000), payoff=300_000, goal=0):
 
 def check(tab, width, has_touch, is_side_by_side=False):
     """Checks that every figure can be read on such a screen, and returns them."""
-    tab.call("Emulation.setTouchEmulationEnabled", enabled=has_touch)
-    screen = {"width": width, "height": 800, "deviceScaleFactor": 1, "mobile": has_touch}
-    tab.call("Emulation.setDeviceMetricsOverride", **screen)
-    tab.wait_for(f"matchMedia('(pointer: coarse)').matches == {str(has_touch).lower()}")
+    tab.resize(width, 800, is_phone=has_touch)
+    tab.set_touch(has_touch)
     where = f"at {width} px {'with' if has_touch else 'without'} touch"
     figures = tab.run(MEASURE)
     faults = [f"{text} {fault}" for text, fault in figures if fault]
@@ -93,7 +91,7 @@ def check(tab, width, has_touch, is_side_by_side=False):
 
 
 def check_goal_over_a_million(tab):
-    tab.show(sale_of(goal=700_000))
+    tab.show(plain_sale(goal=700_000))
     for width in [320, 360, 390, 570, 1000]:
         figures = check(tab, width, has_touch=True, is_side_by_side=True)
         assert figures.count("$1,052,700") == 3 and figures.count("−$300,000.00") == 4, figures
@@ -102,7 +100,7 @@ def check_goal_over_a_million(tab):
 
 def check_prices_over_a_million(tab):
     for price, total in [(1_462_000, "$288,900.00"), (1_000_000_000, "$948,900,000.00")]:
-        tab.show(sale_of((price, 535_000, 519_000), payoff=1_100_000))
+        tab.show(plain_sale((price, 535_000, 519_000), payoff=1_100_000))
         wanted = {f"${price:,}.00", "−$1,100,000.00", "−$591,750.00", "−$606,950.00"}
         for width in [320, 360, 375]:
             for has_touch in [True, False]:
@@ -115,7 +113,7 @@ def check_prices_over_a_million(tab):
 def full_sale(digits, offer_count):
     """Has every kind of figure, note and warning, and amounts of up to that many digits."""
     most = 10**digits - 0.01
-    sale = sale_of([most, 0.01, round(most * 0.81, 2)][:offer_count], round(most * 0.6, 2), most)
+    sale = plain_sale([most, 0.01, round(most * 0.81, 2)][:offer_count], round(most * 0.6, 2), most)
     part = round(most / 11, 2)
     sale["offers"][0]["buyer"] = "W" * 30
     sale["offers"][-1].update(repair_credit=part, closing_help=part)
@@ -149,7 +147,7 @@ def check_every_size(tab):
             check_everywhere(tab, full_sale(digits, offer_count), is_side_by_side=digits == 6)
 
     # The totals are as far apart as any under $1 million can be.
-    sale = sale_of([999_999.99] * 3, payoff=0)
+    sale = plain_sale([999_999.99] * 3, payoff=0)
     sale["offers"][0].update(price=0, repair_credit=999_999.99)
     check_everywhere(tab, sale, is_side_by_side=True)
 
@@ -159,9 +157,9 @@ def check_every_size(tab):
     sale["home"]["loans"] = [{"id": i, **loan} for i in range(30)]
     sale["offers"][0]["closing_day"] = "2099-12-15"
     check_everywhere(tab, sale)
-    tab.call("Emulation.setEmulatedMedia", media="print")
+    tab.set_printing(True)
     check(tab, 720, has_touch=False, is_side_by_side=True)
-    tab.call("Emulation.setEmulatedMedia", media="")
+    tab.set_printing(False)
 
 
 def check_fields(tab):
@@ -174,7 +172,7 @@ def check_fields(tab):
     check_everywhere(tab, sale)
     for name in ["Mortgage", "City tax", "Stamps", "Dues"]:
         tab.show(sale)
-        tab.run(f"document.querySelector('[aria-label=\"Edit {name}\"]').click()")
+        tab.click(f"Edit {name}")
         tab.wait_for("!!document.querySelector('dialog') && !document.getAnimations().length")
         for has_touch in [True, False]:
             for width in WIDTHS[:8]:

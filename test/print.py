@@ -50,7 +50,7 @@ def show_sale(tab, fee_count):
 
 def print_pages(tab):
     """Returns the words, and for each page the number and the box of each word that's on it."""
-    tab.call("Emulation.setEmulatedMedia", media="print")
+    tab.set_printing(True)
     words = tab.run(LINK_EVERY_WORD)
     pdf = base64.b64decode(tab.call("Page.printToPDF")["data"]).decode("latin-1")
     objects = dict(re.findall(r"(\d+) 0 obj(.*?)endobj", pdf, re.DOTALL))
@@ -91,7 +91,7 @@ def check_printout(tab, fee_count):
 
 def check_print_button(tab):
     tab.run("window.print = () => window.was_printed = true")
-    tab.run("[...document.querySelectorAll('button')].find(it => it.innerText == 'Print').click()")
+    tab.click("Print")
     tab.wait_for("window.was_printed")
 
 
