@@ -3,7 +3,8 @@ import icons { Icon }
 import ../figures { TypedAmount, TypedPercent }
 import ../rules/bands { Band, Bands, Limit, Reach, max_bands, min_bands }
 import ../rules/money { Amount, Percent }
-import ./form_parts { AmountInput, Mistake, PercentInput }
+import ./form_parts { AmountInput, PercentInput }
+import ./problems { Mistake }
 
 table reach_label(reach: Reach) -> Str {
   :slice       => "Each rate on its own slice"

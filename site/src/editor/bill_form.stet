@@ -5,6 +5,7 @@ import ../rules/sale { Entry }
 import ../words { cycle_name }
 import ./editor
 import ./form_parts { AmountInput, Buttons, DayInput, Name, NameInput }
+import ./problems { Mistake, Problem }
 
 const start_hint = "Earlier bills aren't counted. Start no later than the closing, and no later than the oldest unpaid bill."
 
@@ -12,26 +13,27 @@ pub view BillForm(bill: Bill?) {
   var cycle: Cycle? = if bill?.term is some(:repeats(saved)) { saved } else { none }
   var is_paid = bill?.payment is some(:prepaid | :kept_up)
   var keeps_paying = bill?.payment == :kept_up
-  var is_backward = false
 
   // The form only has a field for `last_day` if the bill doesn't repeat.
   fn save(name: Name, amount: TypedAmount, first_day: Day, last_day: Day?) {
     term: Term = if @cycle is some(cycle) { :repeats(cycle) } else { :once(last_day else return) }
-    @is_backward = not bills.is_in_order(first_day, term)
-    if @is_backward { return }
-    id = bill?.id else editor.new_id()
-    payment = payment_for(@is_paid, @keeps_paying and @cycle is not none)
-    editor.save(:bill(Bill {
-      id,
-      name: name.trim(),
-      amount: amount.amount,
-      first_day,
-      term,
-      payment,
-    }))
+    editor.save(() => {
+      if not bills.is_in_order(first_day, term) {
+        fail Mistake { text: "The last day can't come before the first." }
+      }
+
+      :bill(Bill {
+        id: bill?.id else editor.new_id(),
+        name: name.trim(),
+        amount: amount.amount,
+        first_day,
+        term,
+        payment: payment_for(@is_paid, @keeps_paying and @cycle is not none),
+      })
+    })
   }
 
-  <form on.submit={save(form)} on.input={@is_backward = false}>
+  <form on.submit={save(form)}>
     <NameInput name={bill?.name} example="Property tax"/>
     <AmountInput name="amount" label="Amount of one bill" amount={bill?.amount}/>
     <label>
@@ -52,9 +54,7 @@ pub view BillForm(bill: Bill?) {
     if @cycle is none {
       <DayInput name="last_day" label="Last day it covers" day={last_day_of(bill)}/>
     }
-    if @is_backward {
-      <p class="alert danger" role="alert">"The last day can't come before the first."</p>
-    }
+    <Problem cause={:mistake}/>
     <label><input type="checkbox" checked={edit @is_paid}/>"The seller has paid this bill"</label>
     if @is_paid and @cycle is not none {
       <label>

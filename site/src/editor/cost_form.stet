@@ -5,7 +5,8 @@ import ../rules/money { Amount, Percent, Usd }
 import ../rules/sale { Entry }
 import ./band_fields { BandFields, TypedBand }
 import ./editor
-import ./form_parts { AmountInput, Buttons, Mistake, Name, NameInput, PercentInput }
+import ./form_parts { AmountInput, Buttons, Name, NameInput, PercentInput }
+import ./problems { Mistake, Problem }
 
 table Method  | label: Str {
   percent     | "A percentage of the price"
@@ -39,7 +40,6 @@ pub view CostForm(kind: Kind, cost: Cost?) {
   var start = start_for(kind, cost?.basis)
   var method = @start.method
   var bracket = @start.bracket
-  var problem: Text? = none
 
   // The form has fields for just one of `percent`, `amount` and `bands`, which comes with `reach`.
   fn basis_from(
@@ -66,7 +66,7 @@ pub view CostForm(kind: Kind, cost: Cost?) {
     minimum: TypedAmount?,
     maximum: TypedAmount?,
   ) {
-    {
+    editor.save(() => {
       basis = basis_from(percent, amount, bands, reach)
       if not costs.is_possible(basis) {
         fail Mistake { text: "That would come to more than the price." }
@@ -76,21 +76,20 @@ pub view CostForm(kind: Kind, cost: Cost?) {
         fail Mistake { text: "The minimum can't be more than the maximum." }
       }
 
-      editor.save(:cost(Cost {
+      :cost(Cost {
         id: cost?.id else editor.new_id(),
         name: name.trim(),
         kind,
         basis,
         minimum: minimum?.amount,
         maximum: maximum?.amount,
-      }))
-    } catch mistake {
-      @problem = mistake.text
-      Window.scroll_into_view("cost-problem")
-    }
+      })
+    })
+
+    problems.scroll_to(:mistake)
   }
 
-  <form on.submit={save(form)} on.input={@problem = none}>
+  <form on.submit={save(form)}>
     <NameInput
       name={cost?.name}
       example={if kind == :commission { "Listing agent" } else { "Transfer tax" }}
@@ -104,7 +103,7 @@ pub view CostForm(kind: Kind, cost: Cost?) {
     if @method == :percent {
       <PercentInput name="percent" label="Percentage" percent={@start.percent}/>
     } else if @method == :by_bands {
-      <BandFields saved={@start.bands} on.resize={@problem = none}/>
+      <BandFields saved={@start.bands} on.resize={problems.clear(:mistake)}/>
     } else {
       <AmountInput name="amount" label="Amount" amount={@start.amount} required/>
     }
@@ -126,9 +125,7 @@ pub view CostForm(kind: Kind, cost: Cost?) {
         <AmountInput name="maximum" label="Maximum" placeholder="None" amount={cost?.maximum}/>
       </div>
     }
-    if @problem is some(problem) {
-      <p id="cost-problem" class="alert danger" role="alert">{problem}</p>
-    }
+    <Problem cause={:mistake}/>
     <Buttons saved={cost.map(it => Entry.cost(it))}/>
   </form>
 }

@@ -9,21 +9,25 @@ import ../rules/sheet { Item, Section }
 import ./bill_form { BillForm }
 import ./cost_form { CostForm }
 import ./loan_form { LoanForm }
+import ./problems { Mistake, Problem }
 
 // What the dialog is about. It holds none for a line that's being added.
 pub type Subject = cost(Kind, Cost?) | loan(Loan?) | bill(Bill?)
 
 var subject: Subject? = none
-var problem: Text? = none
 
-pub fn open(take chosen: Subject) { (@subject, @problem) = (chosen, none) }
+pub fn open(take chosen: Subject) {
+  @subject = chosen
+  problems.clear_all()
+}
 
 pub fn close() { @subject = none }
 
 // A removed line's id mustn't be used again, since another tab may still have that line open.
 pub fn new_id() -> Int { Random.below(1 << 50) }
 
-pub fn save(entry: Entry) {
+pub fn save(read_form: fn() -> Entry fails Mistake) {
+  entry = read_form() catch mistake { return problems.report(:mistake, mistake.text) }
   seen = @subject?.entry()
   finish(desk.change(sale => sale.save(entry, seen: seen)))
 }
@@ -31,16 +35,15 @@ pub fn save(entry: Entry) {
 pub fn remove(entry: Entry) { finish(desk.remove_entry(entry)) }
 
 fn finish(outcome: Outcome) {
-  match outcome {
+  reason = match outcome {
     :saved => return close()
-    :too_large => @problem = "That would make the sheet too large to add up."
-    :out_of_date =>
-      @problem = "This line has changed since you opened it. Cancel, and open it again."
-    :gone => @problem = "This line is no longer on the sheet."
+    :too_large => "That would make the sheet too large to add up."
+    :out_of_date => "This line has changed since you opened it. Cancel, and open it again."
+    :gone => "This line is no longer on the sheet."
   }
 
-  // A form with many bands is longer than a phone's screen.
-  Window.scroll_into_view("sheet-problem")
+  problems.report(:refusal, reason)
+  problems.scroll_to(:refusal)
 }
 
 // The other lines are an offer's terms, which have their own fields.
@@ -91,11 +94,10 @@ pub view Editor() {
       class="editor"
       aria-label={subject.title()}
       on.close={close()}
+      on.input={problems.clear(:mistake)}
     >
       <h2>{subject.title()}</h2>
-      if @problem is some(problem) {
-        <p id="sheet-problem" class="alert danger" role="alert">{problem}</p>
-      }
+      <Problem cause={:refusal}/>
       match subject {
         :cost(kind, cost) => <CostForm key={cost?.id} kind={kind} cost={cost}/>
         :loan(loan) => <LoanForm key={loan?.id} loan={loan}/>

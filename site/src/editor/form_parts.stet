@@ -7,9 +7,6 @@ import ./editor
 
 pub type Name = Text where not it.is_blank(), "Give it a name."
 
-// Why a form can't be saved, though each of its fields can be read.
-pub data Mistake { text: Text }
-
 pub view NameInput(name: Str?, example: Str) {
   <label>
     "Name"

@@ -10,7 +10,7 @@ pub view LoanForm(loan: Loan?) {
   var today = desk.today()
 
   fn save(name: Name, payoff: TypedAmount, good_through: Day, daily_interest: TypedAmount?) {
-    editor.save(:loan(Loan {
+    editor.save(() => :loan(Loan {
       id: loan?.id else editor.new_id(),
       name: name.trim(),
       payoff: payoff.amount,
