@@ -72,7 +72,7 @@ test "each dialog's heading stands clear of what follows it" {
 test "a long sheet is drawn whole, and not a page at a time" {
   var sale = Sale.blank(day("2027-04-01"))
   for id in 0..120 {
-    expect sale.save(:cost(Cost { id, name: "Fee", kind: :fee, basis: :flat(1) })) is :saved
+    expect sale.save(:cost(Cost { id, name: "Fee", kind: :fee, basis: :flat(1) })) is :done
   }
 
   tab = open_with(sale)
@@ -111,7 +111,7 @@ test "the figures that are drawn add up to the total, for any sale" (
   set_time_limit(5m)
   var sale = Sale { offers: [offer] }
   for entry in entries {
-    expect sale.save(entry, seen: sale.version_of(entry)) is :saved
+    expect sale.save(entry, seen: sale.version_of(entry)) is :done
   }
 
   tab = open_with(sale)
@@ -131,7 +131,7 @@ fn small_sale_with(offers: Offers, entries: FewEntries, owner: Party) -> Sale {
   }
 
   for entry in entries {
-    expect sale.save(entry, seen: sale.version_of(entry)) is :saved
+    expect sale.save(entry, seen: sale.version_of(entry)) is :done
   }
 
   sale

@@ -84,7 +84,7 @@ pub fn remove_offer(removed: Offer) {
 
 pub fn remove_entry(entry: Entry) -> Outcome {
   outcome = change(sale => sale.remove(entry))
-  if outcome is :saved { offer_undo("Removed {entry.name()}.") }
+  if outcome is :done { offer_undo("Removed {entry.name()}.") }
   outcome
 }
 

@@ -1,7 +1,6 @@
 import ../figures { TypedAmount }
 import ../rules/bills { Bill, Cycle, Payment, Term }
 import ../rules/days { Day }
-import ../rules/sale { Entry }
 import ../words { cycle_name }
 import ./editor
 import ./form_parts { AmountInput, Buttons, DayInput, Name, NameInput }
@@ -69,7 +68,7 @@ pub view BillForm(bill: Bill?) {
         "The buyer will pay it, and is credited with the seller's days."
       }
     </small>
-    <Buttons saved={bill.map(it => Entry.bill(it))}/>
+    <Buttons/>
   </form>
 }
 

@@ -2,7 +2,6 @@ import ../figures { TypedAmount, TypedPercent, short_dollars }
 import ../rules/bands { Bands, Reach }
 import ../rules/costs { Basis, Bracket, Cost, Kind }
 import ../rules/money { Amount, Percent, Usd }
-import ../rules/sale { Entry }
 import ./band_fields { BandFields, TypedBand }
 import ./editor
 import ./form_parts { AmountInput, Buttons, Name, NameInput, PercentInput }
@@ -126,6 +125,6 @@ pub view CostForm(kind: Kind, cost: Cost?) {
       </div>
     }
     <Problem cause={:mistake}/>
-    <Buttons saved={cost.map(it => Entry.cost(it))}/>
+    <Buttons/>
   </form>
 }

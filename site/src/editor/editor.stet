@@ -16,6 +16,10 @@ pub type Subject = cost(Kind, Cost?) | loan(Loan?) | bill(Bill?)
 
 var subject: Subject? = none
 
+// The line as the form first showed it, or none if it's being added. Save and Remove act only if
+// the sheet still has it just so.
+pub live seen = @subject?.entry()
+
 pub fn open(take chosen: Subject) {
   @subject = chosen
   problems.clear_all()
@@ -28,15 +32,17 @@ pub fn new_id() -> Int { Random.below(1 << 50) }
 
 pub fn save(read_form: fn() -> Entry fails Mistake) {
   entry = read_form() catch mistake { return problems.report(:mistake, mistake.text) }
-  seen = @subject?.entry()
-  finish(desk.change(sale => sale.save(entry, seen: seen)))
+  line = @seen
+  finish(desk.change(sale => sale.save(entry, seen: line)))
 }
 
-pub fn remove(entry: Entry) { finish(desk.remove_entry(entry)) }
+pub fn remove() {
+  if @seen is some(line) { finish(desk.remove_entry(line)) }
+}
 
 fn finish(outcome: Outcome) {
   reason = match outcome {
-    :saved => return close()
+    :done => return close()
     :too_large => "That would make the sheet too large to add up."
     :out_of_date => "This line has changed since you opened it. Cancel, and open it again."
     :gone => "This line is no longer on the sheet."

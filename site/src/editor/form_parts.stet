@@ -2,7 +2,6 @@
 import ../figures { TypedAmount, TypedPercent }
 import ../rules/days { Day, first_year, last_year }
 import ../rules/money { Amount, Percent }
-import ../rules/sale { Entry }
 import ./editor
 
 pub type Name = Text where not it.is_blank(), "Give it a name."
@@ -71,11 +70,11 @@ pub view DayInput(label: Str, day: Day?, hint: Str = "", ...input) {
   </label>
 }
 
-// `saved` is none for a line that's being added, which can't be removed.
-pub view Buttons(saved: Entry?) {
+// A line that's being added can't be removed.
+pub view Buttons() {
   <footer>
-    if saved is some(entry) {
-      <button type="button" class="ghost danger" on.click={editor.remove(entry)}>"Remove"</button>
+    if editor.seen is not none {
+      <button type="button" class="ghost danger" on.click={editor.remove()}>"Remove"</button>
     }
     <button type="button" class="end" on.click={editor.close()}>"Cancel"</button>
     <button class="primary">"Save"</button>

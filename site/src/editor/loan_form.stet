@@ -2,7 +2,6 @@ import ../desk
 import ../figures { TypedAmount }
 import ../rules/days { Day }
 import ../rules/loans { Loan }
-import ../rules/sale { Entry }
 import ./editor
 import ./form_parts { AmountInput, Buttons, DayInput, Name, NameInput }
 
@@ -34,6 +33,6 @@ pub view LoanForm(loan: Loan?) {
       amount={loan?.daily_interest}
       hint="The letter may call this the per diem."
     />
-    <Buttons saved={loan.map(it => Entry.loan(it))}/>
+    <Buttons/>
   </form>
 }

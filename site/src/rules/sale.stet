@@ -118,12 +118,12 @@ pub fn Sale.version_of(self, entry: Entry) -> Entry? {
 }
 
 // What came of saving or removing a line.
-pub type Outcome = saved | too_large | out_of_date | gone
+pub type Outcome = done | too_large | out_of_date | gone
 
 // Replaces the line that has this entry's id. `seen` is that line as it was when the person began
 // to edit it, or none if it's being added.
 pub fn Sale.save(edit self, entry: Entry, seen: Entry? = none) -> Outcome {
-  claim if result is :saved { @home.is_in_range() } else { identical(self, old self) }
+  claim if result is :done { @home.is_in_range() } else { identical(self, old self) }
   claim if old (@home.costs.size + @home.loans.size + @home.bills.size) < 2000 {
     result is not :too_large
   }
@@ -146,7 +146,7 @@ pub fn Sale.save(edit self, entry: Entry, seen: Entry? = none) -> Outcome {
   claim (result is :gone) == (seen is not none and not has_version(old @home, entry))
 
   // The entry is on the sheet just once, and nothing else changes.
-  claim if result is :saved { has_entry(@home, entry) }
+  claim if result is :done { has_entry(@home, entry) }
   claim if has_no_repeats(old @home) { has_no_repeats(@home) }
   claim every other: Entry {
     is_same_line(other, entry) or has_entry(@home, other) == has_entry(old @home, other)
@@ -166,24 +166,19 @@ pub fn Sale.save(edit self, entry: Entry, seen: Entry? = none) -> Outcome {
 
   if not home.is_in_range() { return :too_large }
   @home = home
-  :saved
+  :done
 }
 
 // `entry` is the line as the person saw it.
 pub fn Sale.remove(edit self, entry: Entry) -> Outcome {
-  claim if result is not :saved { identical(self, old self) }
+  claim if result is not :done { identical(self, old self) }
   claim (result is :gone) == not has_version(old @home, entry)
-  claim if has_no_repeats(old @home) { (result is :saved) == has_entry(old @home, entry) }
+  claim if has_no_repeats(old @home) { (result is :done) == has_entry(old @home, entry) }
   claim result is not :too_large
   claim if old @home.is_in_range() { @home.is_in_range() }
 
-  // Nobody removes a line that they haven't seen just as it is.
-  claim every other: Entry {
-    if has_entry(old @home, other) and other != entry { has_entry(@home, other) }
-  }
-
-  // Just that line goes.
-  claim if result is :saved {
+  // Just that line goes, so nobody removes one that they haven't seen just as it is.
+  claim if result is :done {
     every other: Entry {
       has_entry(@home, other) == (has_entry(old @home, other) and other != entry)
     }
@@ -201,7 +196,7 @@ pub fn Sale.remove(edit self, entry: Entry) -> Outcome {
     :bill(bill) => @home.bills.retain(other => other != bill)
   }
 
-  :saved
+  :done
 }
 
 // `latest` is the sheet's version of a line, and isn't the one that was seen.

@@ -23,9 +23,9 @@ test "changing one offer's help leaves the others as they were" (help: Help) {
 test "saving replaces an entry in its place, or adds a new one at the end" {
   var sale = small_sale()
   agent = small_home().costs[1]
-  expect sale.save(:cost(Cost { ..agent, name: "Broker" }), seen: :cost(agent)) is :saved
-  expect sale.save(:cost(Cost { ..agent, id: 4, name: "Referral" })) is :saved
-  expect sale.remove(:cost(small_home().costs[0])) is :saved
+  expect sale.save(:cost(Cost { ..agent, name: "Broker" }), seen: :cost(agent)) is :done
+  expect sale.save(:cost(Cost { ..agent, id: 4, name: "Referral" })) is :done
+  expect sale.remove(:cost(small_home().costs[0])) is :done
   expect sale.home.costs.map(cost => "{cost.id} {cost.name}")
     == ["2 Broker", "3 Title", "4 Referral"]
 }
@@ -34,9 +34,9 @@ test "a sale reads back after any changes" (changes: List<(Entry, Bool)>) {
   var sale = small_sale()
   for (entry, is_saved) in changes {
     if is_saved {
-      expect sale.save(entry, seen: sale.version_of(entry)) is :saved
+      expect sale.save(entry, seen: sale.version_of(entry)) is :done
     } else if sale.version_of(entry) is some(line) {
-      expect sale.remove(line) is :saved
+      expect sale.remove(line) is :done
     } else {
       expect sale.remove(entry) is :gone
     }
@@ -81,6 +81,6 @@ test "the largest sale can be worked out, and takes another loan only in place o
   expect sale.home.proceeds(offer) == -89_997_600_000_000_000
   expect goal.price_for(sale.home, offer, money.max_amount, :thousand) == :out_of_reach
   expect sale.save(:loan(loans[0])) is :too_large and sale.home.loans.size == 2464
-  expect sale.remove(:loan(loans[1])) is :saved
-  expect sale.save(:loan(loans[0])) is :saved
+  expect sale.remove(:loan(loans[1])) is :done
+  expect sale.save(:loan(loans[0])) is :done
 }
