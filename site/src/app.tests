@@ -5,8 +5,9 @@ import ./rules/costs { Cost }
 import ./rules/days { Party }
 import ./rules/goal { Step }
 import ./rules/helpers { day, largest_loans, small_home, small_offer }
+import ./rules/home { Home }
 import ./rules/money { Amount, Usd }
-import ./rules/proceeds { Home, Offer }
+import ./rules/offer { Offer }
 import ./rules/sale { Entry, Sale }
 import ./rules/sheet
 

@@ -6,7 +6,7 @@ import extra/undo
 import widgets/toasts
 import ./example { example_sale }
 import ./rules/days { Day }
-import ./rules/proceeds { Offer }
+import ./rules/offer { Offer }
 import ./rules/sale { Entry, Outcome, Sale }
 import ./words
 

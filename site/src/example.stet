@@ -3,8 +3,9 @@ import time
 import ./rules/bills { Bill }
 import ./rules/costs { Cost }
 import ./rules/days { Day }
+import ./rules/home { Home }
 import ./rules/loans { Loan }
-import ./rules/proceeds { Home, Offer }
+import ./rules/offer { Offer }
 import ./rules/sale { Sale }
 
 pub fn example_sale(today: Day) -> Sale {

@@ -6,10 +6,12 @@ import ./rules/bills { Bill, Cycle }
 import ./rules/costs { Basis, Cost }
 import ./rules/days { Closing }
 import ./rules/goal { Miss }
+import ./rules/home { Home }
 import ./rules/jumps
+import ./rules/late_bills
 import ./rules/loans { Loan }
 import ./rules/money { Usd }
-import ./rules/proceeds { Home, Offer }
+import ./rules/offer { Offer }
 import ./rules/sheet { Item, Line }
 
 pub fn offer_name(offer: Offer) -> Text {
@@ -119,7 +121,7 @@ pub fn day_count(days: Int) -> Text { days.with_noun("day", "days") }
 
 // Names each bill of which an offer's figures may be missing an earlier one.
 pub fn bill_warnings(home: Home, offer: Offer) -> List<Text> {
-  home.bills_starting_late(offer).map(bill => {
+  late_bills.for_offer(home, offer).map(bill => {
     "Not counted: any {bill.name} before {locale.date(bill.first_day)}."
   })
 }

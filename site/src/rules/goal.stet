@@ -1,9 +1,10 @@
 // Works backward from what a seller wants to keep, to the price that gets it.
 import ./bands { Limit }
 import ./costs
+import ./home { Home, max_total, most_of_cost, selling_costs_never_fall }
 import ./jumps
 import ./money { Amount, Percent, Usd, max_amount, stride }
-import ./proceeds { Home, Offer }
+import ./offer { Offer }
 
 part proofs/goal
 
@@ -136,8 +137,8 @@ pub fn misses_from(
 // Finds the lowest price, from `least` up, that leaves `needed` after the selling costs.
 fn lowest_price(home: Home, offer: Offer, needed: Usd, step: Step, least: Amount) -> Amount? {
   require home.is_in_range()
-  require needed.units.abs() + home.costs.sum(proceeds.most_of_cost)
-    <= proceeds.max_total.units + 3 * max_amount.units
+  require needed.units.abs() + home.costs.sum(most_of_cost)
+    <= max_total.units + 3 * max_amount.units
   claim is_lowest(result, home, offer, needed, step, least, max_amount)
 
   // Help is no commission or fee, so it isn't limited, but a percentage slows a climb just as much.
@@ -161,8 +162,8 @@ fn is_steep(home: Home, offer: Offer, also: Percent = 0) -> Bool {
 // to go up by at least $800, and raising it by just its shortfall never jumps over the answer.
 fn climb(home: Home, offer: Offer, needed: Usd, step: Step, low: Amount, high: Amount) -> Amount? {
   require home.is_in_range()
-  require needed.units.abs() + home.costs.sum(proceeds.most_of_cost)
-    <= proceeds.max_total.units + 4 * max_amount.units
+  require needed.units.abs() + home.costs.sum(most_of_cost)
+    <= max_total.units + 4 * max_amount.units
   claim is_lowest(result, home, offer, needed, step, low, high)
 
   var price = try Amount.of(round_up(low, step))
@@ -176,7 +177,7 @@ fn climb(home: Home, offer: Offer, needed: Usd, step: Step, low: Amount, high: A
 
     shortfall = needed - (price - home.selling_costs(offer, price))
     if shortfall <= 0 { return price }
-    proof proceeds.selling_costs_never_fall(home, offer, price)
+    proof selling_costs_never_fall(home, offer, price)
     price = try Amount.of(price + round_up(shortfall, step))
   }
 
@@ -188,8 +189,8 @@ fn climb(home: Home, offer: Offer, needed: Usd, step: Step, low: Amount, high: A
 // gain, then it leaps over the whole range, and otherwise it tries one that's half as long.
 fn leap(home: Home, offer: Offer, needed: Usd, step: Step, least: Amount) -> Amount? {
   require home.is_in_range()
-  require needed.units.abs() + home.costs.sum(proceeds.most_of_cost)
-    <= proceeds.max_total.units + 3 * max_amount.units
+  require needed.units.abs() + home.costs.sum(most_of_cost)
+    <= max_total.units + 3 * max_amount.units
   claim is_lowest(result, home, offer, needed, step, least, max_amount)
 
   var low: Amount = least, high: Amount = max_amount

@@ -4,9 +4,10 @@ import ./bands { Band, Bands, Limit, Reach }
 import ./bills { Bill }
 import ./costs { Cost }
 import ./days { Closing, Day, Party }
+import ./home { Home }
 import ./loans { Loan }
 import ./money { Percent, Rate, Usd, max_amount }
-import ./proceeds { Home, Offer }
+import ./offer { Offer }
 import ./sale { Sale }
 
 pub fn day(text: Str) -> Day { time.Date.parse(text) else panic("that isn't a date") }

@@ -2,8 +2,9 @@
 // leave less.
 import ./bands { Limit }
 import ./costs { Cost }
+import ./home { Home }
 import ./money { Amount, Usd }
-import ./proceeds { Home, Offer }
+import ./offer { Offer }
 
 // Each limit of a whole-price charge is a jump.
 pub spec fn is_jump(home: Home, price: Amount) -> Bool {

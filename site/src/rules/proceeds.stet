@@ -1,121 +1,5 @@
 // What a seller keeps from an offer.
-import json { Json }
-import ./bills { Bill, max_periods }
-import ./costs { Cost }
-import ./days { Closing, Day, Party }
-import ./help { Help }
-import ./loans { Loan }
-import ./money { Amount, Percent, Usd }
-
-part proofs/proceeds
-
-// What's the same whoever buys.
-pub data Home {
-  costs: List<Cost> = [],
-  loans: List<Loan> = [],
-  bills: List<Bill> = [],
-  closing_day_owner: Party = :buyer,
-}
-
-// What differs from one buyer to the next.
-pub data Offer {
-  key id: Int,
-  buyer: Text = "",
-  price: Amount,
-  closing_day: Day,
-  buyer_agent: Percent = 0,
-  repair_credit: Amount = 0,
-  closing_help: Help = :dollars(0),
-}
-
-pub Offer is Json {
-  version = 2
-
-  fn upgrade(take old: OfferV1) -> Offer {
-    Offer {
-      id: old.id,
-      buyer: old.buyer,
-      price: old.price,
-      closing_day: old.closing_day,
-      buyer_agent: old.buyer_agent,
-      repair_credit: old.repair_credit,
-      closing_help: :dollars(old.closing_help),
-    }
-  }
-}
-
-// An offer in a link or a saved sheet from before its help could be a percentage.
-data OfferV1 {
-  id: Int,
-  buyer: Text = "",
-  price: Amount,
-  closing_day: Day,
-  buyer_agent: Percent = 0,
-  repair_credit: Amount = 0,
-  closing_help: Amount = 0,
-}
-
-pub OfferV1 is Json
-
-pub fn Home.closing(self, offer: Offer) -> Closing {
-  Closing { day: offer.closing_day, belongs_to: @closing_day_owner }
-}
-
-// Returns the repeating bills that may have an earlier one, which the proceeds leave out.
-pub fn Home.bills_starting_late(self, offer: Offer) -> List<Bill> {
-  claim never panics
-  claim terminates
-
-  // They're those before whose first day the buyer has the home, in the sheet's order.
-  spec closing = Closing { day: offer.closing_day, belongs_to: @closing_day_owner }
-  claim result == @bills.filter(bill => {
-    bill.term is :repeats(_) and closing.owner_on(bill.first_day.day_number() - 1) == :buyer
-  })
-
-  // No repeating bill goes unnamed unless the home changes hands within what's divided of it.
-  claim every bill in @bills {
-    if bill.term is :repeats(_) and not result.has(bill) {
-      parts = bill.splits(closing)
-      parts[0].period.start <= closing.handover() <= parts[parts.size - 1].period.end
-    }
-  }
-
-  @bills.filter(bill => bill.term is :repeats(_) and bill.starts_after(@closing(offer)))
-}
-
-// A Usd overflows a little past this.
-pub const max_total: Usd = 90_000_000_000_000_000
-
-// No line is larger than a century of the highest daily interest.
-const max_line_cents = 4_000_000_000_000_000
-type LineCents = Int where 0 <= it <= max_line_cents
-
-// These return the most that a line can come to.
-pub fn most_of_cost(cost: Cost) -> LineCents { cost.at(money.max_amount).units }
-
-fn most_of_loan(loan: Loan) -> LineCents { loan.due_on(days.latest_day).units }
-
-fn most_of_bill(bill: Bill) -> LineCents { bill.amount.units * max_periods }
-
-// Says whether the lines can be added up at any price and on any closing day.
-pub fn Home.is_in_range(self) -> Bool {
-  claim never panics
-  claim result
-    == (@costs.sum(most_of_cost) + @loans.sum(most_of_loan) + @bills.sum(most_of_bill)
-      <= max_total.units)
-
-  // No real sheet is turned away.
-  claim if @costs.size + @loans.size + @bills.size <= 2000 { result } by {
-    sum_bounds(@costs, cost => most_of_cost(cost), 0, max_line_cents)
-    sum_bounds(@loans, loan => most_of_loan(loan), 0, max_line_cents)
-    sum_bounds(@bills, bill => most_of_bill(bill), 0, max_line_cents)
-  }
-
-  @costs.sum(cost => i128(most_of_cost(cost)))
-      + @loans.sum(loan => i128(most_of_loan(loan)))
-      + @bills.sum(bill => i128(most_of_bill(bill)))
-    <= max_total.units
-}
+part of home
 
 // Returns what the seller walks away with. It's negative if they have to bring money to closing.
 pub fn Home.proceeds(self, offer: Offer) -> Usd {

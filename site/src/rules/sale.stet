@@ -4,9 +4,10 @@ import ./bills { Bill }
 import ./costs { Cost }
 import ./days { Day }
 import ./goal { Step }
+import ./home { Home }
 import ./loans { Loan }
 import ./money { Amount }
-import ./proceeds { Home, Offer }
+import ./offer { Offer }
 
 pub const max_offers = 3
 

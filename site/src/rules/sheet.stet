@@ -2,9 +2,10 @@
 import ./bills { Bill }
 import ./costs { Cost, Kind }
 import ./days { Closing, Day }
+import ./home { Home, lines_fit, max_total, running_sums_fit }
 import ./loans { Loan }
 import ./money { Amount, Usd }
-import ./proceeds { Home, Offer }
+import ./offer { Offer }
 
 pub table Section | title: Str {
   price           | "Sale price"
@@ -76,7 +77,7 @@ pub fn itemize(home: Home, offer: Offer) -> List<Line> {
   claim every section: Section { section_cents(result, section) == section.cents(home, offer) }
   claim gross_cents(result) <= max_gross_cents
 
-  proof proceeds.lines_fit(home, offer)
+  proof lines_fit(home, offer)
   buyer_agent = money.percent_of(offer.price, offer.buyer_agent)
   var lines: List<Line> = [Line { item: :price, amount: offer.price }]
   lines.append(loan_lines(home.loans, offer.closing_day))
@@ -126,7 +127,7 @@ spec fn total_cents(lines: [Line]) -> Int { lines.sum(line => line.amount.units)
 spec fn gross_cents(lines: [Line]) -> Int { lines.sum(line => line.amount.units.abs()) }
 
 // An offer adds four lines to the home's.
-const max_gross_cents = proceeds.max_total.units + 4 * money.max_amount.units
+const max_gross_cents = max_total.units + 4 * money.max_amount.units
 
 // What one section of the sheet adds to the proceeds, which is nearly always negative.
 pub data Subtotal { key section: Section, amount: Usd }
@@ -192,7 +193,7 @@ fn subtotal(lines: [Line], section: Section) -> Subtotal {
   own = lines.filter(line => line.item.section() == section)
 
   // No running total is larger than all the lines without their signs.
-  proof proceeds.running_sums_fit(own, line => line.amount.units, line => line.amount.units.abs())
+  proof running_sums_fit(own, line => line.amount.units, line => line.amount.units.abs())
   prove gross_cents(own) <= gross_cents(lines)
 
   Subtotal { section, amount: own.sum(line => line.amount) }

@@ -4,8 +4,9 @@ import ../page_helpers { kept, open_with, price_warnings, sheet_row, summary_war
 import ../rules/bills { Bill, Cycle, Payment }
 import ../rules/days { Day, Party }
 import ../rules/helpers { day, small_home, summer_sale }
+import ../rules/home { Home }
 import ../rules/money { Amount }
-import ../rules/proceeds { Home, Offer }
+import ../rules/offer { Offer }
 import ../rules/sale { Sale }
 
 with test_tabs

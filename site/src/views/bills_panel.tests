@@ -2,7 +2,8 @@ import test_tabs { css, open_tab }
 import ../page_helpers { kept, open_with, sheet_row }
 import ../rules/bills { Cycle }
 import ../rules/helpers { day, plain_sale, small_home }
-import ../rules/proceeds { Home, Offer }
+import ../rules/home { Home }
+import ../rules/offer { Offer }
 import ../rules/sale { Sale }
 
 with test_tabs

@@ -4,8 +4,9 @@ import locale
 import time
 import ../figures { dollars }
 import ../rules/days { Day, first_year, last_year }
+import ../rules/home { Home }
 import ../rules/money { Usd }
-import ../rules/proceeds { Home, Offer }
+import ../rules/offer { Offer }
 
 pub view Calendar(home: Home, offer: Offer, on.pick: Day) {
   var browsed: time.YearMonth? = none

@@ -3,7 +3,7 @@ import ../desk
 import ../figures { dollars, short_dollars }
 import ../rules/goal { Step }
 import ../rules/money { Amount, Usd, max_amount }
-import ../rules/proceeds { Offer }
+import ../rules/offer { Offer }
 import ../words { offer_name }
 import ./live_fields { AmountField }
 import ./warning { Warning }

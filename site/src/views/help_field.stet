@@ -1,7 +1,7 @@
 // An offer's closing cost help, in dollars or as a percentage.
 import ../desk
 import ../rules/help { Help, Unit }
-import ../rules/proceeds { Offer }
+import ../rules/offer { Offer }
 import ./live_fields { AmountField, PercentField }
 
 const label = "Closing cost help"

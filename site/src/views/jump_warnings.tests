@@ -6,8 +6,9 @@ import ../rules/bands { Bands }
 import ../rules/bills { Bill }
 import ../rules/costs { Cost }
 import ../rules/helpers { DrawnBands, bands_from, city_sale, day, summer_sale, two_bands }
+import ../rules/home { Home }
 import ../rules/money { Amount, Rate, Usd }
-import ../rules/proceeds { Home, Offer }
+import ../rules/offer { Offer }
 import ../rules/sale { Sale }
 
 with test_tabs

@@ -4,7 +4,7 @@ import widgets/tabs
 import ../desk
 import ../figures { dollars, short_dollars }
 import ../rules/money { Amount, Usd, max_amount }
-import ../rules/proceeds { Offer }
+import ../rules/offer { Offer }
 import ../rules/sale { max_offers }
 import ../words { offer_name }
 import ./calendar { Calendar }

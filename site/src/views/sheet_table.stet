@@ -6,7 +6,8 @@ import extra/data_table
 import ../desk
 import ../editor/editor { Subject }
 import ../figures { dollars, signed_dollars }
-import ../rules/proceeds { Home, Offer }
+import ../rules/home { Home }
+import ../rules/offer { Offer }
 import ../rules/sheet { Item, Line, Section }
 import ../words
 import ./warning { Warning }

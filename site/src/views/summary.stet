@@ -2,8 +2,9 @@
 import locale
 import ../figures { dollars, short_dollars, signed_dollars }
 import ../house { Point }
+import ../rules/home { Home }
 import ../rules/money { Usd }
-import ../rules/proceeds { Home, Offer }
+import ../rules/offer { Offer }
 import ../rules/sheet { Subtotal }
 import ../words { offer_name }
 import ./warning { Warning }

@@ -1,5 +1,5 @@
 // Shows that no sum overflows, even partway through, for a home that's in range.
-part of proceeds
+part of home
 
 proof fn costs_fit(home: Home, price: Amount) {
   require home.is_in_range()
