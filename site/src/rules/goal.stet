@@ -120,7 +120,7 @@ pub fn misses_from(
     }
 
     over = jump + 0.01
-    if jump < suggested or over - home.selling_costs(offer, over) >= needed { continue }
+    if jump < suggested or home.net_price(offer, over) >= needed { continue }
 
     // A jump that comes before the end of the last miss shares that end, which saves a search.
     until = match misses.last() {
@@ -175,7 +175,7 @@ fn climb(home: Home, offer: Offer, needed: Usd, step: Step, low: Amount, high: A
 
     decreases max_amount.units - price.units
 
-    shortfall = needed - (price - home.selling_costs(offer, price))
+    shortfall = needed - home.net_price(offer, price)
     if shortfall <= 0 { return price }
     proof selling_costs_never_fall(home, offer, price)
     price = try Amount.of(price + round_up(shortfall, step))
@@ -232,7 +232,7 @@ fn round_up(amount: Usd, step: Step) -> Usd {
 }
 
 spec fn is_enough(home: Home, offer: Offer, needed: Usd, step: Step, price: Amount) -> Bool {
-  price.units % step.cents == 0 and price.units - home.selling_cents(offer, price) >= needed.units
+  price.units % step.cents == 0 and home.net_cents(offer, price) >= needed.units
 }
 
 // It's the lowest price from `low` through `high` that's enough, or none if there's no such price.

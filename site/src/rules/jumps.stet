@@ -68,12 +68,12 @@ pub fn better_price(home: Home, offer: Offer) -> BetterPrice? {
     }
   }
 
-  // Nothing but the selling costs changes with the price.
-  left = offer.price - home.selling_costs(offer, offer.price)
+  // The rest of the proceeds is the same at any price.
+  offered_net = home.net_price(offer, offer.price)
   var best: BetterPrice? = none
   for jump in jumps_of(home) {
     if jump >= offer.price { break }
-    gain = jump - home.selling_costs(offer, jump) - left
+    gain = home.net_price(offer, jump) - offered_net
     if gain > 0 and gain >= (best?.gain else 0) { best = BetterPrice { price: jump, gain } }
   }
 

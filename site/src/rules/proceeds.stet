@@ -16,7 +16,7 @@ pub fn Home.proceeds(self, offer: Offer) -> Usd {
       - offer.repair_credit.units
       + @bills.sum(bill => bill.credit(closing).units)
 
-  offer.price - @selling_costs(offer, offer.price) - @settlements(offer)
+  @net_price(offer, offer.price) - @settlements(offer)
 }
 
 // Returns the interest that the lenders send back after closing, which is no part of the proceeds.
@@ -45,8 +45,18 @@ pub fn Home.proceeds_with_refund(self, offer: Offer) -> Usd {
   @proceeds(offer) + @refund(offer)
 }
 
-// Adds up all that can change with the price, as it would be if the offer were at `price`.
-pub fn Home.selling_costs(self, offer: Offer, price: Amount) -> Usd {
+// Returns the price less its selling costs, as it would be if the offer were at `price`. It's all
+// of the proceeds that depends on the price.
+pub fn Home.net_price(self, offer: Offer, price: Amount) -> Usd {
+  require @is_in_range()
+  claim never panics
+  claim result.units == @net_cents(offer, price)
+
+  price - @selling_costs(offer, price)
+}
+
+// Adds up the commissions, taxes, fees and closing cost help at that price.
+fn Home.selling_costs(self, offer: Offer, price: Amount) -> Usd {
   require @is_in_range()
   claim never panics
   claim result.units == @selling_cents(offer, price)
@@ -87,6 +97,11 @@ pub spec fn Home.selling_cents(self, offer: Offer, price: Amount) -> Int {
   @costs.sum(cost => cost.cents_at(price))
     + (price.units * offer.buyer_agent.units + 500_000) / 1_000_000
     + offer.closing_help.cents_at(price)
+}
+
+// What the net price should come to, in cents.
+pub spec fn Home.net_cents(self, offer: Offer, price: Amount) -> Int {
+  price.units - @selling_cents(offer, price)
 }
 
 // The search for a price relies on this.

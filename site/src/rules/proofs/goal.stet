@@ -1,10 +1,6 @@
 // Shows that a range of prices can be ruled out from just its first stride.
 part of goal
 
-spec fn cents_left(home: Home, offer: Offer, price: Amount) -> Int {
-  price.units - home.selling_cents(offer, price)
-}
-
 spec fn least_rise_cents(home: Home, offer: Offer, low: Amount, high: Amount) -> Int {
   home.costs.sum(cost => cost.least_rise(low, high).units)
     + offer.buyer_agent.units
@@ -14,8 +10,8 @@ spec fn least_rise_cents(home: Home, offer: Offer, low: Amount, high: Amount) ->
 
 proof fn one_stride(home: Home, offer: Offer, low: Amount, high: Amount, from: Amount, to: Amount) {
   require low <= from and to <= high and to.units == from.units + stride.units
-  claim cents_left(home, offer, to)
-    <= cents_left(home, offer, from) + most_gain(home, offer, low, high).units
+  claim home.net_cents(offer, to)
+    <= home.net_cents(offer, from) + most_gain(home, offer, low, high).units
 
   prove every cost in home.costs {
     cost.cents_at(from) + cost.least_rise(low, high).units <= cost.cents_at(to)
@@ -41,7 +37,7 @@ proof fn stays_short(
     }
   }
 
-  claim cents_left(home, offer, price)
+  claim home.net_cents(offer, price)
     < lowered.units
       + most_gain(home, offer, low, high).units * ((price.units - low.units) / stride.units)
   decreases price.units
