@@ -117,7 +117,7 @@ pub fn Bands.highest_rate(self) -> Percent {
   max(@top_rate, @lower.map(band => band.rate).max() else never)
 }
 
-// Returns the lowest rate of any price from `low` through `high`.
+// Returns the lowest rate of any price from `low` through `high`, for `Cost.least_rise`.
 pub fn Bands.lowest_rate(self, low: Amount, high: Amount) -> Percent {
   claim every cents in low.units..=high.units { result.units <= @rate_at(cents) }
 

@@ -126,7 +126,8 @@ pub fn Cost.at_steepest(self) -> Usd {
   max(charge, @minimum else 0)
 }
 
-// Returns a sum that it rises by, at least, over any stride from `low` through `high`.
+// Returns a sum that it rises by, at least, over any stride from `low` through `high`. It's only
+// for `leap`, in search.stet, which uses it to limit what a higher price can gain.
 pub fn Cost.least_rise(self, low: Amount, high: Amount) -> Usd {
   claim result >= 0
 

@@ -1,6 +1,7 @@
 import ./bands { Reach }
 import ./costs { Basis, Cost }
 import ./helpers { DrawnBands, bands_from, day, small_home, small_offer, two_bands }
+import ./money { Percent }
 
 fn home_with(bases: [Basis]) -> Home {
   Home { costs: bases.map(basis => Cost { id: 1, name: "Fee", kind: :fee, basis }) }

@@ -12,7 +12,8 @@ pub type Percent = Rate where 0 <= it <= 100
 
 pub const units_in_100_percent = 1_000_000
 
-// Any percentage of this is a whole number of cents, so rounding repeats at each stride of a price.
+// This is only for `leap`, in search.stet. Any percentage of it is a whole number of cents, and
+// it's a whole number of any tax bracket or price step, so rounding repeats at each stride.
 pub const stride: Amount = 10_000
 
 // Returns `part / whole` of the amount, to the nearest cent. Half a cent goes up.

@@ -1,4 +1,4 @@
-// Shows that a range of prices can be ruled out from just its first stride.
+// Shows that `leap` can rule out a range of prices from just its first stride.
 part of goal
 
 spec fn least_rise_cents(home: Home, offer: Offer, low: Amount, high: Amount) -> Int {
