@@ -1,13 +1,11 @@
 // The sale that's being worked on, which is saved in the browser.
-import locale
 import storage
-import time
 import extra/undo
 import widgets/toasts
 import ./example { example_sale }
-import ./rules/days { Day }
 import ./rules/offer { Offer }
 import ./rules/sale { Entry, Outcome, Sale }
+import ./today { today }
 import ./words
 
 var opened_on = today()
@@ -16,12 +14,6 @@ var history = undo.History<Sale>.new()
 
 // The control that made the latest change, if its next one should join the same step of Undo.
 var last_control: Text? = none
-
-// `name` is what to call it in a sentence, such as "the example".
-pub data Replacement { sale: Sale, name: Text }
-
-// Another sheet, while the person is asked whether it should replace their own.
-pub var proposed: Replacement? = none
 
 live slot = storage.slot(
   "sale",
@@ -36,20 +28,10 @@ pub live offers = @current.offers
 pub live can_undo = @history.can_undo()
 pub live can_redo = @history.can_redo()
 pub live is_unreadable = @slot.is_unreadable
+pub live has_saved_sale = @slot.found is not none
 
 // The offer that's being edited. Another tab may have removed the one that was chosen.
 pub live offer = @offers.first_where(it => it.id == @chosen_id) else @offers[0]
-
-// A device's clock can say anything. The example's dates run from a month before today to two
-// months after, and these leave room for them.
-const earliest_today = time.Date { year: days.first_year, month: 2, day: 1 }
-const latest_today = time.Date { year: days.last_year, month: 10, day: 31 }
-
-pub fn today() -> Day {
-  now = Clock.now()
-  date = locale.local_date(now) else time.date(now)
-  max(earliest_today, min(date, latest_today))
-}
 
 pub fn choose_offer(id: Int) { (@chosen_id, @last_control) = (id, none) }
 
@@ -88,28 +70,12 @@ pub fn remove_entry(entry: Entry) -> Outcome {
   outcome
 }
 
-pub fn start_blank() {
-  in_a_month = today().plus_months(1) else panic("today is far from the year 9999")
-  open(Sale.blank(in_a_month), "a blank sheet")
+// `name` is what to call the other sale in a sentence.
+pub fn replace_sale(other: Sale, name: Str) {
+  change(sale => sale = copy other)
+  choose_offer(other.offers[0].id)
+  offer_undo("Opened {name}.")
 }
-
-pub fn open_example() { open(example_sale(today()), "the example") }
-
-// Undo doesn't outlast the page, so this asks first if there's a saved sheet to lose.
-pub fn open(other: Sale, name: Str) {
-  if other == latest() { return }
-  @proposed = Replacement { sale: other, name }
-  if @slot.found is none { accept_proposed() }
-}
-
-pub fn accept_proposed() {
-  other = @proposed.take() else return
-  change(sale => sale = copy other.sale)
-  choose_offer(other.sale.offers[0].id)
-  offer_undo("Opened {other.name}.")
-}
-
-pub fn decline_proposed() { @proposed = none }
 
 pub fn undo_step() {
   var sale = latest()
@@ -126,7 +92,7 @@ pub fn redo_step() {
 }
 
 // A tab that was frozen may not have heard of another's changes, and mustn't undo past them.
-fn latest() -> Sale {
+pub fn latest() -> Sale {
   @slot.read_again()
   @current
 }

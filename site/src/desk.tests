@@ -1,6 +1,5 @@
-import clock { FakeClock }
 import test_tabs { BrowserTab, open_tab, role }
-import ./page_helpers { kept, link_to_json }
+import ./page_helpers { kept }
 
 with test_tabs
 
@@ -63,64 +62,6 @@ test "a removal's toast undoes it, and goes once something else has changed" {
   expect not tab.is_visible("Undo that")
 }
 
-test "a blank sheet has nothing on it, and the old one can be brought back" {
-  tab = open_tab("/")
-  tab.type("Address of the home", "9 Elm Street")
-  tab.click("New")
-  tab.click("Blank sheet")
-  tab.click("Open it")
-  expect tab.texts(role(:tab)) == ["Offer 1 $0.00"] and tab.value("Address of the home") == ""
-  tab.click("Undo")
-  expect tab.value("Address of the home") == "9 Elm Street"
-  tab.click("New")
-  tab.click("Example sale")
-  tab.click("Open it")
-  expect tab.value("Address of the home") == "Example: 48 Juniper Lane"
-}
-
-test "a look at the example doesn't erase the saved sheet" {
-  tab = open_tab("/")
-  tab.type("Address of the home", "9 Elm Street")
-  tab.click("New")
-  tab.click("Example sale")
-  tab.reload()
-  expect tab.value("Address of the home") == "9 Elm Street"
-}
-
-type Replacer = blank | example | link
-
-fn start_replacing(tab: BrowserTab, replacer: Replacer) {
-  if replacer == :link {
-    shared = `{"offers":[{"id":1,"price":1,"closing_day":"2027-03-22"}]}`
-    tab.visit(link_to_json(shared))
-  } else {
-    tab.click("New")
-    tab.click(if replacer == :blank { "Blank sheet" } else { "Example sale" })
-  }
-}
-
-test "nothing replaces a saved sheet until the person agrees" {
-  replacer = each(Replacer.all)
-  tab = open_tab("/")
-  tab.type("Address of the home", "9 Elm Street")
-  saved = tab.stored(:local, "sale")
-  start_replacing(tab, replacer)
-  expect tab.stored(:local, "sale") == saved
-  if each(true, false) { tab.click("Keep mine") } else { tab.press("escape") }
-  expect tab.stored(:local, "sale") == saved
-  start_replacing(tab, replacer)
-  tab.click("Open it")
-  expect tab.stored(:local, "sale") != saved
-  tab.click("Undo that")
-  expect tab.stored(:local, "sale") == saved
-}
-
-test "with nothing saved, another sheet opens at once" {
-  tab = open_tab("/")
-  start_replacing(tab, each(:blank, :link))
-  expect tab.count(role(:tab)) == 1
-}
-
 test "Undo can't erase another tab's work" {
   (first, second) = (open_tab("/"), open_tab("/"))
   first.click("Remove this offer")
@@ -170,24 +111,4 @@ test "with no room to save, changes are still shown and undone" {
   tab.click("Undo")
   expect tab.value("Address of the home") == "A longer address than the example has"
   expect kept(tab) == "$221,897.97"
-}
-
-test "the page opens on a device whose clock has been reset to 1970"
-    with Clock = FakeClock { ms: 0 } {
-  expect open_tab("/").count(role(:tab)) == 3
-}
-
-test "each use of today's date works in the months around the first and the last year" {
-  new_year =
-    time.parse(each("2000-01-01T12:00:00Z", "2100-01-01T12:00:00Z")) else panic("that's a time")
-  with Clock = FakeClock { ms: (new_year + 24h * each(-62, -61, -1, 0, 30, 31)).ms() } {
-    tab = open_tab("/")
-    expect tab.count(role(:tab)) == 3
-    start_replacing(tab, :blank)
-    tab.click("Add a loan")
-    tab.type("Name", "X")
-    tab.type("Payoff figure", "5")
-    tab.click("Save")
-    expect kept(tab) == "−$5.00 the seller has to bring this"
-  }
 }

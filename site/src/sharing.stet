@@ -5,6 +5,7 @@ import json
 import router
 import widgets/toasts
 import ./desk
+import ./replacing
 import ./rules/sale { Sale }
 
 const marker = "sale="
@@ -34,7 +35,7 @@ task watch_address {
 
 fn receive(encoded: Str) {
   match decode(encoded) {
-    some(sale) => desk.open(sale, "the shared sheet")
+    some(sale) => replacing.open(sale, "the shared sheet")
     none => toasts.show(
       "That link is damaged or cut short, so it wasn't opened.",
       kind: :error,

@@ -1,12 +1,12 @@
-import ../desk
 import ../figures { TypedAmount }
 import ../rules/days { Day }
 import ../rules/loans { Loan }
+import ../today { today }
 import ./editor
 import ./form_parts { AmountInput, Buttons, DayInput, Name, NameInput }
 
 pub view LoanForm(loan: Loan?) {
-  var today = desk.today()
+  var opened_on = today()
 
   fn save(name: Name, payoff: TypedAmount, good_through: Day, daily_interest: TypedAmount?) {
     editor.save(() => :loan(Loan {
@@ -26,7 +26,7 @@ pub view LoanForm(loan: Loan?) {
       amount={loan?.payoff}
       hint="Take it from the lender's payoff letter. It's usually more than the balance."
     />
-    <DayInput name="good_through" label="Good through" day={loan?.good_through else @today}/>
+    <DayInput name="good_through" label="Good through" day={loan?.good_through else @opened_on}/>
     <AmountInput
       name="daily_interest"
       label="Interest for each day after that"

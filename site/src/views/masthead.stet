@@ -3,6 +3,7 @@ import icons { Icon }
 import widgets/menus
 import widgets/tooltips
 import ../desk
+import ../replacing
 import ../sharing
 
 pub view Masthead() {
@@ -38,8 +39,8 @@ pub view Masthead() {
       </button>
       <menus.Menu class="ghost">
         view label() { <Icon name={icons.file_plus}/>"New" }
-        <menus.MenuItem on.click={desk.start_blank()}>"Blank sheet"</menus.MenuItem>
-        <menus.MenuItem on.click={desk.open_example()}>"Example sale"</menus.MenuItem>
+        <menus.MenuItem on.click={replacing.start_blank()}>"Blank sheet"</menus.MenuItem>
+        <menus.MenuItem on.click={replacing.open_example()}>"Example sale"</menus.MenuItem>
       </menus.Menu>
       <button class="ghost" on.click={sharing.copy_link()}>
         <Icon name={icons.link}/>"Copy link"
