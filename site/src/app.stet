@@ -3,6 +3,7 @@ import widgets/toasts
 import ./desk
 import ./double_press
 import ./editor/editor { Editor }
+import ./history
 import ./views/bills_panel { BillsPanel }
 import ./views/goal_panel { GoalPanel }
 import ./views/masthead { Masthead }
@@ -15,8 +16,8 @@ view Page() {
   <div
     class="page"
     on.mount={double_press.listen()}
-    on.focusout={desk.end_step()}
-    on.keydown.enter={desk.end_step()}
+    on.focusout={history.end_step()}
+    on.keydown.enter={history.end_step()}
   >
     <Masthead/>
     if desk.is_unreadable {

@@ -3,6 +3,7 @@ import icons { Icon }
 import widgets/menus
 import widgets/tooltips
 import ../desk
+import ../history
 import ../replacing
 import ../sharing
 
@@ -23,8 +24,8 @@ pub view Masthead() {
         class="ghost icon"
         aria-label="Undo"
         data-tip="Undo"
-        disabled={not desk.can_undo}
-        on.click={desk.undo_step()}
+        disabled={not history.can_undo}
+        on.click={history.undo_step()}
       >
         <Icon name={icons.undo_2}/>
       </button>
@@ -32,8 +33,8 @@ pub view Masthead() {
         class="ghost icon"
         aria-label="Redo"
         data-tip="Redo"
-        disabled={not desk.can_redo}
-        on.click={desk.redo_step()}
+        disabled={not history.can_redo}
+        on.click={history.redo_step()}
       >
         <Icon name={icons.redo_2}/>
       </button>

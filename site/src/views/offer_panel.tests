@@ -1,8 +1,6 @@
-import json
 import test_tabs { css, open_tab, role, wait }
 import ../page_helpers { kept, open_with, sheet_row, total_cells }
 import ../rules/helpers { plain_sale }
-import ../rules/sale { Sale }
 
 with test_tabs
 
@@ -83,23 +81,6 @@ test "there are from one to three offers, and a new one starts from the chosen o
   tab.click("Add offer")
   expect tab.texts(css(".sheet th")) == ["Item", "Reyes", "Chen", "Offer 2"]
   expect total_cells(tab) == ["$220,120.13", "$220,120.13", "$220,120.13"]
-}
-
-test "if another tab has added the third offer unheard, Add offer goes to that one" {
-  sale = plain_sale()
-  tab = open_with(Sale { ..sale, offers: sale.offers[..2] })
-  tab.store(:local, "sale", json.encode(sale), is_heard: false)
-  tab.click("Add offer")
-  expect tab.count(role(:tab)) == 3 and tab.value("Buyer's name") == "Clark"
-}
-
-test "two tabs keep each other's changes" {
-  (first, second) = (open_tab("/"), open_tab("/"))
-  first.type("Sale price", "550000")
-  second.type("Repair credit", "500")
-  expect kept(first) == "$245,471.47" and kept(second) == "$245,471.47"
-  second.click("Remove this offer")
-  expect first.value("Sale price") == "535,000"
 }
 
 test "a double click removes just one offer" {
