@@ -3,7 +3,6 @@ article {
   gap: 0.6rem;
   padding-top: 0.9rem;
   border-top: 1px solid var(--border);
-  break-inside: avoid;
 }
 
 h3,

@@ -18,7 +18,7 @@ pub view BillsPanel() {
         <h2>"Who owes whom"</h2>
         <p>"For {offer_name(desk.offer)}, closing on {locale.date(@closing.day)}."</p>
       </hgroup>
-      <label class="screen-only">
+      <label>
         "The closing day belongs to"
         <select
           value={@closing.belongs_to}
