@@ -54,8 +54,6 @@
   font-weight: 700;
 }
 
-input[type="range"] { width: 100%; margin: 0.5rem 0 0; }
-
 .remove { color: var(--muted-foreground); }
 
 @media (max-width: 23.4rem) {

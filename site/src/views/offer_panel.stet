@@ -2,15 +2,14 @@
 import icons { Icon }
 import widgets/tabs
 import ../desk
-import ../figures { dollars, short_dollars }
-import ../rules/money { Amount, Usd, max_amount }
+import ../figures { dollars }
 import ../rules/offer { Offer }
 import ../rules/sale { max_offers }
 import ../words { offer_name }
 import ./calendar { Calendar }
-import ./finger { Finger }
 import ./help_field { HelpField }
 import ./live_fields { AmountField, DayField, PercentField }
+import ./price_slider { PriceSlider }
 
 pub view OfferPanel() {
   <section class="panel offers" aria-label="Offers">
@@ -102,48 +101,4 @@ view Terms(offer: Offer) {
       </button>
     }
   </div>
-}
-
-const notches = 100
-
-// The slider's range is centered on the last price that came from anywhere else.
-view PriceSlider(price: Amount, on.slide: Amount) {
-  var slid_to: Amount? = none
-  var slid_from = 0
-  var finger = Finger.lifted
-  live center = if @slid_to == price { @slid_from } else { price.to_int(:down) }
-  live notch = notch_for(@center)
-  live low = max(0, @center / @notch - notches / 2) * @notch
-
-  fn slide(to: Int) {
-    // A browser moves its slider to a finger as soon as that lands, even if it goes on to scroll.
-    if @finger is not (:lifted | :dragging) { return }
-    amount = Amount.of(Usd(to)) else return
-    (@slid_from, @slid_to) = (@center, amount)
-    on.slide(amount)
-  }
-
-  // A very short swipe counts as a tap, so a finger's press mustn't be passed on as the mouse's.
-  <input
-    type="range"
-    aria-label="Slide the price"
-    aria-valuetext={short_dollars(price)}
-    min={@low}
-    max={min(@low + notches * @notch, max_amount.to_int(:down))}
-    step={@notch}
-    value={price.to_int(:down)}
-    on.input={slide(value)}
-    on.touchstart={@finger.follow(event.handle)}
-    on.touchmove={@finger.follow(event.handle)}
-    on.touchend={@finger.follow(event.handle)}
-    on.touchcancel={@finger.follow(event.handle)}
-    on.pointerdown={if event.touch { event.prevent_default() }}
-  />
-}
-
-// With no price yet, the slider spans the first million.
-table notch_for(price: Int) -> Int {
-  1..=199_999         => 500
-  200_000..=1_999_999 => 1000
-  else                => 10_000
 }
