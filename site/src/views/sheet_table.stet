@@ -1,31 +1,20 @@
 // The proceeds sheet, with a column for each offer.
-import fields
 import icons { Icon }
-import locale
 import extra/data_table
 import ../desk
-import ../editor/editor { Subject }
-import ../figures { dollars, signed_dollars }
-import ../rules/home { Home }
-import ../rules/offer { Offer }
-import ../rules/sheet { Item, Line, Section }
+import ../editor/editor
+import ../figures
 import ../words
+import ./sheet_rows { Label, Row }
 import ./warning { Warning }
 
-type Style = heading | line | price | total | detail | later
-
-data Cell { text: Text, note: Text = "", warnings: List<Text> = [], opens: Subject? = none }
-
-// The first cell is the row's label, and then each offer has one.
-data Row { id: Text, style: Style, cells: List<Cell>, is_printed: Bool = true }
-Row is fields.Fields
-
 pub view SheetTable() {
-  live rows = sheet_rows(desk.home, desk.offers)
-  live titles = ["Item"] + desk.offers.map(words.offer_name)
-  live columns = List.filled_by(@titles.size, i => {
-    data_table.column("{i}", @titles[i], numeric: i > 0, has_data: false)
-  })
+  live rows = sheet_rows.rows_for(desk.home, desk.offers)
+  live names = desk.offers.map(words.offer_name)
+  live columns = [data_table.column("item", "Item", has_data: false)]
+    + List.filled_by(@names.size, i => {
+      data_table.column("{i}", @names[i], numeric: true, has_data: false)
+    })
 
   live chosen_position = if desk.offers.size > 1 { desk.offers.find(desk.offer) } else { none }
   live one_page = data_table.Query { page_size: @rows.size }
@@ -62,14 +51,23 @@ pub view SheetTable() {
   </section>
 }
 
+// `field` is "item" in the first column, and an offer's position in each of the others.
 view SheetCell(row: Row, field: Text) {
-  column = field.to_int() else return
-  cell = row.cells.get(column) else return
+  if field.to_int() is some(position) {
+    cell = row.cells.get(position) else return
+    <span>{cell.text}</span>
+    if not cell.note.is_empty() { " " <small>{cell.note}</small> }
+    <Warning sentences={cell.warnings}/>
+  } else {
+    <RowLabel label={row.label} is_heading={row.style == :heading}/>
+  }
+}
 
-  match cell.opens {
-    none => <span class.label={column == 0}>{cell.text}</span>
-    some(subject) if row.style == :heading => {
-      {cell.text}
+view RowLabel(label: Label, is_heading: Bool) {
+  match label.opens {
+    none => <span class="label">{label.text}</span>
+    some(subject) if is_heading => {
+      {label.text}
       <button
         class="link add screen-only"
         aria-label={subject.title()}
@@ -79,104 +77,21 @@ view SheetCell(row: Row, field: Text) {
       </button>
     }
     some(subject) => {
-      <button class="plain label" aria-label="Edit {cell.text}" on.click={editor.open(subject)}>
-        {cell.text}
+      <button class="plain label" aria-label="Edit {label.text}" on.click={editor.open(subject)}>
+        {label.text}
         <Icon class="screen-only" name={icons.pencil}/>
       </button>
     }
   }
-  if not cell.note.is_empty() { " " <small>{cell.note}</small> }
-  <Warning sentences={cell.warnings}/>
+  if not label.note.is_empty() { " " <small>{label.note}</small> }
 }
 
 // The ems that each offer's column needs for the widest figure in any of them.
 fn figure_width(rows: [Row]) -> F64 {
   var width = 0.0
   for row in rows {
-    for cell in row.cells[1..] { width = max(width, figures.widest(cell.text)) }
+    for cell in row.cells { width = max(width, figures.widest(cell.text)) }
   }
 
   width
-}
-
-fn sheet_rows(home: Home, offers: [Offer]) -> List<Row> {
-  columns = offers.map(offer => sheet.itemize(home, offer))
-  var rows: List<Row> = [
-    plain_row(:detail, "Closing day", offers.map(offer => locale.date(offer.closing_day))),
-  ]
-  for section in Section.all {
-    if section != :price { rows.push(heading_row(section, columns[0])) }
-    for position, line in columns[0] {
-      if line.item.section() != section { continue }
-      cells = List.filled_by(offers.size, i => figure(columns[i][position], home, offers[i]))
-      rows.push(item_row(line.item, cells))
-    }
-  }
-
-  rows + total_rows(home, offers) + refund_rows(home, offers)
-}
-
-// A heading that has no lines stays on the screen, for its "+ Add".
-fn heading_row(section: Section, lines: [Line]) -> Row {
-  label = Cell { text: section.title, opens: editor.addition_to(section) }
-  is_printed = lines.any(line => line.item.section() == section)
-  Row { id: section.title, style: :heading, cells: [label], is_printed }
-}
-
-fn item_row(item: Item, cells: List<Cell>) -> Row {
-  id = match item {
-    :loan(loan) => "loan {loan.id}"
-    :cost(cost) => "cost {cost.id}"
-    :bill(bill) => "bill {bill.id}"
-    else => words.item_name(item)
-  }
-
-  label = Cell {
-    text: words.item_name(item),
-    note: words.item_note(item),
-    opens: editor.subject_of(item),
-  }
-
-  Row { id, style: if item is :price { :price } else { :line }, cells: [label] + cells }
-}
-
-fn figure(line: Line, home: Home, offer: Offer) -> Cell {
-  if line.item is :price { return Cell { text: dollars(line.amount) } }
-  text = if line.amount == 0 { "—" } else { signed_dollars(line.amount) }
-  Cell { text, note: words.line_note(line, home, offer) }
-}
-
-fn total_rows(home: Home, offers: [Offer]) -> List<Row> {
-  totals = offers.map(offer => home.proceeds(offer))
-  var total = plain_row(:total, "The seller keeps", totals.map(dollars))
-  for i, offer in offers {
-    if totals[i] < 0 { total.cells[i + 1].note = "the seller has to bring this" }
-    total.cells[i + 1].warnings = words.jump_warnings(home, offer)
-  }
-
-  if totals.size == 1 { return [total] }
-  best = totals.max() else panic("a sale has an offer")
-  gaps =
-    totals.map(kept => if kept == best { "Keeps the most" } else { "{dollars(best - kept)} less" })
-  [total, plain_row(:detail, "Compared", gaps)]
-}
-
-fn refund_rows(home: Home, offers: [Offer]) -> List<Row> {
-  refunds = offers.map(offer => home.refund(offer))
-  if refunds.all(refund => refund == 0) { return [] }
-  texts = refunds.map(refund => if refund == 0 { "—" } else { dollars(refund) })
-  var refund_row = plain_row(:later, "Interest refunded later", texts)
-  refund_row.cells[0].note = "an estimate"
-
-  totals = offers.map(offer => home.proceeds_with_refund(offer))
-  var total_row = plain_row(:later, "With that refund", totals.map(dollars))
-  for i, total in totals {
-    if totals.size > 1 and total == totals.max() { total_row.cells[i + 1].note = "Most in the end" }
-  }
-
-  [refund_row, total_row]
-}
-
-fn plain_row(style: Style, label: Str, texts: [Text]) -> Row {
-  Row { id: label, style, cells: [Cell { text: label }] + texts.map(text => Cell { text }) }
 }
