@@ -12,13 +12,6 @@ pub fn signed_dollars(amount: Usd) -> Text {
   if amount > 0 { "+{dollars(amount)}" } else { dollars(amount) }
 }
 
-// The room to leave for the widest figure in a text, in ems. It allows for a wide, bold typeface.
-pub fn widest(text: Str) -> F64 {
-  figures = text.words().list().filter(word => word.has('$'))
-  half_digits = figures.map(it => 2 * it.char_count() - it.bytes.count(byte => byte is ',' | '.'))
-  0.31 * F64(half_digits.max() else 0)
-}
-
 fn minus(amount: Usd) -> Str {
   if amount < 0 { "−" } else { "" }
 }

@@ -4,9 +4,6 @@ expect short_dollars(525_000) == "$525,000"
 expect short_dollars(-1000.1) == "−$1,000.10"
 expect signed_dollars(3) == "+$3.00"
 expect signed_dollars(0) == "$0.00"
-expect widest("−$999,999.99") == 22.0 * 0.31
-expect widest("$1,199,999.99 less") == 23.0 * 0.31
-expect widest("Keeps the most") == 0.0
 expect percentage(2.5) == "2.5%"
 expect percentage(100) == "100%"
 expect percentage(0) == "0%"

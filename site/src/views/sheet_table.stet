@@ -3,8 +3,8 @@ import icons { Icon }
 import extra/data_table
 import ../desk
 import ../editor/editor
-import ../figures
 import ../words
+import ./figure_width
 import ./sheet_rows { Label, Row }
 import ./warning { Warning }
 
@@ -24,7 +24,7 @@ pub view SheetTable() {
     class="panel sheet"
     data-chosen={@chosen_position}
     style.--offers={desk.offers.size}
-    style.--figure-width={figure_width(@rows)}
+    style.--figure-width={widest_figure(@rows)}
   >
     <header>
       <hgroup>
@@ -87,10 +87,10 @@ view RowLabel(label: Label, is_heading: Bool) {
 }
 
 // The ems that each offer's column needs for the widest figure in any of them.
-fn figure_width(rows: [Row]) -> F64 {
+fn widest_figure(rows: [Row]) -> F64 {
   var width = 0.0
   for row in rows {
-    for cell in row.cells { width = max(width, figures.widest(cell.text)) }
+    for cell in row.cells { width = max(width, figure_width.widest_in(cell.text)) }
   }
 
   width

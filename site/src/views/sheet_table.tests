@@ -4,7 +4,7 @@ import ../rules/costs { Cost }
 import ../rules/helpers { city_sale, day, summer_sale, ten_bands }
 import ../rules/loans { Loan }
 import ../rules/sale { Sale }
-import ../rules/offer
+import ../rules/offer { Offer }
 
 with test_tabs
 
@@ -74,7 +74,7 @@ test "an early closing on a loan with no daily interest adds no rows" {
 
 test "a lone offer isn't marked, and its refund can leave it under water" {
   sale = summer_sale()
-  tab = open_with(Sale { ..sale, offers: [offer.Offer { ..sale.offers[0], price: 200_000 }] })
+  tab = open_with(Sale { ..sale, offers: [Offer { ..sale.offers[0], price: 200_000 }] })
   expect last_rows(tab) == [
     "The seller keeps −$10,000.00 the seller has to bring this",
     "Interest refunded later an estimate $900.00",
@@ -85,7 +85,7 @@ test "a lone offer isn't marked, and its refund can leave it under water" {
 test "each offer that ties in the end is marked, even one with no refund" {
   var sale = summer_sale()
   sale.offers[0].closing_help = :dollars(230)
-  sale.offers.push(offer.Offer { ..sale.offers[0], id: 3, closing_help: :dollars(230.01) })
+  sale.offers.push(Offer { ..sale.offers[0], id: 3, closing_help: :dollars(230.01) })
   expect sheet_row(open_with(sale), "With that refund")
     == ["$180,670.00 Most in the end", "$180,670.00 Most in the end", "$180,669.99"]
 }

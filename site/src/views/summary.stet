@@ -7,6 +7,7 @@ import ../rules/money { Usd }
 import ../rules/offer { Offer }
 import ../rules/sheet { Subtotal }
 import ../words { offer_name }
+import ./figure_width
 import ./warning { Warning }
 
 pub view Summary(home: Home, offer: Offer) {
@@ -16,7 +17,7 @@ pub view Summary(home: Home, offer: Offer) {
   <section
     class="panel summary screen-only"
     class.short={@kept < 0}
-    style.--figure-width={figures.widest(dollars(@kept.abs()))}
+    style.--figure-width={figure_width.widest_in(dollars(@kept.abs()))}
     aria-label="Where the price goes"
   >
     <House subtotals={@subtotals} kept={@kept}/>
