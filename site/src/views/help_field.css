@@ -1,4 +1,5 @@
-/* Half a row has no room for both a long figure and the choice. */
+/* Half a row has no room for both a long figure and the choice, so this takes both of the terms'
+   columns. offer_panel.css divides it where they have just one. */
 .help {
   display: grid;
   grid-column: 1 / -1;
@@ -7,7 +8,3 @@
 }
 
 .segmented button { flex: 1; }
-
-@media (max-width: 23.4rem) {
-  .help { grid-template-columns: minmax(0, 1fr) 6.25rem; column-gap: 0.75rem; }
-}

@@ -56,7 +56,9 @@
 
 .remove { color: var(--muted-foreground); }
 
+/* This is just under 375 px. On a narrower phone, half a row can't hold the longest amount. */
 @media (max-width: 23.4rem) {
   .tab-row small { font-size: 0.75rem; }
   .terms { grid-template-columns: minmax(0, 1fr); }
+  .terms :global(.help) { grid-template-columns: minmax(0, 1fr) 6.25rem; column-gap: 0.75rem; }
 }

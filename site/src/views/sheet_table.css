@@ -85,11 +85,21 @@ button.label :global(svg) {
   text-decoration: none;
 }
 
-/* A query can't read a variable, but its `em` is the container's font size. So in those below, 1em
-   is how wide a row's figures and their gaps are, at a font size of 1rem. */
+/* The sheet has three layouts: wide, narrow and stacked. Which it gets depends on the room that its
+   figures need, from the --offers and --figure-width that sheet_table.stet sets.
+
+   A query can't read a variable, but its `em` is the container's font size. So that's set to the
+   width that a row's figures need for each rem of their own font size. A gap doesn't shrink with
+   them, so it counts for as much as it does at the least size. The queries have no sums, since the
+   tests' simulated browser can't read those. */
 .room {
+  /* Both are in rems. */
+  --figure-gap: 0.25;
+  --least-font-size: 0.75;
+
+  --column-need: calc(var(--figure-width) + var(--figure-gap) / var(--least-font-size));
   container: sheet / inline-size;
-  font-size: calc(var(--offers) * (var(--figure-width) + 1 / 3) * 1rem);
+  font-size: calc(var(--offers) * var(--column-need) * 1rem);
 }
 
 /* The table takes back the size of the text around it. */
@@ -99,42 +109,50 @@ button.label :global(svg) {
 
 .sheet :global(:is(.is-price, .is-line, .is-total, .is-later) td + td > span) { white-space: nowrap; }
 
-/* The column of the offer that's being edited is tinted. */
+/* Wide: the labels have a column, and that of the offer that's being edited is tinted. */
 @media screen {
-  @container sheet (width >= 38rem) and (width >= 1.76em) {
-    .sheet :global(tr > :last-child) { padding-inline-end: 0.75rem; }
+  .sheet :global(tr) { --chosen-background: var(--desk); }
+  .sheet :global(tr > :last-child) { padding-inline-end: 0.75rem; }
 
-    [data-chosen="0"] :global(tr > :nth-child(2)),
-    [data-chosen="1"] :global(tr > :nth-child(3)),
-    [data-chosen="2"] :global(tr > :nth-child(4)) { background: var(--desk); }
-  }
+  [data-chosen="0"] :global(tr > :nth-child(2)),
+  [data-chosen="1"] :global(tr > :nth-child(3)),
+  [data-chosen="2"] :global(tr > :nth-child(4)) { background: var(--chosen-background); }
 }
 
+/* A small phone has no room to spare at the sheet's edges. */
 @media (max-width: 24rem) {
   .sheet { padding-inline: 0.5rem; }
   .sheet :global(tr > *) { box-shadow: none; }
 }
 
-/* With less room, each label goes above its figures, so that three offers still fit side by side. */
+/* Narrow: each label goes above its figures, so that three offers still fit side by side, and no
+   column is tinted. The wide layout needs 38rem for three offers of just under $1 million. That's
+   1.76 times the width of their figures, and longer figures get the same proportion. */
 @container sheet (width < 38rem) or (width < 1.76em) {
   .sheet :global(:is(table, thead, tbody)) { display: block; min-width: 0; }
-  .sheet :global(tr) { display: flex; flex-wrap: wrap; height: auto; }
+
+  .sheet :global(tr) {
+    --chosen-background: var(--row-background);
+    display: flex;
+    flex-wrap: wrap;
+    height: auto;
+  }
 
   .sheet :global(tr > *) {
     flex: 1;
     min-width: 0;
     height: auto;
-    padding-inline: 0.125rem;
     overflow: visible;
     white-space: normal;
   }
 
+  .sheet .room :global(tr > *) { padding-inline: calc(var(--figure-gap) * 1rem / 2); }
   .sheet :global(tr > td:first-child) { flex-basis: 100%; padding-bottom: 0; }
 
   /* The figures shrink to fit their columns. */
   .sheet .room :global(td + td) {
     padding-block: 0 0.5rem;
-    font-size: min(1em, (100cqi / var(--offers) - 0.25rem) / var(--figure-width));
+    font-size: min(1em, (100cqi / var(--offers) - var(--figure-gap) * 1rem) / var(--figure-width));
   }
 
   .sheet :global(:is(th:first-child, .is-heading td + td)) { display: none; }
@@ -143,7 +161,8 @@ button.label :global(svg) {
   .sheet :global(td:first-child small) { display: inline; margin-inline-start: 0.4rem; }
 }
 
-/* If that would take them under 0.75rem, each has a line of its own, after its offer's name. */
+/* Stacked: if that would take the figures under --least-font-size, which the query has to repeat,
+   then each has a line of its own, after its offer's name. */
 @container sheet (width < 0.75em) {
   .sheet :global(thead) { display: none; }
 
