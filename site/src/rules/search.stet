@@ -11,12 +11,14 @@ const max_climbing_percent = 90
 const max_needed_cents = max_total.units + 2 * max_amount.units
 const max_lowered_cents = max_needed_cents + max_amount.units
 
+// Each search requires `is_in_range` apart from this. Otherwise a build tests that at every turn.
 spec fn fits(home: Home, needed: Usd, max_cents: Int) -> Bool {
-  home.is_in_range() and needed.units.abs() + home.costs.sum(most_of_cost) <= max_cents
+  needed.units.abs() + home.costs.sum(most_of_cost) <= max_cents
 }
 
 // Finds the lowest price, from `least` up, whose net price is at least `needed`.
 fn lowest_price(home: Home, offer: Offer, needed: Usd, step: Step, least: Amount) -> Amount? {
+  require home.is_in_range()
   proved require fits(home, needed, max_needed_cents)
   claim is_lowest(result, home, offer, needed, step, least, max_amount)
 
@@ -35,6 +37,7 @@ fn is_slow_to_climb(home: Home, offer: Offer) -> Bool {
 // search could miss it. But costs never fall as the price rises. So a price that's $800 short has
 // to go up by at least $800, and raising it by just its shortfall never jumps over the answer.
 fn climb(home: Home, offer: Offer, needed: Usd, step: Step, low: Amount, high: Amount) -> Amount? {
+  require home.is_in_range()
   proved require fits(home, needed, max_lowered_cents)
   claim is_lowest(result, home, offer, needed, step, low, high)
 
@@ -60,6 +63,7 @@ fn climb(home: Home, offer: Offer, needed: Usd, step: Step, low: Amount, high: A
 // climbs just the first stride of a range. If that falls short by more than the later strides could
 // gain, then it leaps over the whole range, and otherwise it tries one that's half as long.
 fn leap(home: Home, offer: Offer, needed: Usd, step: Step, least: Amount) -> Amount? {
+  require home.is_in_range()
   proved require fits(home, needed, max_needed_cents)
   claim is_lowest(result, home, offer, needed, step, least, max_amount)
 
